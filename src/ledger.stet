@@ -1,0 +1,64 @@
+// Keeps the account of one dissolved substance. Material is counted in whole picograms, and what
+// one place loses another gains, so rounding can misplace a picogram but can't lose it.
+
+pub type Picograms = i128 where it >= 0
+
+// A part of a well-mixed liquid, by volume.
+pub data Fraction { part: Int, whole: Int } where 0 <= part <= whole and whole > 0
+
+// Returns the material that's in this part of the liquid, rounded down.
+fn Fraction.of_mass(self, mass: Picograms) -> Picograms {
+  claim result <= mass
+  claim result * @whole <= mass * @part < (result + 1) * @whole
+
+  mass * @part / @whole
+}
+
+pub type Ledger {
+  pub readonly in_tanks: List<Picograms>,
+  pub readonly on_racks: List<Picograms>,
+  pub readonly drained: Picograms = 0,
+  pub readonly dumped: Picograms = 0,
+  pub readonly at_start: Picograms,
+  pub readonly added: Picograms = 0,  // by renewals
+}
+  // No dissolved material appears or vanishes.
+  claim @at_start + @added == @in_tanks.sum() + @on_racks.sum() + @drained + @dumped
+
+// Opens an account in which the tanks hold these amounts, and every rack is clean.
+pub fn Ledger.new(in_tanks: [Picograms], rack_count: Size) -> Ledger {
+  claim result.in_tanks == in_tanks and result.on_racks.size == rack_count
+
+  Ledger { in_tanks, on_racks: List.filled(rack_count, 0), at_start: in_tanks.sum() }
+}
+
+// Mixes all of a rack's film into a tank.
+pub fn Ledger.immerse(edit self, rack: Size, tank: Size) {
+  claim @on_racks[rack] == 0 and @in_tanks[tank] == old @in_tanks[tank] + old @on_racks[rack]
+
+  @in_tanks[tank] += @on_racks[rack]
+  @on_racks[rack] = 0
+}
+
+// Moves a part of a tank's liquid onto a rack.
+pub fn Ledger.lift(edit self, rack: Size, tank: Size, film: Fraction) {
+  moved = film.of_mass(@in_tanks[tank])
+  @in_tanks[tank] -= moved
+  @on_racks[rack] += moved
+}
+
+// Moves a part of a tank's liquid to another tank, or down the drain if `to` is none.
+pub fn Ledger.overflow(edit self, from: Size, to: Size?, spilled: Fraction) {
+  moved = spilled.of_mass(@in_tanks[from])
+  @in_tanks[from] -= moved
+  if to is some(tank) { @in_tanks[tank] += moved } else { @drained += moved }
+}
+
+// Dumps a bath, and makes it up again with this much of the substance.
+pub fn Ledger.renew(edit self, tank: Size, fresh: Picograms) {
+  claim @in_tanks[tank] == fresh and @added == old @added + fresh
+
+  @dumped += @in_tanks[tank]
+  @added += fresh
+  @in_tanks[tank] = fresh
+}
