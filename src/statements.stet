@@ -1,0 +1,90 @@
+// Splits a plan's files into lines of words, and reads those words from left to right.
+import ./units { Quantity }
+
+pub data Source { name: Text, text: Text }
+
+// What's wrong with a plan, beginning with the file and line if it's in one place.
+pub data Problem { message: Text }
+
+pub type Statement { place: Text, words: List<Text>, next: Size = 0 }
+
+// Returns the lines that have any words. A # starts a comment.
+pub fn split(source: Source) -> List<Statement> {
+  var statements = List<Statement>()
+  for index, line in source.text.trim_prefix("\u{feff}").lines() {
+    words: List<Text> = line.cut('#').0.words().map(word => Text(word))
+    if words.size > 0 {
+      statements.push(Statement { place: "{source.name}:{index + 1}", words })
+    }
+  }
+
+  statements
+}
+
+pub fn Statement.problem(self, message: Str) -> Problem {
+  Problem { message: "{@place}: {message}" }
+}
+
+pub fn Statement.peek(self) -> Str? { try @words.get(@next) }
+
+pub fn Statement.words_left(self) -> Int { @words.size - @next }
+
+pub fn Statement.expected(self, what: Str) -> Problem {
+  found = @peek() else "the end of the line"
+  @problem("expected {what}, but found {found}")
+}
+
+// Takes the next word, whatever it is. `what` names it in the message if there's none.
+pub fn Statement.word(edit self, what: Str) -> Text {
+  word: Text = @peek() else fail @expected(what)
+  @next += 1
+  word
+}
+
+// Takes the next word only if it's this one.
+pub fn Statement.accept(edit self, keyword: Str) -> Bool {
+  if @peek() != keyword { return false }
+  @next += 1
+  true
+}
+
+pub fn Statement.keyword(edit self, keyword: Str) {
+  if not @accept(keyword) { fail @expected("`{keyword}`") }
+}
+
+// Takes a name, and returns its position among the names of its kind.
+pub fn Statement.known_name(edit self, kind: Str, names: Map<Text, Size>) -> Size {
+  name = @word("the name of a {kind}")
+  names.get(name) else fail @problem("there's no {kind} called {name}")
+}
+
+// Takes a number and its unit.
+pub fn Statement.measurement(edit self, quantity: Quantity) -> Int {
+  number = @word("a {quantity.name}")
+  value = @measured(quantity, number, @peek() else "")
+  @next += 1
+  value
+}
+
+// Takes the rest of the line, which is one or more numbers and then the unit of them all.
+pub fn Statement.measurements(edit self, quantity: Quantity) -> List<Int> {
+  if @words_left() <= 2 { return [@measurement(quantity)] }
+  last = @words.size - 1
+  values = @words[@next..last].map(number => @measured(quantity, number, @words[last]))
+  @next = @words.size
+  values
+}
+
+fn Statement.measured(self, quantity: Quantity, number: Str, symbol: Str) -> Int {
+  quantity.read(number, symbol) catch e { fail @problem(e.message) }
+}
+
+pub fn Statement.clock(edit self) -> Size {
+  seconds = units.read_clock(@peek() else "") else fail @expected("a time from 00:00 to 47:59")
+  @next += 1
+  seconds
+}
+
+pub fn Statement.end(self) {
+  if @peek() is not none { fail @expected("the end of the line") }
+}
