@@ -1,6 +1,6 @@
 // Follows overflow pipes. `pipes[tank]` is the tank that it overflows into, or none for the drain.
 
-pub type Route =
+type Route =
   | drains(List<Size>)  // the tanks that the water passes, from the first to the last
   | loops(List<Size>)   // the tanks that it would circle in
 
@@ -13,7 +13,7 @@ pub spec fn is_piped(pipes: [Size?], tanks: [Size], end: Size?) -> Bool {
 }
 
 // Returns where the water that leaves a tank goes.
-pub fn follow(pipes: [Size?], from: Size) -> Route {
+fn follow(pipes: [Size?], from: Size) -> Route {
   require from < pipes.size
   claim match result {
     :drains(tanks) => is_piped(pipes, tanks, none) and tanks[0] == from
@@ -32,6 +32,30 @@ pub fn follow(pipes: [Size?], from: Size) -> Route {
     passed.push(tank)
     tank = pipes[tank] else return :drains(passed)
   }
+}
+
+pub type Plumbing { pub readonly pipes: List<Size?>, pub readonly routes: List<List<Size>> }
+  // Every tank's overflow gets to the drain.
+  claim @routes.size == @pipes.size
+  claim every tank, route in @routes { is_piped(@pipes, route, none) and route[0] == tank }
+
+pub data Loop { tanks: List<Size> }
+
+pub fn Plumbing.new(pipes: [Size?]) -> Plumbing {
+  claim if succeeds { result.pipes == pipes }
+
+  // Pipes are only refused for a loop that's really there.
+  claim if fails Loop { tanks } { tanks.size > 0 and is_piped(pipes, tanks, tanks[0]) }
+
+  var routes = List<List<Size>>()
+  for tank in 0..pipes.size {
+    match follow(pipes, tank) {
+      :drains(route) => routes.push(route)
+      :loops(tanks) => fail Loop { tanks }
+    }
+  }
+
+  Plumbing { pipes, routes }
 }
 
 // The harm that the check is there to prevent: water that's said to drain never enters a loop.

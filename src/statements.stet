@@ -9,7 +9,7 @@ pub data Problem { message: Text }
 pub type Statement { place: Text, words: List<Text>, next: Size = 0 }
 
 // Returns the lines that have any words. A # starts a comment.
-pub fn split(source: Source) -> List<Statement> {
+fn split(source: Source) -> List<Statement> {
   var statements = List<Statement>()
   for index, line in source.text.trim_prefix("\u{feff}").lines() {
     words: List<Text> = line.cut('#').0.words().map(word => Text(word))
@@ -19,6 +19,45 @@ pub fn split(source: Source) -> List<Statement> {
   }
 
   statements
+}
+
+pub type Kind = bath | rinse | load | recipe | rack | limit | flows
+
+// A line that begins with a Kind, which has been taken from it, and the lines below that.
+pub data Section { kind: Kind, head: Statement, details: List<Statement> = [] }
+
+pub fn sections(sources: [Source]) -> List<Section> {
+  var found = List<Section>()
+  for source in sources {
+    first_of_file = found.size
+    for statement in split(source) {
+      if Kind.from_name(statement.words[0]) is some(kind) {
+        found.push(Section { kind, head: Statement { ..statement, next: 1 } })
+      } else if found.size > first_of_file {
+        found[found.size - 1].details.push(statement)
+      } else {
+        fail statement.expected("bath, rinse, load, recipe, rack, limit or flows")
+      }
+    }
+  }
+
+  found
+}
+
+// Numbers the sections by their names, which have to differ.
+pub fn names_of(named: [Section]) -> Map<Text, Size> {
+  var names = Map<Text, Size>()
+  for at, section in named {
+    var head = copy section.head
+    name = head.word("a name")
+    if names.get(name) is some(first) {
+      fail head.problem("the name {name} is already used at {named[first].head.place}")
+    }
+
+    names[name] = at
+  }
+
+  names
 }
 
 pub fn Statement.problem(self, message: Str) -> Problem {

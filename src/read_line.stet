@@ -1,0 +1,155 @@
+// Reads the bath and rinse sections of a plan.
+import ./line { Line, Side, Tank, Threshold, mass_in }
+import ./overflow { Plumbing }
+import ./statements { Problem, Section, Statement }
+import ./units { Concentration, Volume }
+
+type Names = Map<Text, Size>
+
+// A tank's section as it was written, with none for what it doesn't say.
+data Draft {
+  fresh: List<Concentration?>,
+  at_start: List<Concentration?>,
+  thresholds: List<(Threshold, Statement)> = [],
+  has_inlet: Bool = false,
+  overflow: Outlet? = none,
+}
+
+type Outlet = drain | into(Size)
+
+pub fn read_line(sections: [Section]) -> Line {
+  names = statements.names_of(sections)
+  substances = substances_in(sections)
+  if substances.is_empty() {
+    fail Problem { message: "no tank holds anything: add a line such as `holds nitric 200 g/L`" }
+  }
+
+  var tanks = List<Tank>(), pipes = List<Size?>()
+  for section in sections {
+    unsaid = List<Concentration?>.filled(substances.size, none)
+    var draft = Draft { fresh: unsaid, at_start: unsaid }
+    for detail in section.details {
+      if section.kind is :bath {
+        draft.add_to_bath(detail, substances)
+      } else {
+        draft.add_to_rinse(detail, substances, names, sections)
+      }
+    }
+
+    tanks.push(draft.finish(section.head, section.kind is :bath))
+    pipes.push(if draft.overflow is some(:into(tank)) { tank } else { none })
+  }
+
+  plumbing = Plumbing.new(pipes) catch circle {
+    first = circle.tanks[0]
+    path = (circle.tanks + [first]).map(tank => tanks[tank].name).join(" -> ")
+    fail sections[first].head.problem("the overflows run in a loop: {path}")
+  }
+
+  Line { substances: substances.keys(), tanks, plumbing }
+}
+
+// Numbers each substance that some tank holds or starts with, so that a misspelled one elsewhere is
+// caught.
+fn substances_in(sections: [Section]) -> Names {
+  var substances = Names()
+  for section in sections {
+    for detail in section.details {
+      var words = copy detail
+      if words.accept("holds") or (words.accept("starts") and words.accept("with")) {
+        name = words.word("the name of a substance")
+        if not substances.has(name) { substances[name] = substances.size }
+      }
+    }
+  }
+
+  substances
+}
+
+fn Draft.add_to_bath(edit self, take words: Statement, substances: Names) {
+  if words.accept("holds") {
+    read_concentration(edit @fresh, edit words, substances)
+  } else if words.accept("starts") {
+    words.keyword("with")
+    read_concentration(edit @at_start, edit words, substances)
+  } else if words.accept("renew") {
+    words.keyword("when")
+    substance = words.known_name("substance", substances)
+    side: Side = if words.accept("below") {
+      :below
+    } else if words.accept("above") {
+      :above
+    } else {
+      fail words.expected("`below` or `above`")
+    }
+
+    level = words.measurement(:concentration)
+    @thresholds.push((Threshold { substance, side, level }, words))
+  } else {
+    fail words.expected("`holds`, `starts with` or `renew when` under a bath")
+  }
+
+  words.end()
+}
+
+fn Draft.add_to_rinse(
+  edit self,
+  take words: Statement,
+  substances: Names,
+  names: Names,
+  sections: [Section],
+) {
+  if words.accept("fresh") {
+    words.keyword("water")
+    if @has_inlet { fail words.problem("this rinse already has fresh water") }
+    @has_inlet = true
+  } else if words.accept("starts") {
+    words.keyword("with")
+    read_concentration(edit @at_start, edit words, substances)
+  } else if words.accept("overflows") {
+    words.keyword("to")
+    if @overflow is not none { fail words.problem("a rinse can only overflow to one place") }
+    @overflow = read_outlet(edit words, names, sections)
+  } else {
+    fail words.expected("`fresh water`, `overflows to` or `starts with` under a rinse")
+  }
+
+  words.end()
+}
+
+fn read_outlet(edit words: Statement, names: Names, sections: [Section]) -> Outlet {
+  if words.accept("drain") { return :drain }
+  tank = words.known_name("tank", names)
+  if sections[tank].kind is :bath { fail words.problem("a rinse can't overflow into a bath") }
+  :into(tank)
+}
+
+fn read_concentration(edit all: List<Concentration?>, edit words: Statement, substances: Names) {
+  substance = words.known_name("substance", substances)
+  if all[substance] is not none { fail words.problem("this tank already has a line for that") }
+  all[substance] = words.measurement(:concentration)
+}
+
+fn Draft.finish(self, take head: Statement, is_bath: Bool) -> Tank {
+  name = head.word("a name")
+  if name == "drain" { fail head.problem("a tank can't be called drain") }
+  volume: Volume = head.measurement(:volume)
+  head.end()
+
+  fresh: List<Concentration> = @fresh.map(given => given else 0)
+  for (threshold, words) in @thresholds {
+    if threshold.is_crossed(mass_in(volume, fresh[threshold.substance]), volume) {
+      fail words.problem("a fresh bath would already need renewing")
+    }
+  }
+
+  Tank {
+    name,
+    volume,
+    is_bath,
+    fresh,
+    at_start: List.filled_by(fresh.size, substance => @at_start[substance] else fresh[substance]),
+    thresholds: @thresholds.map(((threshold, _)) => threshold),
+    has_inlet: @has_inlet,
+  }
+}

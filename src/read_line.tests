@@ -1,0 +1,70 @@
+import ./statements { Source }
+
+// A semicolon stands for a line break.
+fn line_of(text: Str) -> Line {
+  read_line(statements.sections([Source { name: "plan", text: text.replace(";", "\n") }]))
+}
+
+fn complaint(text: Str) -> Text {
+  _ = line_of(text) catch e { return e.message }
+  "accepted"
+}
+
+const acid = "bath acid 100 L; holds nitric 200 g/L;"
+
+test "baths and a cascade of rinses" {
+  line = line_of(
+    "{acid} starts with iron 5 mg/L; renew when iron above 1 g/L;"
+      + "rinse last 50 L; fresh water; overflows to first; rinse first 50 L; overflows to drain"
+  )
+
+  expect line.substances == ["nitric", "iron"]
+  expect line.tanks[0] == Tank {
+    name: "acid",
+    volume: 100_000_000,
+    is_bath: true,
+    fresh: [200_000_000, 0],
+    at_start: [200_000_000, 5000],
+    thresholds: [Threshold { substance: 1, side: :above, level: 1_000_000 }],
+  }
+
+  expect line.tanks.map(tank => tank.has_inlet) == [false, true, false]
+  expect line.plumbing.routes == [[0], [1, 2], [2]]
+}
+
+test "an overflow loop is refused, even with no water running into it" {
+  expect complaint("{acid} rinse a 1 L; overflows to a")
+    == "plan:3: the overflows run in a loop: a -> a"
+  expect complaint(
+    "{acid} rinse a 1 L; overflows to b; rinse b 1 L; overflows to c; rinse c 1 L; overflows to b"
+  ) == "plan:5: the overflows run in a loop: b -> c -> b"
+}
+
+test "mistakes in a tank" {
+  for (text, message) in [
+    ("bath acid 1 L", "3: the name acid is already used at plan:1"),
+    ("bath drain 1 L", "3: a tank can't be called drain"),
+    ("bath soap 1 L deep", "3: expected the end of the line, but found deep"),
+    ("holds nitric 1 g/L", "3: this tank already has a line for that"),
+    ("renew when nitrc above 1 g/L", "3: there's no substance called nitrc"),
+    ("renew when nitric under 1 g/L", "3: expected `below` or `above`, but found under"),
+    ("renew when nitric below 201 g/L", "3: a fresh bath would already need renewing"),
+    (
+      "fresh water",
+      "3: expected `holds`, `starts with` or `renew when` under a bath, but found fresh",
+    ),
+    ("rinse a 1 L; overflows to acid", "4: a rinse can't overflow into a bath"),
+    ("rinse a 1 L; overflows to b", "4: there's no tank called b"),
+    ("rinse a 1 L; fresh water; fresh water", "5: this rinse already has fresh water"),
+    (
+      "rinse a 1 L; overflows to drain; overflows to a",
+      "5: a rinse can only overflow to one place",
+    ),
+  ] {
+    expect complaint(acid + text) == "plan:{message}"
+  }
+
+  expect complaint("holds nitric 1 g/L")
+    == "plan:1: expected bath, rinse, load, recipe, rack, limit or flows, but found holds"
+  expect complaint("rinse a 1 L").starts_with("no tank holds anything")
+}
