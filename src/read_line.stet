@@ -1,10 +1,8 @@
 // Reads the bath and rinse sections of a plan.
 import ./line { Line, Side, Tank, Threshold, mass_in }
 import ./overflow { Plumbing }
-import ./statements { Problem, Section, Statement }
+import ./statements { Names, Problem, Section, Statement }
 import ./units { Concentration, Volume }
-
-type Names = Map<Text, Size>
 
 // A tank's section as it was written, with none for what it doesn't say.
 data Draft {

@@ -6,6 +6,9 @@ pub data Source { name: Text, text: Text }
 // What's wrong with a plan, beginning with the file and line if it's in one place.
 pub data Problem { message: Text }
 
+// Each name's position among the things of its kind.
+pub type Names = Map<Text, Size>
+
 pub type Statement { place: Text, words: List<Text>, next: Size = 0 }
 
 // Returns the lines that have any words. A # starts a comment.
@@ -22,6 +25,7 @@ fn split(source: Source) -> List<Statement> {
 }
 
 pub type Kind = bath | rinse | load | recipe | rack | limit | flows
+pub const any_kind = "bath, rinse, load, recipe, rack, limit or flows"
 
 // A line that begins with a Kind, which has been taken from it, and the lines below that.
 pub data Section { kind: Kind, head: Statement, details: List<Statement> = [] }
@@ -36,7 +40,7 @@ pub fn sections(sources: [Source]) -> List<Section> {
       } else if found.size > first_of_file {
         found[found.size - 1].details.push(statement)
       } else {
-        fail statement.expected("bath, rinse, load, recipe, rack, limit or flows")
+        fail statement.expected(any_kind)
       }
     }
   }
@@ -45,8 +49,8 @@ pub fn sections(sources: [Source]) -> List<Section> {
 }
 
 // Numbers the sections by their names, which have to differ.
-pub fn names_of(named: [Section]) -> Map<Text, Size> {
-  var names = Map<Text, Size>()
+pub fn names_of(named: [Section]) -> Names {
+  var names = Names()
   for at, section in named {
     var head = copy section.head
     name = head.word("a name")
@@ -92,7 +96,7 @@ pub fn Statement.keyword(edit self, keyword: Str) {
 }
 
 // Takes a name, and returns its position among the names of its kind.
-pub fn Statement.known_name(edit self, kind: Str, names: Map<Text, Size>) -> Size {
+pub fn Statement.known_name(edit self, kind: Str, names: Names) -> Size {
   name = @word("the name of a {kind}")
   names.get(name) else fail @problem("there's no {kind} called {name}")
 }

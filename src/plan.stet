@@ -1,0 +1,139 @@
+// All that the supervisor enters, and how it's read from their files.
+import ./ledger { Picograms }
+import ./line { Line }
+import ./load { Load }
+import ./read_line { read_line }
+import ./recipe { Recipe, Seconds }
+import ./statements { Kind, Names, Problem, Section, Source, Statement }
+import ./units { Flow }
+
+pub data Rack { name: Text, load: Size, recipe: Size, ready: Seconds }
+
+pub data Plan {
+  line: Line,
+  loads: List<Load>,
+  recipes: List<Recipe>,
+  racks: List<Rack>,  // by when they're ready, and then as listed
+  limit: Picograms,
+  flows: List<Flow>,
+}
+
+pub fn read(sources: [Source]) -> Plan {
+  all = statements.sections(sources)
+  tank_sections = all.filter(section => section.kind is :bath | :rinse)
+  line = read_line(tank_sections)
+  tank_names = statements.names_of(tank_sections)
+
+  load_names = statements.names_of(of_kind(all, :load))
+  loads = of_kind(all, :load).map(section => read_load(section))
+  recipe_names = statements.names_of(of_kind(all, :recipe))
+  recipes = of_kind(all, :recipe).map(section => read_recipe(section, tank_names))
+
+  _ = statements.names_of(of_kind(all, :rack))  // This refuses two racks with one name.
+  var racks = List<Rack>()
+  for section in of_kind(all, :rack) {
+    rack = read_rack(only_line(section), load_names, recipe_names)
+    check_films(section.head, loads[rack.load], recipes[rack.recipe], line)
+    racks.push(rack)
+  }
+
+  if racks.is_empty() {
+    fail missing("racks", "rack F1 load forceps recipe passivate ready 08:00")
+  }
+
+  racks.sort_by(rack => rack.ready)
+  Plan { line, loads, recipes, racks, limit: read_limit(all), flows: read_flows(all) }
+}
+
+fn of_kind(all: [Section], kind: Kind) -> List<Section> { all.filter(each => each.kind == kind) }
+
+fn missing(what: Str, example: Str) -> Problem {
+  Problem { message: "the plan has no {what}: add a line such as `{example}`" }
+}
+
+// Returns the line of a section that can't have others below it.
+fn only_line(section: Section) -> Statement {
+  if section.details.first() is some(stray) { fail stray.expected(statements.any_kind) }
+  section.head
+}
+
+fn read_load(take section: Section) -> Load {
+  name = section.head.word("a name")
+  section.head.keyword("film")
+  var load = Load.new(name, section.head.measurement(:volume))
+  section.head.end()
+
+  for edit words in section.details {
+    words.keyword("film")
+    film = words.measurement(:volume)
+    words.keyword("after")
+    after = words.measurement(:time)
+    words.end()
+    load.add_film(after, film) catch e { fail words.problem(e.message) }
+  }
+
+  load
+}
+
+fn read_recipe(take section: Section, tank_names: Names) -> Recipe {
+  var recipe = Recipe.new(section.head.word("a name"))
+  section.head.end()
+  if section.details.is_empty() { fail section.head.problem("this recipe has no dips") }
+
+  for edit words in section.details {
+    words.keyword("dip")
+    tank = words.known_name("tank", tank_names)
+    soak = words.measurement(:time)
+    if soak == 0 { fail words.problem("a dip has to last at least 1 s") }
+    words.keyword("drain")
+    drain = words.measurement(:time)
+    words.end()
+    recipe.add_dip(tank, soak, drain)
+  }
+
+  recipe
+}
+
+fn read_rack(take words: Statement, load_names: Names, recipe_names: Names) -> Rack {
+  name = words.word("a name")
+  words.keyword("load")
+  load = words.known_name("load", load_names)
+  words.keyword("recipe")
+  recipe = words.known_name("recipe", recipe_names)
+  words.keyword("ready")
+  ready = words.clock()
+  words.end()
+  Rack { name, load, recipe, ready }
+}
+
+// A rack can't carry off more than a tank holds. That's most likely L typed for mL.
+fn check_films(words: Statement, load: Load, recipe: Recipe, line: Line) {
+  for dip in recipe.dips {
+    tank = line.tanks[dip.tank]
+    if load.film_after(dip.drain_time()) > tank.volume {
+      fail words.problem("the film on {load.name} is more than all of {tank.name}")
+    }
+  }
+}
+
+fn read_limit(all: [Section]) -> Picograms {
+  given = of_kind(all, :limit)
+  if given.get(1) is some(second) { fail second.head.problem("the plan already has a limit") }
+  var words = only_line(given.first() else fail missing("residue limit", "limit 2 mg"))
+  micrograms = words.measurement(:mass)
+  words.end()
+  i128(micrograms) * 1_000_000
+}
+
+fn read_flows(all: [Section]) -> List<Flow> {
+  var flows = List<Flow>()
+  for section in of_kind(all, :flows) {
+    var words = only_line(section)
+    for flow in words.measurements(:flow) { flows.push(flow) }
+  }
+
+  if flows.is_empty() { fail missing("flows to test", "flows 1 2 4 8 L/min") }
+  flows.sort()
+  flows.dedup()
+  flows
+}

@@ -1,0 +1,66 @@
+import ./helpers { plan_of }
+
+const start = "bath acid 10 L; holds nitric 1 g/L; load trays film 90 mL; recipe etch;"
+  + "dip acid 1 min drain 5 s;"
+
+const rack = "rack A load trays recipe etch ready 09:00;"
+const tests = "limit 2 mg; flows 1 L/min;"
+
+fn complaint(text: Str) -> Text {
+  _ = plan_of(text) catch e { return e.message }
+  "accepted"
+}
+
+test "racks are put in the order that they're ready, and flows from the lowest" {
+  plan = plan_of(
+    "{start}{rack} rack C load trays recipe etch ready 08:00;"
+      + "rack B load trays recipe etch ready 09:00; limit 2 mg; flows 4 0 L/min; flows 4 1 L/min"
+  )
+
+  expect plan.racks.map(each => "{each.name} {each.ready}") == ["C 28800", "A 32400", "B 32400"]
+  expect plan.flows == [0, 1_000_000, 4_000_000] and plan.limit == 2_000_000_000
+  expect plan.recipes[0].dips == [recipe.Dip { tank: 0, enter: 0, lift: 60, clear: 65 }]
+}
+
+test "a plan can be spread over files in any order, but a section can't" {
+  [line, today, stray] = [start, rack + tests, "dip acid 1 s drain 0 s"].map(text => {
+    Source { name: "file", text: text.replace(";", "\n") }
+  }) else panic("there are three")
+
+  expect read([today, line]).racks.size == 1
+  expect read([today, line, stray]) fails Problem {
+    message: "file:1: expected bath, rinse, load, recipe, rack, limit or flows, but found dip",
+  }
+}
+
+test "mistakes in a plan" {
+  for (text, message) in [
+    ("dip soap 1 s drain 0 s", "6: there's no tank called soap"),
+    ("dip acid 0 s drain 0 s", "6: a dip has to last at least 1 s"),
+    ("dip acid 1 s", "6: expected `drain`, but found the end of the line"),
+    ("recipe empty", "6: this recipe has no dips"),
+    ("recipe etch", "6: the name etch is already used at plan:4"),
+    ("load a film 5 mL; film 6 mL after 1 s", "7: a film can't grow as it drains"),
+    ("rack B load tray recipe etch ready 08:00", "6: there's no load called tray"),
+    ("rack B load trays recipe wash ready 08:00", "6: there's no recipe called wash"),
+    (
+      "rack B load trays recipe etch ready 8",
+      "6: expected a time from 00:00 to 47:59, but found 8",
+    ),
+    ("rack A load trays recipe etch ready 08:00", "7: the name A is already used at plan:6"),
+    ("limit 1 mg", "8: the plan already has a limit"),
+    ("flows 2 L/min; rakc B", "7: expected {statements.any_kind}, but found rakc"),
+    (
+      "load wet film 90 L; rack B load wet recipe etch ready 08:00",
+      "7: the film on wet is more than all of acid",
+    ),
+  ] {
+    expect complaint("{start}{text};{rack}{tests}") == "plan:{message}"
+  }
+}
+
+test "a plan needs racks, a limit and flows" {
+  expect complaint(start + tests).starts_with("the plan has no racks")
+  expect complaint("{start}{rack} flows 1 L/min").starts_with("the plan has no residue limit")
+  expect complaint("{start}{rack} limit 2 mg").starts_with("the plan has no flows to test")
+}
