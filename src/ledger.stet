@@ -17,13 +17,14 @@ fn Fraction.of_mass(self, mass: Picograms) -> Picograms {
 pub type Ledger {
   pub readonly in_tanks: List<Picograms>,
   pub readonly on_racks: List<Picograms>,
+  pub readonly unloaded: Picograms = 0,  // left the line on finished racks
   pub readonly drained: Picograms = 0,
   pub readonly dumped: Picograms = 0,
   pub readonly at_start: Picograms,
   pub readonly added: Picograms = 0,  // by renewals
 }
   // No dissolved material appears or vanishes.
-  claim @at_start + @added == @in_tanks.sum() + @on_racks.sum() + @drained + @dumped
+  claim @at_start + @added == @in_tanks.sum() + @on_racks.sum() + @unloaded + @drained + @dumped
 
 // Opens an account in which the tanks hold these amounts, and every rack is clean.
 pub fn Ledger.new(in_tanks: [Picograms], rack_count: Size) -> Ledger {
@@ -45,6 +46,15 @@ pub fn Ledger.lift(edit self, rack: Size, tank: Size, film: Fraction) {
   moved = film.of_mass(@in_tanks[tank])
   @in_tanks[tank] -= moved
   @on_racks[rack] += moved
+}
+
+// Takes a finished rack off the line, and returns its residue.
+pub fn Ledger.unload(edit self, rack: Size) -> Picograms {
+  claim result == old @on_racks[rack] and @unloaded == old @unloaded + result
+
+  residue = replace(edit @on_racks[rack], 0)
+  @unloaded += residue
+  residue
 }
 
 // Moves a part of a tank's liquid to another tank, or down the drain if `to` is none.

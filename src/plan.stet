@@ -3,7 +3,8 @@ import ./ledger { Picograms }
 import ./line { Line }
 import ./load { Load }
 import ./read_line { read_line }
-import ./recipe { Recipe, Seconds }
+import ./recipe { Dip, Recipe, Seconds }
+import ./schedule { Booking, Job, Move }
 import ./statements { Kind, Names, Problem, Section, Source, Statement }
 import ./units { Flow }
 
@@ -17,6 +18,13 @@ pub data Plan {
   limit: Picograms,
   flows: List<Flow>,
 }
+
+// Returns a booking for each rack. They're the same at every flow.
+pub fn Plan.book(self) -> List<Booking> {
+  schedule.book(@recipes, @racks.map(rack => Job { recipe: rack.recipe, ready: rack.ready }))
+}
+
+pub fn Plan.dip(self, move: Move) -> Dip { @recipes[@racks[move.rack].recipe].dips[move.step] }
 
 pub fn read(sources: [Source]) -> Plan {
   all = statements.sections(sources)

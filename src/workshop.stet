@@ -1,0 +1,108 @@
+// Steps the tanks through a day, a second at a time. Every tank is well mixed, and is brought back
+// to its volume whenever a rack leaves it: any excess overflows, and clean water makes up a lack.
+import ./ledger { Fraction, Ledger, Picograms }
+import ./line { Line, mass_in }
+import ./plan { Plan }
+import ./schedule { Move }
+import ./units { Flow }
+
+// `film` is the microlitres that the rack brought in with it.
+data Occupant { rack: Size, film: Int }
+
+// `film` is the microlitres that the rack was last lifted with.
+data Progress { dips_done: Size = 0, film: Int = 0 }
+
+pub type Workshop {
+  pub readonly ledgers: List<Ledger>,  // one for each substance
+  occupants: List<Occupant?>,
+  racks: List<Progress>,
+}
+
+pub data Day {
+  residues: List<List<Picograms>>,  // by rack, and then by substance
+}
+
+pub fn Workshop.new(plan: Plan) -> Workshop {
+  ledgers = List.filled_by(plan.line.substances.size, substance => {
+    masses = plan.line.tanks.map(tank => mass_in(tank.volume, tank.at_start[substance]))
+    Ledger.new(masses, plan.racks.size)
+  })
+
+  Workshop { ledgers, occupants: List.filled(plan.line.tanks.size, none), racks: [] }
+}
+
+// Fresh water runs from the first move until the last. The tanks are left as the day leaves them.
+pub fn Workshop.run_day(edit self, plan: Plan, moves: [Move], flow: Flow) -> Day {
+  claim result.residues.size == plan.racks.size
+
+  @racks = List.filled(plan.racks.size, Progress {})
+  var now = moves[0].time
+  for move in moves {
+    @run_water(plan.line, flow, move.time - now)
+    now = move.time
+    match move.action {
+      :immerse => @immerse(plan, move)
+      :lift => @lift(plan, move)
+    }
+  }
+
+  var residues = List<List<Picograms>>()
+  for rack in 0..plan.racks.size { residues.push(@unload(plan, rack)) }
+  Day { residues }
+}
+
+fn Workshop.run_water(edit self, line: Line, flow: Flow, seconds: Int) {
+  for _ in 0..seconds {
+    for at, tank in line.tanks {
+      if tank.has_inlet { @spill(line, at, flow / 60) }
+    }
+  }
+}
+
+// Mixes this many microlitres too many into a tank, and lets them overflow. They're mixed into each
+// tank on the way to the drain in the same way.
+fn Workshop.spill(edit self, line: Line, from: Size, excess: Int) {
+  for tank in line.plumbing.routes[from] {
+    spilled = Fraction { part: excess, whole: @liquid_in(line, tank) + excess }
+    for edit ledger in @ledgers { ledger.overflow(tank, line.plumbing.pipes[tank], spilled) }
+  }
+}
+
+fn Workshop.liquid_in(self, line: Line, tank: Size) -> Int {
+  line.tanks[tank].volume + (@occupants[tank]?.film else 0)
+}
+
+fn Workshop.immerse(edit self, plan: Plan, move: Move) {
+  tank = plan.dip(move).tank
+  if @occupants[tank] is not none { panic("a tank holds one rack at a time") }
+  if @racks[move.rack].dips_done != move.step { panic("a rack follows its recipe") }
+
+  @occupants[tank] = Occupant { rack: move.rack, film: @racks[move.rack].film }
+  for edit ledger in @ledgers { ledger.immerse(move.rack, tank) }
+}
+
+// What drips off while the rack drains falls back in, so only the drained film is taken.
+fn Workshop.lift(edit self, plan: Plan, move: Move) {
+  dip = plan.dip(move)
+  if @occupants[dip.tank]?.rack != move.rack { panic("a rack is lifted from the tank it's in") }
+
+  film = plan.loads[plan.racks[move.rack].load].film_after(dip.drain_time())
+  liquid = @liquid_in(plan.line, dip.tank)
+  taken = Fraction { part: film, whole: liquid }
+  for edit ledger in @ledgers { ledger.lift(move.rack, dip.tank, taken) }
+  @occupants[dip.tank] = none
+  @racks[move.rack] = Progress { dips_done: move.step + 1, film }
+
+  excess = liquid - film - plan.line.tanks[dip.tank].volume
+  if excess > 0 { @spill(plan.line, dip.tank, excess) }
+}
+
+fn Workshop.unload(edit self, plan: Plan, rack: Size) -> List<Picograms> {
+  if @racks[rack].dips_done != plan.recipes[plan.racks[rack].recipe].dips.size {
+    panic("every rack finishes its recipe")
+  }
+
+  var residue = List<Picograms>()
+  for edit ledger in @ledgers { residue.push(ledger.unload(rack)) }
+  residue
+}

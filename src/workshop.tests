@@ -1,0 +1,65 @@
+import ./helpers { plan_of }
+
+// Runs a day at one flow, in L/min.
+fn run(text: Str, flow: Str) -> (Workshop, Day) {
+  plan = plan_of("{text}; limit 1 mg; flows {flow} L/min")
+  var workshop = Workshop.new(plan)
+  day = workshop.run_day(plan, schedule.moves(plan.recipes, plan.book()), plan.flows[0])
+  (workshop, day)
+}
+
+fn racks(count: Int) -> Text {
+  List.filled_by(count, at => "rack R{at} load l recipe r ready 08:00").join(";")
+}
+
+fn milligrams(mass: Picograms) -> F64 { F64(Int(mass)) / 1e9 }
+
+const mg: Picograms = 1_000_000_000
+const acid = "bath acid 10 L; holds nitric 100 g/L;"
+
+test "a film is mixed into a still rinse, and the next rack finds it there" {
+  (_, day) = run(
+    "{acid} rinse still 9.9 L; load l film 100 mL;"
+      + "recipe r; dip acid 1 min drain 0 s; dip still 1 min drain 0 s; {racks(2)}",
+    "5",
+  )
+
+  // The first brings 10 g, and keeps a hundredth. The second adds 9.9 g to the 9.9 g that's left.
+  expect day.residues == [[100 * mg], [198 * mg]]
+}
+
+test "a rack that drains for longer carries less, and the rinse overflows by the difference" {
+  (workshop, day) = run(
+    "{acid} rinse still 9.9 L; load l film 100 mL; film 50 mL after 10 s;"
+      + "recipe r; dip acid 1 min drain 0 s; dip still 1 min drain 10 s; {racks(1)}",
+    "0",
+  )
+
+  expect day.residues == [[50 * mg]] and workshop.ledgers[0].drained == 50 * mg
+}
+
+test "running water flushes a rinse exponentially" {
+  (_, day) = run(
+    "rinse tank 100 L; starts with salt 10 g/L; fresh water; load l film 100 mL;"
+      + "recipe r; dip tank 20 min drain 0 s; {racks(1)}",
+    "5",
+  )
+
+  exact = 1000.0 * F64(-1).exp()
+  expect exact < milligrams(day.residues[0][0]) < exact * 1.001
+}
+
+// With r times as much fresh water as film, the platers' rule for n rinses in a cascade is that the
+// last settles at 1 / (1 + r + … + r^n) of the bath.
+test "a long run settles where the textbook says that a counterflow cascade does" {
+  (_, day) = run(
+    "bath acid 1000000 L; holds nitric 100 g/L; rinse first 200 L;"
+      + "rinse second 200 L; overflows to first; fresh water; load l film 100 mL; recipe r;"
+      + "dip acid 1 min drain 0 s; dip first 1 min drain 0 s; dip second 1 min drain 0 s;"
+      + racks(3000),
+    "1",
+  )
+
+  textbook = 10_000.0 / (1.0 + 10.0 + 100.0)
+  expect (milligrams(day.residues[2999][0]) / textbook - 1.0).abs() < 0.005
+}
