@@ -1,8 +1,9 @@
 // Steps the tanks through a day, a second at a time. Every tank is well mixed, and is brought back
 // to its volume whenever a rack leaves it: any excess overflows, and clean water makes up a lack.
 import ./ledger { Fraction, Ledger, Picograms }
-import ./line { Line, mass_in }
+import ./line { Line, Threshold, mass_in }
 import ./plan { Plan }
+import ./recipe { Seconds }
 import ./schedule { Move }
 import ./units { Flow }
 
@@ -18,8 +19,12 @@ pub type Workshop {
   racks: List<Progress>,
 }
 
+// `rack` is the one that spent the bath, or none if it was spent before the day began.
+pub data Renewal { time: Seconds, tank: Size, rack: Size?, crossed: Threshold }
+
 pub data Day {
   residues: List<List<Picograms>>,  // by rack, and then by substance
+  renewals: List<Renewal>,
 }
 
 pub fn Workshop.new(plan: Plan) -> Workshop {
@@ -36,19 +41,31 @@ pub fn Workshop.run_day(edit self, plan: Plan, moves: [Move], flow: Flow) -> Day
   claim result.residues.size == plan.racks.size
 
   @racks = List.filled(plan.racks.size, Progress {})
-  var now = moves[0].time
+  var now = moves[0].time, renewals = List<Renewal>()
+  for tank in 0..plan.line.tanks.size {
+    if @renew_if_spent(plan.line, tank) is some(crossed) {
+      renewals.push(Renewal { time: now, tank, rack: none, crossed })
+    }
+  }
+
   for move in moves {
     @run_water(plan.line, flow, move.time - now)
     now = move.time
     match move.action {
       :immerse => @immerse(plan, move)
-      :lift => @lift(plan, move)
+      :lift => {
+        @lift(plan, move)
+        tank = plan.dip(move).tank
+        if @renew_if_spent(plan.line, tank) is some(crossed) {
+          renewals.push(Renewal { time: now, tank, rack: move.rack, crossed })
+        }
+      }
     }
   }
 
   var residues = List<List<Picograms>>()
   for rack in 0..plan.racks.size { residues.push(@unload(plan, rack)) }
-  Day { residues }
+  Day { residues, renewals }
 }
 
 fn Workshop.run_water(edit self, line: Line, flow: Flow, seconds: Int) {
@@ -76,6 +93,7 @@ fn Workshop.immerse(edit self, plan: Plan, move: Move) {
   tank = plan.dip(move).tank
   if @occupants[tank] is not none { panic("a tank holds one rack at a time") }
   if @racks[move.rack].dips_done != move.step { panic("a rack follows its recipe") }
+  if @crossed(plan.line, tank) is not none { panic("no rack goes into a spent bath") }
 
   @occupants[tank] = Occupant { rack: move.rack, film: @racks[move.rack].film }
   for edit ledger in @ledgers { ledger.immerse(move.rack, tank) }
@@ -95,6 +113,23 @@ fn Workshop.lift(edit self, plan: Plan, move: Move) {
 
   excess = liquid - film - plan.line.tanks[dip.tank].volume
   if excess > 0 { @spill(plan.line, dip.tank, excess) }
+}
+
+// Returns the first of an empty tank's thresholds that it's past.
+fn Workshop.crossed(self, line: Line, tank: Size) -> Threshold? {
+  try line.tanks[tank].thresholds.first_where(threshold => {
+    threshold.is_crossed(@ledgers[threshold.substance].in_tanks[tank], line.tanks[tank].volume)
+  })
+}
+
+fn Workshop.renew_if_spent(edit self, line: Line, tank: Size) -> Threshold? {
+  crossed = try @crossed(line, tank)
+  bath = line.tanks[tank]
+  for substance, fresh in bath.fresh {
+    @ledgers[substance].renew(tank, mass_in(bath.volume, fresh))
+  }
+
+  crossed
 }
 
 fn Workshop.unload(edit self, plan: Plan, rack: Size) -> List<Picograms> {

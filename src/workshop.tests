@@ -63,3 +63,39 @@ test "a long run settles where the textbook says that a counterflow cascade does
   textbook = 10_000.0 / (1.0 + 10.0 + 100.0)
   expect (milligrams(day.residues[2999][0]) / textbook - 1.0).abs() < 0.005
 }
+
+const one_dip = "load l film 1 L; recipe r; dip acid 1 min drain 0 s;"
+
+fn renewals(day: Day) -> List<Text> {
+  day.renewals.map(each => "{units.clock_text(each.time)} {each.rack else -1} {each.crossed.side}")
+}
+
+test "a bath is renewed once it's below its level, and not when it's exactly there" {
+  (workshop, day) = run("{acid} renew when nitric below 81 g/L; {one_dip} {racks(7)}", "0")
+
+  // Each rack takes a tenth, which leaves 90, 81 and then 72.9 g/L.
+  expect renewals(day) == ["08:03:00 2 below", "08:06:00 5 below"]
+  expect day.residues[3] == day.residues[0]
+  expect workshop.ledgers[0].dumped == 2 * 729_000 * mg
+  expect workshop.ledgers[0].added == 2 * 1_000_000 * mg
+}
+
+test "a bath is renewed once too much has been carried into it" {
+  (workshop, day) = run(
+    "{acid} bath soap 9 L; holds soda 1 g/L; renew when nitric above 10 g/L;"
+      + "{one_dip} dip soap 1 min drain 0 s; {racks(2)}",
+    "0",
+  )
+
+  expect renewals(day) == ["08:03:00 1 above"]
+  expect workshop.ledgers.map(ledger => ledger.in_tanks[1]) == [0, 9000 * mg]
+}
+
+test "a bath that starts the day spent is renewed before the first rack" {
+  (_, day) = run(
+    "{acid} starts with nitric 50 g/L; renew when nitric below 60 g/L; {one_dip} {racks(1)}",
+    "0",
+  )
+
+  expect renewals(day) == ["08:00:00 -1 below"] and day.residues == [[100_000 * mg]]
+}
