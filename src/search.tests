@@ -1,0 +1,42 @@
+import ./helpers { plan_of }
+
+fn lowest(plan: Plan) -> Flow? {
+  search = find_flow(plan, schedule.moves(plan.recipes, plan.book()))
+  search.trials[try search.lowest_passing].flow
+}
+
+const two_racks = "bath acid 10 L; holds nitric 100 g/L; rinse water 9.9 L; fresh water;"
+  + "load l film 100 mL; recipe r; dip acid 1 min drain 0 s; dip water 1 min drain 0 s;"
+  + "rack A load l recipe r ready 08:00; rack B load l recipe r ready 08:00;"
+
+test "a rack exactly at the limit passes, and one rack over it fails the flow" {
+  // With no flow, A leaves with 100 mg and B with 198 mg.
+  expect lowest(plan_of("{two_racks} limit 198 mg; flows 0 5 L/min")) == 0
+  expect lowest(plan_of("{two_racks} limit 197.999 mg; flows 0 5 L/min")) == 5_000_000
+  expect lowest(plan_of("{two_racks} limit 197.999 mg; flows 0 L/min")) is none
+}
+
+test "the lowest flow is found in any order" {
+  plan = plan_of("{two_racks} limit 150 mg; flows 1 L/min")
+  expect lowest(Plan { ..plan, flows: [9_000_000, 0, 5_000_000, 7_000_000] }) == 5_000_000
+}
+
+test "the limit is on all substances together" {
+  text = "bath mix 1 L; holds a 6 mg/L; holds b 5 mg/L; load l film 1 L; flows 0 L/min;"
+    + "recipe r; dip mix 1 s drain 0 s; rack A load l recipe r ready 08:00;"
+
+  expect lowest(plan_of("{text} limit 10 mg")) is none
+  expect lowest(plan_of("{text} limit 11 mg")) == 0
+}
+
+test "a low flow can pass where a higher one fails" {
+  plan = plan_of(
+    "rinse dirty 10 L; starts with salt 1 g/L; fresh water; overflows to clean; rinse clean 10 L;"
+      + "load l film 100 mL; recipe r; dip clean 1 min drain 0 s;"
+      + "rack A load l recipe r ready 08:00; limit 5 mg; flows 0.1 10 500 L/min"
+  )
+
+  search = find_flow(plan, schedule.moves(plan.recipes, plan.book()))
+  expect search.trials.map(trial => passes(plan.limit, trial.day)) == [true, false, true]
+  expect search.lowest_passing == 0
+}
