@@ -32,3 +32,5 @@ pub data Tank {
 }
 
 pub data Line { substances: List<Text>, tanks: List<Tank>, plumbing: Plumbing }
+
+pub fn Line.inlet_count(self) -> Int { @tanks.count(tank => tank.has_inlet) }

@@ -72,3 +72,16 @@ pub fn read_clock(text: Str) -> Size? {
 pub fn clock_text(seconds: Int) -> Text {
   "{(seconds / 3600).zero_pad(2)}:{(seconds / 60 % 60).zero_pad(2)}:{(seconds % 60).zero_pad(2)}"
 }
+
+// Writes a count of thousandths with three decimals.
+fn thousandths_text(count: i128) -> Text { "{count / 1000}.{Int(count % 1000).zero_pad(3)}" }
+
+// Rounds up, so that a rack that's over the limit never looks as if it met it.
+pub fn milligrams_text(picograms: i128) -> Text {
+  thousandths_text((picograms + 999_999) / 1_000_000)
+}
+
+// Writes a flow in L/min, or a concentration in g/L, exactly.
+pub fn millionths_text(count: Int) -> Text {
+  Millionths.units(count).text().without_trailing_zeros()
+}

@@ -29,3 +29,9 @@ test "times of day" {
   expect read_clock(each("8", "8:5", "08:60", "48:00", "-1:00", ":00", "08:00:00")) is none
   expect clock_text(29_107) == "08:05:07" and clock_text(90_000) == "25:00:00"
 }
+
+test "a residue is rounded up, and a flow is shown as it was given" {
+  expect milligrams_text(0) == "0.000" and milligrams_text(2_000_000_000) == "2.000"
+  expect milligrams_text(2_000_000_001) == "2.001"
+  expect [0, 500_000, 10_000_000].map(flow => millionths_text(flow)) == ["0", "0.5", "10"]
+}

@@ -1,0 +1,73 @@
+// Lays out the results as text.
+import unicode { Align }
+import ./plan { Plan }
+import ./schedule { Booking, Move }
+import ./search { Search, Trial, is_over, passes }
+import ./units { Flow, clock_text, milligrams_text, millionths_text }
+
+// Lines up rows in columns. Those from `first_number` up to `end_of_numbers` hold numbers.
+fn columns(rows: [List<Text>], first_number: Int, end_of_numbers: Int) -> Text {
+  alignments = List<Align>.filled_by(rows[0].size, column => {
+    if first_number <= column < end_of_numbers { :right } else { :left }
+  })
+
+  unicode.format_table(rows, alignments)
+}
+
+fn flow_text(flow: Flow) -> Text { "{millionths_text(flow)} L/min" }
+
+pub fn verdict(plan: Plan, found: Search) -> Text {
+  limit = "{milligrams_text(plan.limit).without_trailing_zeros()} mg"
+  some(at) = found.lowest_passing else return "No tested flow keeps every rack within {limit}.\n"
+
+  flow = flow_text(found.trials[at].flow)
+  inlets = plan.line.inlet_count()
+  note = match inlets {
+    0 => ", though no rinse has fresh water"
+    1 => ""
+    else => " at each of {inlets} inlets"
+  }
+
+  "Lowest tested flow that keeps every rack within {limit}: {flow}{note}.\n"
+}
+
+pub fn flows(plan: Plan, moves: [Move], found: Search) -> Text {
+  seconds = moves[moves.size - 1].time - moves[0].time
+  var rows: List<List<Text>> = [
+    ["L/min", "Water L", "Racks over", "Worst mg", "Worst rack", "Result"],
+  ]
+  for trial in found.trials {
+    residues = trial.day.residues
+    worst = residues.find_max_by(residue => residue.sum()) else panic("a plan has a rack")
+    litres = (i128(trial.flow) * plan.line.inlet_count() * seconds + 30_000_000) / 60_000_000
+    rows.push([
+      millionths_text(trial.flow),
+      "{litres}",
+      "{residues.count(residue => is_over(plan.limit, residue))}",
+      milligrams_text(residues[worst].sum()),
+      plan.racks[worst].name,
+      if passes(plan.limit, trial.day) { "pass" } else { "FAIL" },
+    ])
+  }
+
+  "Flows tested\n" + columns(rows, 0, 4)
+}
+
+pub fn racks(plan: Plan, booked: [Booking], trial: Trial) -> Text {
+  var heading: List<Text> = ["Rack", "Recipe", "Ready", "Start", "Finish"]
+  heading += plan.line.substances.map(name => "{name} mg")
+  heading += ["Total mg", "Result"]
+
+  var rows: List<List<Text>> = [heading]
+  for at, rack in plan.racks {
+    (recipe, start, residue) = (plan.recipes[rack.recipe], booked[at].start, trial.day.residues[at])
+    var row: List<Text> = [rack.name, recipe.name]
+    row += [rack.ready, start, start + recipe.duration()].map(time => clock_text(time))
+    row += residue.map(mass => milligrams_text(mass))
+    row.push(milligrams_text(residue.sum()))
+    row.push(if is_over(plan.limit, residue) { "OVER" } else { "ok" })
+    rows.push(row)
+  }
+
+  "Residue per rack at {flow_text(trial.flow)}\n" + columns(rows, 5, heading.size - 1)
+}
