@@ -5,6 +5,7 @@
 import cli
 import io
 import system
+import ./forecast
 import ./plan { Plan }
 import ./report
 import ./schedule
@@ -15,10 +16,12 @@ import ./statements { Source }
 data Options {
   files: Files,          // the tanks, recipes and racks, in one file or several
   flow: LitresAMinute?,  // test just this flow, in L/min
+  days: Days = 30,       // forecast for this many working days
 }
 
 type Files = List<cli.File> where it.size > 0
 type LitresAMinute = Decimal(6) where 0 <= it <= 1_000_000
+type Days = Int where it >= 1
 
 Options is cli.Cli { files as "FILE" }
 
@@ -51,6 +54,8 @@ fn main() -> u8 {
     report.verdict(today, found),
     report.flows(today, moves, found),
     report.racks(today, booked, shown),
+    report.renewals(today, shown),
+    report.outlook(today, forecast.look_ahead(today, moves, shown.flow, options.days)),
   ]
 
   io.with_stdout(add => add(parts.join("\n"))) catch e {

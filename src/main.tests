@@ -63,6 +63,35 @@ test "when no flow passes, it says so and shows the racks that are over" with sc
   })
 }
 
+test "renewals are given for today, and forecast" with scenarios {
+  with_tool(() => {
+    write_file("more", "bath soap 1 L\nbath spare 1 L\nrenew when nitric above 1 g/L")
+    result = run_command("line today more --days 3")
+    expect part(result, "Baths") == """
+      Baths to renew today
+      Time      Bath  Why
+      08:02:10  acid  nitric below 98.5 g/L after B
+      """
+    expect part(result, "Forecast") == """
+      Forecast for 3 working days like this one (today is day 1)
+      Bath   Renewals  First due          Why
+      acid          3  day 1 at 08:02:10  nitric below 98.5 g/L after B
+      soap          0  no rule given
+      spare         0  after day 3
+      Every rack stays within the limit.
+      """
+  })
+}
+
+test "a flow that passes today but not tomorrow gets a warning" with scenarios {
+  with_tool(() => {
+    write_file("one", "rack A load trays recipe etch ready 08:00")
+    result = run_command("line one")
+    expect result.exit_code == 0 and result.stdout.contains("No bath needs renewing today.")
+    expect part(result, "Forecast").ends_with("Warning: on day 2, rack A is over the limit.")
+  })
+}
+
 test "a plan that can't be used gets no report" with scenarios {
   with_tool(() => {
     write_file("pipes", "rinse a 1 L\noverflows to b\nrinse b 1 L\noverflows to a\n")
@@ -73,7 +102,13 @@ test "a plan that can't be used gets no report" with scenarios {
 
     expect run_command("line x")
       == CommandResult { exit_code: 2, stderr: "carryover: \"x\": no such file or folder\n" }
-    for arguments in ["", "line", "line today --flow -1", "line today --flow fast"] {
+    for arguments in [
+      "",
+      "line",
+      "line today --flow -1",
+      "line today --flow fast",
+      "line today --days 0",
+    ] {
       result = run_command(arguments)
       expect result.exit_code == 2 and result.stdout == ""
     }

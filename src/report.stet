@@ -1,9 +1,11 @@
 // Lays out the results as text.
 import unicode { Align }
+import ./forecast { Forecast }
 import ./plan { Plan }
 import ./schedule { Booking, Move }
 import ./search { Search, Trial, is_over, passes }
 import ./units { Flow, clock_text, milligrams_text, millionths_text }
+import ./workshop { Renewal }
 
 // Lines up rows in columns. Those from `first_number` up to `end_of_numbers` hold numbers.
 fn columns(rows: [List<Text>], first_number: Int, end_of_numbers: Int) -> Text {
@@ -70,4 +72,47 @@ pub fn racks(plan: Plan, booked: [Booking], trial: Trial) -> Text {
   }
 
   "Residue per rack at {flow_text(trial.flow)}\n" + columns(rows, 5, heading.size - 1)
+}
+
+fn reason(plan: Plan, renewal: Renewal) -> Text {
+  crossed = renewal.crossed
+  name = plan.line.substances[crossed.substance]
+  when = if renewal.rack is some(rack) { "after {plan.racks[rack].name}" } else { "at the start" }
+  "{name} {crossed.side} {millionths_text(crossed.level)} g/L {when}"
+}
+
+pub fn renewals(plan: Plan, trial: Trial) -> Text {
+  if trial.day.renewals.is_empty() { return "No bath needs renewing today.\n" }
+  var rows: List<List<Text>> = [["Time", "Bath", "Why"]]
+  for renewal in trial.day.renewals {
+    rows.push([clock_text(renewal.time), plan.line.tanks[renewal.tank].name, reason(plan, renewal)])
+  }
+
+  "Baths to renew today\n" + columns(rows, 0, 0)
+}
+
+pub fn outlook(plan: Plan, forecast: Forecast) -> Text {
+  var rows: List<List<Text>> = [["Bath", "Renewals", "First due", "Why"]]
+  for at, tank in plan.line.tanks {
+    if not tank.is_bath { continue }
+    var row: List<Text> = [tank.name, "{forecast.tanks[at].renewal_count}"]
+    if forecast.tanks[at].first is some(due) {
+      row += ["day {due.day} at {clock_text(due.renewal.time)}", reason(plan, due.renewal)]
+    } else {
+      row.push(
+        if tank.thresholds.is_empty() { "no rule given" } else { "after day {forecast.days}" }
+      )
+    }
+
+    rows.push(row)
+  }
+
+  ending = if forecast.first_failure is some(failure) {
+    "Warning: on day {failure.day}, rack {plan.racks[failure.rack].name} is over the limit.\n"
+  } else {
+    "Every rack stays within the limit.\n"
+  }
+
+  span = forecast.days.with_noun("working day", "working days")
+  "Forecast for {span} like this one (today is day 1)\n{columns(rows, 1, 2)}{ending}"
 }
