@@ -56,6 +56,8 @@ fn main() -> u8 {
     report.racks(today, booked, shown),
     report.renewals(today, shown),
     report.outlook(today, forecast.look_ahead(today, moves, shown.flow, options.days)),
+    report.tanks(today, shown),
+    report.balance(today, shown),
   ]
 
   io.with_stdout(add => add(parts.join("\n"))) catch e {

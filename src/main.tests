@@ -92,6 +92,23 @@ test "a flow that passes today but not tomorrow gets a warning" with scenarios {
   })
 }
 
+test "the report accounts for all of the acid" with scenarios {
+  with_tool(() => {
+    result = run_command("line today --flow 0")
+    expect part(result, "Tanks") == """
+      Tanks at the end of today
+      Tank        nitric
+      acid   100.000 g/L
+      water    1.980 g/L
+      """
+    expect part(result, "Where") == """
+      Where the material went today, in grams
+      Substance  At start   + Added  = In tanks  + On racks  + Drained  + Dumped
+      nitric     1000.000  1000.000    1019.602       0.298      0.000   980.100
+      """
+  })
+}
+
 test "a plan that can't be used gets no report" with scenarios {
   with_tool(() => {
     write_file("pipes", "rinse a 1 L\noverflows to b\nrinse b 1 L\noverflows to a\n")

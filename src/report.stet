@@ -4,7 +4,9 @@ import ./forecast { Forecast }
 import ./plan { Plan }
 import ./schedule { Booking, Move }
 import ./search { Search, Trial, is_over, passes }
-import ./units { Flow, clock_text, milligrams_text, millionths_text }
+import ./units {
+  Flow, clock_text, concentration_text, grams_text, milligrams_text, millionths_text,
+}
 import ./workshop { Renewal }
 
 // Lines up rows in columns. Those from `first_number` up to `end_of_numbers` hold numbers.
@@ -115,4 +117,40 @@ pub fn outlook(plan: Plan, forecast: Forecast) -> Text {
 
   span = forecast.days.with_noun("working day", "working days")
   "Forecast for {span} like this one (today is day 1)\n{columns(rows, 1, 2)}{ending}"
+}
+
+pub fn tanks(plan: Plan, trial: Trial) -> Text {
+  var heading: List<Text> = ["Tank"]
+  heading += plan.line.substances
+
+  var rows: List<List<Text>> = [heading]
+  for at, tank in plan.line.tanks {
+    var row: List<Text> = [tank.name]
+    row += trial.ledgers.map(ledger => concentration_text(ledger.in_tanks[at], tank.volume))
+    rows.push(row)
+  }
+
+  "Tanks at the end of today\n" + columns(rows, 1, heading.size)
+}
+
+pub fn balance(plan: Plan, trial: Trial) -> Text {
+  var rows: List<List<Text>> = [
+    ["Substance", "At start", "+ Added", "= In tanks", "+ On racks", "+ Drained", "+ Dumped"],
+  ]
+
+  for at, ledger in trial.ledgers {
+    masses = [
+      ledger.at_start,
+      ledger.added,
+      ledger.in_tanks.sum(),
+      ledger.unloaded,
+      ledger.drained,
+      ledger.dumped,
+    ]
+    var row: List<Text> = [plan.line.substances[at]]
+    row += masses.map(mass => grams_text(mass))
+    rows.push(row)
+  }
+
+  "Where the material went today, in grams\n" + columns(rows, 1, rows[0].size)
 }

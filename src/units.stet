@@ -81,6 +81,17 @@ pub fn milligrams_text(picograms: i128) -> Text {
   thousandths_text((picograms + 999_999) / 1_000_000)
 }
 
+pub fn grams_text(picograms: i128) -> Text {
+  thousandths_text((picograms + 500_000_000) / 1_000_000_000)
+}
+
+// Writes the concentration of a mass in a volume, in mg/L if it's under 1 g/L.
+pub fn concentration_text(picograms: i128, volume: Volume) -> Text {
+  micrograms_a_litre = (picograms + volume / 2) / volume
+  if micrograms_a_litre < 1_000_000 { return "{thousandths_text(micrograms_a_litre)} mg/L" }
+  "{thousandths_text((micrograms_a_litre + 500) / 1000)} g/L"
+}
+
 // Writes a flow in L/min, or a concentration in g/L, exactly.
 pub fn millionths_text(count: Int) -> Text {
   Millionths.units(count).text().without_trailing_zeros()

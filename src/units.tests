@@ -35,3 +35,8 @@ test "a residue is rounded up, and a flow is shown as it was given" {
   expect milligrams_text(2_000_000_001) == "2.001"
   expect [0, 500_000, 10_000_000].map(flow => millionths_text(flow)) == ["0", "0.5", "10"]
 }
+
+test "a weak solution is shown in mg/L" {
+  expect concentration_text(999_999_000, 1000) == "999.999 mg/L"
+  expect concentration_text(999_999_500, 1000) == "1.000 g/L"
+}
