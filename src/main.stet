@@ -17,6 +17,7 @@ data Options {
   files: Files,          // the tanks, recipes and racks, in one file or several
   flow: LitresAMinute?,  // test just this flow, in L/min
   days: Days = 30,       // forecast for this many working days
+  dips: Bool,            // also list every dip, with the film that it leaves
 }
 
 type Files = List<cli.File> where it.size > 0
@@ -50,7 +51,7 @@ fn main() -> u8 {
 
   // If no flow passes, the details are of the highest.
   shown = found.trials[found.lowest_passing else (found.trials.size - 1)]
-  parts: List<Text> = [
+  var parts: List<Text> = [
     report.verdict(today, found),
     report.flows(today, moves, found),
     report.racks(today, booked, shown),
@@ -59,6 +60,8 @@ fn main() -> u8 {
     report.tanks(today, shown),
     report.balance(today, shown),
   ]
+
+  if options.dips { parts.push(report.dips(today, booked, shown)) }
 
   io.with_stdout(add => add(parts.join("\n"))) catch e {
     return complain(3, "the report is incomplete: {e.text()}")

@@ -109,6 +109,20 @@ test "the report accounts for all of the acid" with scenarios {
   })
 }
 
+test "--dips follows each rack from tank to tank" with scenarios {
+  with_tool(() => {
+    expect not run_command("line today").stdout.contains("The film")
+    expect part(run_command("line today --flow 0 --dips"), "The film") == """
+      The film that each rack carries out of each tank
+      Rack  Tank   In        Out       Film mL       nitric
+      A     acid   08:00:00  08:01:00      100  100.000 g/L
+      A     water  08:01:10  08:02:10      100    1.000 g/L
+      B     acid   08:01:10  08:02:10      100   99.000 g/L
+      B     water  08:02:20  08:03:20      100    1.980 g/L
+      """
+  })
+}
+
 test "a plan that can't be used gets no report" with scenarios {
   with_tool(() => {
     write_file("pipes", "rinse a 1 L\noverflows to b\nrinse b 1 L\noverflows to a\n")

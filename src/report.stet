@@ -154,3 +154,25 @@ pub fn balance(plan: Plan, trial: Trial) -> Text {
 
   "Where the material went today, in grams\n" + columns(rows, 1, rows[0].size)
 }
+
+pub fn dips(plan: Plan, booked: [Booking], trial: Trial) -> Text {
+  var heading: List<Text> = ["Rack", "Tank", "In", "Out", "Film mL"]
+  heading += plan.line.substances
+
+  var rows: List<List<Text>> = [heading]
+  for lift in trial.day.lifts.sorted_by(each => each.move.rack) {
+    dip = plan.dip(lift.move)
+    var row: List<Text> = [
+      plan.racks[lift.move.rack].name,
+      plan.line.tanks[dip.tank].name,
+      clock_text(booked[lift.move.rack].start + dip.enter),
+      clock_text(lift.move.time),
+      units.millilitres_text(lift.film),
+    ]
+
+    row += lift.masses.map(mass => concentration_text(mass, lift.film))
+    rows.push(row)
+  }
+
+  "The film that each rack carries out of each tank\n" + columns(rows, 4, heading.size)
+}

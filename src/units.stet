@@ -81,6 +81,10 @@ pub fn milligrams_text(picograms: i128) -> Text {
   thousandths_text((picograms + 999_999) / 1_000_000)
 }
 
+pub fn millilitres_text(volume: Volume) -> Text {
+  thousandths_text(volume).without_trailing_zeros()
+}
+
 pub fn grams_text(picograms: i128) -> Text {
   thousandths_text((picograms + 500_000_000) / 1_000_000_000)
 }

@@ -5,7 +5,7 @@ import ./line { Line, Threshold, mass_in }
 import ./plan { Plan }
 import ./recipe { Seconds }
 import ./schedule { Move }
-import ./units { Flow }
+import ./units { Flow, Volume }
 
 // `film` is the microlitres that the rack brought in with it.
 data Occupant { rack: Size, film: Int }
@@ -22,9 +22,13 @@ pub type Workshop {
 // `rack` is the one that spent the bath, or none if it was spent before the day began.
 pub data Renewal { time: Seconds, tank: Size, rack: Size?, crossed: Threshold }
 
+// What a rack carried out of a tank: `film` microlitres, with these masses of each substance.
+pub data Carried { move: Move, film: Volume, masses: List<Picograms> }
+
 pub data Day {
   residues: List<List<Picograms>>,  // by rack, and then by substance
   renewals: List<Renewal>,
+  lifts: List<Carried>,
 }
 
 pub fn Workshop.new(plan: Plan) -> Workshop {
@@ -41,7 +45,7 @@ pub fn Workshop.run_day(edit self, plan: Plan, moves: [Move], flow: Flow) -> Day
   claim result.residues.size == plan.racks.size
 
   @racks = List.filled(plan.racks.size, Progress {})
-  var now = moves[0].time, renewals = List<Renewal>()
+  var now = moves[0].time, renewals = List<Renewal>(), lifts = List<Carried>()
   for tank in 0..plan.line.tanks.size {
     if @renew_if_spent(plan.line, tank) is some(crossed) {
       renewals.push(Renewal { time: now, tank, rack: none, crossed })
@@ -54,7 +58,7 @@ pub fn Workshop.run_day(edit self, plan: Plan, moves: [Move], flow: Flow) -> Day
     match move.action {
       :immerse => @immerse(plan, move)
       :lift => {
-        @lift(plan, move)
+        lifts.push(@lift(plan, move))
         tank = plan.dip(move).tank
         if @renew_if_spent(plan.line, tank) is some(crossed) {
           renewals.push(Renewal { time: now, tank, rack: move.rack, crossed })
@@ -65,7 +69,7 @@ pub fn Workshop.run_day(edit self, plan: Plan, moves: [Move], flow: Flow) -> Day
 
   var residues = List<List<Picograms>>()
   for rack in 0..plan.racks.size { residues.push(@unload(plan, rack)) }
-  Day { residues, renewals }
+  Day { residues, renewals, lifts }
 }
 
 fn Workshop.run_water(edit self, line: Line, flow: Flow, seconds: Int) {
@@ -100,7 +104,7 @@ fn Workshop.immerse(edit self, plan: Plan, move: Move) {
 }
 
 // What drips off while the rack drains falls back in, so only the drained film is taken.
-fn Workshop.lift(edit self, plan: Plan, move: Move) {
+fn Workshop.lift(edit self, plan: Plan, move: Move) -> Carried {
   dip = plan.dip(move)
   if @occupants[dip.tank]?.rack != move.rack { panic("a rack is lifted from the tank it's in") }
 
@@ -113,6 +117,7 @@ fn Workshop.lift(edit self, plan: Plan, move: Move) {
 
   excess = liquid - film - plan.line.tanks[dip.tank].volume
   if excess > 0 { @spill(plan.line, dip.tank, excess) }
+  Carried { move, film, masses: @ledgers.map(ledger => ledger.on_racks[move.rack]) }
 }
 
 // Returns the first of an empty tank's thresholds that it's past.
