@@ -1,0 +1,160 @@
+// Checks generated days against a plain model. It keeps concentrations in floats where the program
+// keeps whole masses, and looks at every rack each second. It takes the start times from the
+// program, since schedule.tests checks those.
+import ./helpers { plan_of }
+import ./schedule
+import ./workshop { Workshop }
+
+type Two = Int where 0 <= it <= 1
+type Three = Int where 0 <= it <= 2
+type Five = Int where 0 <= it <= 4
+type Brief = Int where 0 <= it <= 12
+
+// Tanks 0 and 1 are baths, and the others are rinses.
+data Pipework { has_inlet: Bool, outlet: Three }
+data Step { tank: Five, extra_soak: Brief, drain: Brief }
+type Steps = List<Step> where 1 <= it.size <= 7
+data Arrival { load: Two, recipe: Two, minute: Three }
+type Arrivals = List<Arrival> where 1 <= it.size <= 10
+data Case { rinses: [Pipework; 3], recipes: [Steps; 2], racks: Arrivals, flow: Five }
+
+const litres = [4.0, 3.0, 2.0, 5.0, 1.0]
+const fresh = [[100.0, 0.0], [0.0, 40.0], [0.0, 0.0], [0.0, 0.0], [0.0, 0.0]]
+
+// A rinse can only overflow into an earlier one, so that there's no loop.
+fn Case.outlet(self, tank: Int) -> Int? {
+  if tank >= 2 and 2 + @rinses[tank - 2].outlet < tank {
+    2 + @rinses[tank - 2].outlet
+  } else {
+    none
+  }
+}
+
+fn Case.text(self) -> Text {
+  var text = "bath t0 4 L; holds a 100 g/L; renew when a below 83.17 g/L;"
+    + "bath t1 3 L; holds b 40 g/L; renew when a above 7.13 g/L; limit 1 mg;"
+    + "load l0 film 200 mL; film 100 mL after 10 s; load l1 film 70 mL; flows {@flow * 3} L/min;"
+
+  for tank in 2..5 {
+    text += "rinse t{tank} {litres[tank]} L;"
+    if @rinses[tank - 2].has_inlet { text += "fresh water;" }
+    if @outlet(tank) is some(next) { text += "overflows to t{next};" }
+  }
+
+  for at, steps in @recipes {
+    text += "recipe r{at};"
+    for step in steps {
+      text += "dip t{step.tank} {1 + step.extra_soak} s drain {step.drain} s;"
+    }
+  }
+
+  for at, rack in @racks {
+    text += "rack R{at} load l{rack.load} recipe r{rack.recipe} ready 00:0{rack.minute};"
+  }
+
+  text
+}
+
+data Liquid { litres: F64, grams_a_litre: [F64; 2] }
+
+fn Liquid.mix_in(edit self, other: Liquid) {
+  for substance in 0..2 {
+    grams = @litres * @grams_a_litre[substance] + other.litres * other.grams_a_litre[substance]
+    @grams_a_litre[substance] = grams / (@litres + other.litres)
+  }
+
+  @litres += other.litres
+}
+
+fn Liquid.draw_off(edit self, amount: F64) -> Liquid {
+  @litres -= amount
+  Liquid { litres: amount, grams_a_litre: @grams_a_litre }
+}
+
+fn water(amount: F64) -> Liquid { Liquid { litres: amount, grams_a_litre: [0.0, 0.0] } }
+
+data Model { case: Case, tanks: List<Liquid>, films: List<Liquid>, renewed: List<(Int, Int)> = [] }
+
+fn fresh_tank(tank: Int) -> Liquid { Liquid { litres: litres[tank], grams_a_litre: fresh[tank] } }
+
+fn Model.overflow(edit self, tank: Int, amount: F64) {
+  spilled = @tanks[tank].draw_off(amount)
+  next = @case.outlet(tank) else return
+  @tanks[next].mix_in(spilled)
+  @overflow(next, amount)
+}
+
+fn Model.lift(edit self, rack: Int, arrival: Arrival, step: Step, now: Int) {
+  film = if arrival.load == 0 { 0.2 - 0.01 * F64(min(step.drain, 10)) } else { 0.07 }
+  @films[rack] = @tanks[step.tank].draw_off(film)
+  excess = @tanks[step.tank].litres - litres[step.tank]
+  if excess > 0.0 { @overflow(step.tank, excess) } else { @tanks[step.tank].mix_in(water(-excess)) }
+
+  a = @tanks[step.tank].grams_a_litre[0]
+  if (step.tank == 0 and a < 83.17) or (step.tank == 1 and a > 7.13) {
+    @tanks[step.tank] = fresh_tank(step.tank)
+    @renewed.push((now, step.tank))
+  }
+}
+
+fn Model.run_day(edit self, starts: [Int]) {
+  racks = @case.racks.sorted_by(rack => rack.minute)
+  var dips = List<(Int, Step, Int, Int)>()
+  for at, rack in racks {
+    var time = starts[at]
+    for step in @case.recipes[rack.recipe] {
+      dips.push((at, step, time, time + 1 + step.extra_soak))
+      time += 1 + step.extra_soak + step.drain
+    }
+  }
+
+  @films = racks.map(_ => water(0.0))
+  @renewed = []
+  first = starts.min() else panic("there's a rack")
+  last = dips.map(dip => dip.3).max() else panic("there's a dip")
+  for now in first..=last {
+    for (rack, step, _, out) in dips {
+      if out == now { @lift(rack, racks[rack], step, now) }
+    }
+
+    for (rack, step, into, _) in dips {
+      if into == now { @tanks[step.tank].mix_in(@films[rack]) }
+    }
+
+    for tank in 2..5 {
+      if now == last or not @case.rinses[tank - 2].has_inlet { continue }
+      amount = F64(@case.flow * 3) / 60.0
+      @tanks[tank].mix_in(water(amount))
+      @overflow(tank, amount)
+    }
+  }
+}
+
+// Rounding may hold back a picogram in each step, so this allows a nanogram.
+fn is_close(picograms: i128, liquid: Liquid, substance: Int) -> Bool {
+  (F64(Int(picograms)) - liquid.litres * liquid.grams_a_litre[substance] * 1e12).abs() < 1000.0
+}
+
+test "two days in a row match the model" (case: Case) {
+  plan = plan_of(case.text())
+  booked = plan.book()
+  var shop = Workshop.new(plan)
+  var model = Model { case, tanks: List.filled_by(5, tank => fresh_tank(tank)), films: [] }
+  for _ in 0..2 {
+    day = shop.run_day(plan, schedule.moves(plan.recipes, booked), plan.flows[0])
+    model.run_day(booked.map(booking => booking.start))
+    expect day.renewals.map(renewal => "{(renewal.time, renewal.tank)}")
+      == model.renewed.map(renewal => "{renewal}")
+
+    for substance, ledger in shop.ledgers {
+      for rack, film in model.films {
+        expect is_close(day.residues[rack][substance], film, substance)
+      }
+
+      for at, tank in model.tanks { expect is_close(ledger.in_tanks[at], tank, substance) }
+
+      // The report's balance has no column for racks that are still on the line.
+      expect ledger.on_racks.all(mass => mass == 0)
+    }
+  }
+}
