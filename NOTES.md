@@ -14,3 +14,17 @@
 5. Each rack visits its tanks in recipe order, for the recipe's times, and not before it's ready.
 6. Overflows that run in a loop are refused, and no others are called a loop.
 7. No rack goes into a bath that's already past its renewal limit.
+
+## Other rules that a user would notice
+- Racks are booked in the order that they're ready, and then as listed. A later one may start first if it fits in a gap.
+- A residue exactly at the limit passes, and a bath exactly at its level isn't renewed.
+- Residues are shown rounded up to 0.001 mg, so any trace shows. Verdicts use the unrounded amounts.
+- A flow is judged on today's racks alone. If the forecast finds a later rack over the limit, it warns, and the exit code stays 0.
+- In the forecast, each day starts with the tanks as the day before left them. Rinses aren't dumped overnight.
+- A bath that starts the day past its level is renewed before the first rack.
+- Between two measured drain times a film is on the straight line between them. After the last it shrinks no more.
+- A rinse can't overflow into a bath, and a bath gets no fresh water flow. A bath's own excess goes to the drain.
+- "Water L" counts the inlets alone, and not top-ups or renewals.
+- Hours run on past midnight, so 1 a.m. on a night shift is written and shown as 25:00. A rack can be ready up to 47:59.
+- A plan is refused if a film is larger than its tank, if a fresh bath would already be spent, or if it names a substance that no tank holds or starts with.
+- Times are whole seconds, a dip lasts at least 1 s, and a dip or a drain at most 24 h. Measurements go up to 1,000,000 L, L/min or g, and 5,000 g/L. One that's too fine to keep exactly is refused, and not rounded.
