@@ -21,6 +21,22 @@ pub data Plan {
 
 // Returns a booking for each rack. They're the same at every flow.
 pub fn Plan.book(self) -> List<Booking> {
+  claim result.size == @racks.size
+  claim every at, rack in @racks {
+    result[at].recipe == rack.recipe and result[at].start >= rack.ready
+  }
+
+  claim every at in 0..@racks.size {
+    every earlier in 0..at {
+      schedule.keep_apart(
+        @recipes[result[at].recipe],
+        result[at].start,
+        @recipes[result[earlier].recipe],
+        result[earlier].start,
+      )
+    }
+  }
+
   schedule.book(@recipes, @racks.map(rack => Job { recipe: rack.recipe, ready: rack.ready }))
 }
 

@@ -70,6 +70,7 @@ fn earliest_start(recipes: [Recipe], booked: [Booking], recipe: Recipe, from: Se
 
 // Books each job in turn, at the earliest time that all of its dips fit around those before it.
 pub fn book(recipes: [Recipe], jobs: [Job]) -> List<Booking> {
+  require every job in jobs { job.recipe < recipes.size }
   claim result.size == jobs.size
   claim every rack in 0..jobs.size {
     result[rack].recipe == jobs[rack].recipe and result[rack].start >= jobs[rack].ready
