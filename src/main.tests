@@ -42,7 +42,7 @@ test "the lowest passing flow comes first, and then each flow's result" with sce
       Flows tested
       L/min  Water L  Racks over  Worst mg  Worst rack  Result
           0        0           1   198.000  B           FAIL
-          5       17           0    93.803  B           pass
+          5       17           0    93.802  B           pass
          10       33           0    48.249  B           pass
       """
     expect result.stdout.contains("Residue per rack at 5 L/min\n")

@@ -16,7 +16,8 @@ data Step { tank: Five, extra_soak: Brief, drain: Brief }
 type Steps = List<Step> where 1 <= it.size <= 7
 data Arrival { load: Two, recipe: Two, minute: Three }
 type Arrivals = List<Arrival> where 1 <= it.size <= 10
-data Case { rinses: [Pipework; 3], recipes: [Steps; 2], racks: Arrivals, flow: Five }
+type Rate = Int where 0 <= it <= 12_000_000  // microlitres a minute
+data Case { rinses: [Pipework; 3], recipes: [Steps; 2], racks: Arrivals, flow: Rate }
 
 const litres = [4.0, 3.0, 2.0, 5.0, 1.0]
 const fresh = [[100.0, 0.0], [0.0, 40.0], [0.0, 0.0], [0.0, 0.0], [0.0, 0.0]]
@@ -33,7 +34,8 @@ fn Case.outlet(self, tank: Int) -> Int? {
 fn Case.text(self) -> Text {
   var text = "bath t0 4 L; holds a 100 g/L; renew when a below 83.17 g/L;"
     + "bath t1 3 L; holds b 40 g/L; renew when a above 7.13 g/L; limit 1 mg;"
-    + "load l0 film 200 mL; film 100 mL after 10 s; load l1 film 70 mL; flows {@flow * 3} L/min;"
+    + "load l0 film 200 mL; film 100 mL after 10 s; load l1 film 70 mL;"
+    + "flows {@flow / 1_000_000}.{(@flow % 1_000_000).zero_pad(6)} L/min;"
 
   for tank in 2..5 {
     text += "rinse t{tank} {litres[tank]} L;"
@@ -73,12 +75,19 @@ fn Liquid.draw_off(edit self, amount: F64) -> Liquid {
 
 fn water(amount: F64) -> Liquid { Liquid { litres: amount, grams_a_litre: [0.0, 0.0] } }
 
-data Model { case: Case, tanks: List<Liquid>, films: List<Liquid>, renewed: List<(Int, Int)> = [] }
+data Model {
+  case: Case,
+  tanks: List<Liquid>,
+  films: List<Liquid>,
+  renewed: List<(Int, Int)> = [],
+  roundings: Int = 0,  // how often a picogram may have been held back
+}
 
 fn fresh_tank(tank: Int) -> Liquid { Liquid { litres: litres[tank], grams_a_litre: fresh[tank] } }
 
 fn Model.overflow(edit self, tank: Int, amount: F64) {
   spilled = @tanks[tank].draw_off(amount)
+  @roundings += 1
   next = @case.outlet(tank) else return
   @tanks[next].mix_in(spilled)
   @overflow(next, amount)
@@ -87,6 +96,7 @@ fn Model.overflow(edit self, tank: Int, amount: F64) {
 fn Model.lift(edit self, rack: Int, arrival: Arrival, step: Step, now: Int) {
   film = if arrival.load == 0 { 0.2 - 0.01 * F64(min(step.drain, 10)) } else { 0.07 }
   @films[rack] = @tanks[step.tank].draw_off(film)
+  @roundings += 2  // The second is for the floats, which are coarse at a bath's strength.
   excess = @tanks[step.tank].litres - litres[step.tank]
   if excess > 0.0 { @overflow(step.tank, excess) } else { @tanks[step.tank].mix_in(water(-excess)) }
 
@@ -123,19 +133,19 @@ fn Model.run_day(edit self, starts: [Int]) {
 
     for tank in 2..5 {
       if now == last or not @case.rinses[tank - 2].has_inlet { continue }
-      amount = F64(@case.flow * 3) / 60.0
+      amount = F64(@case.flow) / 1e6 / 60.0
       @tanks[tank].mix_in(water(amount))
       @overflow(tank, amount)
     }
   }
 }
 
-// Rounding may hold back a picogram in each step, so this allows a nanogram.
-fn is_close(picograms: i128, liquid: Liquid, substance: Int) -> Bool {
-  (F64(Int(picograms)) - liquid.litres * liquid.grams_a_litre[substance] * 1e12).abs() < 1000.0
+fn Model.is_close(self, picograms: i128, liquid: Liquid, substance: Int) -> Bool {
+  exact = liquid.litres * liquid.grams_a_litre[substance] * 1e12
+  (F64(Int(picograms)) - exact).abs() < F64(@roundings)
 }
 
-test "two days in a row match the model" (case: Case) {
+fn check_two_days(case: Case) {
   plan = plan_of(case.text())
   booked = plan.book()
   var shop = Workshop.new(plan)
@@ -148,13 +158,25 @@ test "two days in a row match the model" (case: Case) {
 
     for substance, ledger in shop.ledgers {
       for rack, film in model.films {
-        expect is_close(day.residues[rack][substance], film, substance)
+        expect model.is_close(day.residues[rack][substance], film, substance)
       }
 
-      for at, tank in model.tanks { expect is_close(ledger.in_tanks[at], tank, substance) }
+      for at, tank in model.tanks { expect model.is_close(ledger.in_tanks[at], tank, substance) }
 
       // The report's balance has no column for racks that are still on the line.
       expect ledger.on_racks.all(mass => mass == 0)
     }
   }
+}
+
+test "two days in a row match the model" (case: Case) { check_two_days(case) }
+
+test "a trickle, which never flushes out what rounding holds back, matches the model" {
+  steps: Steps = [0, 0, 1, 0, 3].map(tank => Step { tank, extra_soak: 12, drain: 9 })
+  check_two_days(Case {
+    rinses: [Pipework { has_inlet: true, outlet: 0 }; 3],
+    recipes: [steps, steps],
+    racks: List.filled(7, Arrival { load: 0, recipe: 0, minute: 0 }),
+    flow: 1,
+  })
 }

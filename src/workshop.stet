@@ -72,19 +72,21 @@ pub fn Workshop.run_day(edit self, plan: Plan, moves: [Move], flow: Flow) -> Day
   Day { residues, renewals, lifts }
 }
 
+// A microlitre a minute is a sixtieth of one each second.
 fn Workshop.run_water(edit self, line: Line, flow: Flow, seconds: Int) {
   for _ in 0..seconds {
     for at, tank in line.tanks {
-      if tank.has_inlet { @spill(line, at, flow / 60) }
+      if tank.has_inlet { @spill(line, at, flow) }
     }
   }
 }
 
-// Mixes this many microlitres too many into a tank, and lets them overflow. They're mixed into each
-// tank on the way to the drain in the same way.
-fn Workshop.spill(edit self, line: Line, from: Size, excess: Int) {
+// Mixes too much liquid into a tank, and lets it overflow. It's mixed into each tank on the way to
+// the drain in the same way. It's counted in sixtieths of a microlitre, so that a second of any
+// flow is exact.
+fn Workshop.spill(edit self, line: Line, from: Size, sixtieths: Int) {
   for tank in line.plumbing.routes[from] {
-    spilled = Fraction { part: excess, whole: @liquid_in(line, tank) + excess }
+    spilled = Fraction { part: sixtieths, whole: @liquid_in(line, tank) * 60 + sixtieths }
     for edit ledger in @ledgers { ledger.overflow(tank, line.plumbing.pipes[tank], spilled) }
   }
 }
@@ -116,7 +118,7 @@ fn Workshop.lift(edit self, plan: Plan, move: Move) -> Carried {
   @racks[move.rack] = Progress { dips_done: move.step + 1, film }
 
   excess = liquid - film - plan.line.tanks[dip.tank].volume
-  if excess > 0 { @spill(plan.line, dip.tank, excess) }
+  if excess > 0 { @spill(plan.line, dip.tank, excess * 60) }
   Carried { move, film, masses: @ledgers.map(ledger => ledger.on_racks[move.rack]) }
 }
 

@@ -49,6 +49,20 @@ test "running water flushes a rinse exponentially" {
   expect exact < milligrams(day.residues[0][0]) < exact * 1.001
 }
 
+test "a flow that isn't whole microlitres a second loses none of its water" {
+  flow = each("0.000001", "0.000059", "0.000061", "0.000119")
+  (_, day) = run(
+    "rinse tank 1 mL; starts with salt 1000 g/L; fresh water; load l film 1 mL;"
+      + "recipe r; dip tank 10 min drain 0 s; {racks(1)}",
+    flow,
+  )
+
+  // In ten minutes the tank's millilitre is changed this many times.
+  changes = (flow.to_float() else panic("it's a number")) * 10.0 * 1000.0
+  exact = 1000.0 * (-changes).exp()
+  expect exact < milligrams(day.residues[0][0]) < exact * 1.002
+}
+
 // With r times as much fresh water as film, the platers' rule for n rinses in a cascade is that the
 // last settles at 1 / (1 + r + … + r^n) of the bath.
 test "a long run settles where the textbook says that a counterflow cascade does" {
