@@ -2,6 +2,7 @@
 // keeps whole masses, and looks at every rack each second. It takes the start times from the
 // program, since schedule.tests checks those.
 import ./helpers { plan_of }
+import ./line { Side }
 import ./schedule
 import ./workshop { Workshop }
 
@@ -17,7 +18,33 @@ type Steps = List<Step> where 1 <= it.size <= 7
 data Arrival { load: Two, recipe: Two, minute: Three }
 type Arrivals = List<Arrival> where 1 <= it.size <= 10
 type Rate = Int where 0 <= it <= 12_000_000  // microlitres a minute
-data Case { rinses: [Pipework; 3], recipes: [Steps; 2], racks: Arrivals, flow: Rate }
+type Strength = Int where 0 <= it <= 120     // grams a litre
+type Chosen = List<Two> where it.size <= 2   // which of a bath's two rules it has, in order
+
+data Case {
+  rinses: [Pipework; 3],
+  recipes: [Steps; 2],
+  racks: Arrivals,
+  flow: Rate,
+  starts_with: [[Strength?; 2]; 5],
+  rules: [Chosen; 2],
+}
+
+data Rule { substance: Int, side: Side, level: F64 }
+
+// The levels are odd so that no bath lands on one, where floats couldn't say which side it's on.
+const rules = [
+  [
+    Rule { substance: 0, side: :below, level: 83.170001 },
+    Rule { substance: 1, side: :above, level: 1.900003 },
+  ],
+  [
+    Rule { substance: 0, side: :above, level: 7.130003 },
+    Rule { substance: 1, side: :below, level: 35.700007 },
+  ],
+]
+
+const substances = ["a", "b"]
 
 const litres = [4.0, 3.0, 2.0, 5.0, 1.0]
 const fresh = [[100.0, 0.0], [0.0, 40.0], [0.0, 0.0], [0.0, 0.0], [0.0, 0.0]]
@@ -31,17 +58,37 @@ fn Case.outlet(self, tank: Int) -> Int? {
   }
 }
 
+fn Case.rules_of(self, tank: Int) -> List<Rule> {
+  if tank < 2 { @rules[tank].map(rule => rules[tank][rule]) } else { [] }
+}
+
+fn Case.tank_text(self, tank: Int) -> Text {
+  var text = match tank {
+    0 => "bath t0 4 L; holds a 100 g/L;"
+    1 => "bath t1 3 L; holds b 40 g/L;"
+    else => "rinse t{tank} {litres[tank]} L;"
+  }
+
+  for substance, given in @starts_with[tank] {
+    if given is some(strength) {
+      text += "starts with {substances[substance]} {strength} g/L;"
+    }
+  }
+
+  for rule in @rules_of(tank) {
+    text += "renew when {substances[rule.substance]} {rule.side} {rule.level} g/L;"
+  }
+
+  if tank >= 2 and @rinses[tank - 2].has_inlet { text += "fresh water;" }
+  if @outlet(tank) is some(next) { text += "overflows to t{next};" }
+  text
+}
+
 fn Case.text(self) -> Text {
-  var text = "bath t0 4 L; holds a 100 g/L; renew when a below 83.17 g/L;"
-    + "bath t1 3 L; holds b 40 g/L; renew when a above 7.13 g/L; limit 1 mg;"
-    + "load l0 film 200 mL; film 100 mL after 10 s; load l1 film 70 mL;"
+  var text = "limit 1 mg; load l0 film 200 mL; film 100 mL after 10 s; load l1 film 70 mL;"
     + "flows {@flow / 1_000_000}.{(@flow % 1_000_000).zero_pad(6)} L/min;"
 
-  for tank in 2..5 {
-    text += "rinse t{tank} {litres[tank]} L;"
-    if @rinses[tank - 2].has_inlet { text += "fresh water;" }
-    if @outlet(tank) is some(next) { text += "overflows to t{next};" }
-  }
+  for tank in 0..5 { text += @tank_text(tank) }
 
   for at, steps in @recipes {
     text += "recipe r{at};"
@@ -79,11 +126,35 @@ data Model {
   case: Case,
   tanks: List<Liquid>,
   films: List<Liquid>,
-  renewed: List<(Int, Int)> = [],
-  roundings: Int = 0,  // how often a picogram may have been held back
+  renewed: List<Text> = [],
+  lifted: List<(Int, Liquid)> = [],  // each rack and its film, as it leaves each tank
+  roundings: Int = 0,                // how often a picogram may have been held back
 }
 
 fn fresh_tank(tank: Int) -> Liquid { Liquid { litres: litres[tank], grams_a_litre: fresh[tank] } }
+
+fn Model.new(case: Case) -> Model {
+  var tanks = List.filled_by(5, tank => fresh_tank(tank))
+  for tank in 0..5 {
+    for substance, given in case.starts_with[tank] {
+      if given is some(strength) { tanks[tank].grams_a_litre[substance] = F64(strength) }
+    }
+  }
+
+  Model { case, tanks, films: [] }
+}
+
+// The rack is -1 for a bath that starts the day spent.
+fn Model.renew_if_spent(edit self, tank: Int, rack: Int, now: Int) {
+  for rule in @case.rules_of(tank) {
+    strength = @tanks[tank].grams_a_litre[rule.substance]
+    if if rule.side is :below { strength < rule.level } else { strength > rule.level } {
+      @tanks[tank] = fresh_tank(tank)
+      @renewed.push("{now} {tank} {rack} {rule.substance} {rule.side}")
+      return
+    }
+  }
+}
 
 fn Model.overflow(edit self, tank: Int, amount: F64) {
   spilled = @tanks[tank].draw_off(amount)
@@ -100,11 +171,8 @@ fn Model.lift(edit self, rack: Int, arrival: Arrival, step: Step, now: Int) {
   excess = @tanks[step.tank].litres - litres[step.tank]
   if excess > 0.0 { @overflow(step.tank, excess) } else { @tanks[step.tank].mix_in(water(-excess)) }
 
-  a = @tanks[step.tank].grams_a_litre[0]
-  if (step.tank == 0 and a < 83.17) or (step.tank == 1 and a > 7.13) {
-    @tanks[step.tank] = fresh_tank(step.tank)
-    @renewed.push((now, step.tank))
-  }
+  @lifted.push((rack, @films[rack]))
+  @renew_if_spent(step.tank, rack, now)
 }
 
 fn Model.run_day(edit self, starts: [Int]) {
@@ -120,8 +188,10 @@ fn Model.run_day(edit self, starts: [Int]) {
 
   @films = racks.map(_ => water(0.0))
   @renewed = []
+  @lifted = []
   first = starts.min() else panic("there's a rack")
   last = dips.map(dip => dip.3).max() else panic("there's a dip")
+  for tank in 0..5 { @renew_if_spent(tank, -1, first) }
   for now in first..=last {
     for (rack, step, _, out) in dips {
       if out == now { @lift(rack, racks[rack], step, now) }
@@ -149,16 +219,23 @@ fn check_two_days(case: Case) {
   plan = plan_of(case.text())
   booked = plan.book()
   var shop = Workshop.new(plan)
-  var model = Model { case, tanks: List.filled_by(5, tank => fresh_tank(tank)), films: [] }
+  var model = Model.new(case)
   for _ in 0..2 {
     day = shop.run_day(plan, schedule.moves(plan.recipes, booked), plan.flows[0])
     model.run_day(booked.map(booking => booking.start))
-    expect day.renewals.map(renewal => "{(renewal.time, renewal.tank)}")
-      == model.renewed.map(renewal => "{renewal}")
+    expect model.renewed == day.renewals.map(each => {
+      "{each.time} {each.tank} {each.rack else -1} {each.crossed.substance} {each.crossed.side}"
+    })
+
+    expect day.lifts.map(lift => Int(lift.move.rack)) == model.lifted.map(lift => lift.0)
 
     for substance, ledger in shop.ledgers {
       for rack, film in model.films {
         expect model.is_close(day.residues[rack][substance], film, substance)
+      }
+
+      for at, (_, film) in model.lifted {
+        expect model.is_close(day.lifts[at].masses[substance], film, substance)
       }
 
       for at, tank in model.tanks { expect model.is_close(ledger.in_tanks[at], tank, substance) }
@@ -178,5 +255,7 @@ test "a trickle, which never flushes out what rounding holds back, matches the m
     recipes: [steps, steps],
     racks: List.filled(7, Arrival { load: 0, recipe: 0, minute: 0 }),
     flow: 1,
+    starts_with: [[none; 2]; 5],
+    rules: [[0], [0]],
   })
 }
