@@ -1,10 +1,13 @@
 // Checks generated days against a plain model. It keeps concentrations in floats where the program
 // keeps whole masses, and looks at every rack each second. It takes the start times from the
 // program, since schedule.tests checks those.
+import ./forecast { Due, Failure, Outlook }
 import ./helpers { plan_of }
 import ./line { Side }
+import ./plan { Plan }
 import ./schedule
-import ./workshop { Workshop }
+import ./search
+import ./workshop { Day, Workshop }
 
 type Two = Int where 0 <= it <= 1
 type Three = Int where 0 <= it <= 2
@@ -215,12 +218,13 @@ fn Model.is_close(self, picograms: i128, liquid: Liquid, substance: Int) -> Bool
   (F64(Int(picograms)) - exact).abs() < F64(@roundings)
 }
 
-fn check_two_days(case: Case) {
+// Runs some days in a row, and returns them once they've matched the model's.
+fn checked_days(case: Case, count: Int) -> List<Day> {
   plan = plan_of(case.text())
   booked = plan.book()
   var shop = Workshop.new(plan)
-  var model = Model.new(case)
-  for _ in 0..2 {
+  var model = Model.new(case), days = List<Day>()
+  for _ in 0..count {
     day = shop.run_day(plan, schedule.moves(plan.recipes, booked), plan.flows[0])
     model.run_day(booked.map(booking => booking.start))
     expect model.renewed == day.renewals.map(each => {
@@ -243,19 +247,59 @@ fn check_two_days(case: Case) {
       // The report's balance has no column for racks that are still on the line.
       expect ledger.on_racks.all(mass => mass == 0)
     }
+
+    days.push(day)
   }
+
+  days
 }
 
-test "two days in a row match the model" (case: Case) { check_two_days(case) }
+test "two days in a row match the model" (case: Case) { _ = checked_days(case, 2) }
 
 test "a trickle, which never flushes out what rounding holds back, matches the model" {
   steps: Steps = [0, 0, 1, 0, 3].map(tank => Step { tank, extra_soak: 12, drain: 9 })
-  check_two_days(Case {
+  case = Case {
     rinses: [Pipework { has_inlet: true, outlet: 0 }; 3],
     recipes: [steps, steps],
     racks: List.filled(7, Arrival { load: 0, recipe: 0, minute: 0 }),
     flow: 1,
     starts_with: [[none; 2]; 5],
     rules: [[0], [0]],
+  }
+
+  _ = checked_days(case, 2)
+}
+
+// The limit is put on one of the residues, or a picogram under it, so that some day is a near miss.
+test "a forecast tells of the days that the model has checked" (
+  case: Case,
+  later_days: Five,
+  chosen: Size,
+  under: Two,
+) {
+  days = checked_days(case, 1 + later_days)
+  residues = days.flat_map(day => day.residues.map(residue => residue.sum()))
+  plan = Plan { ..plan_of(case.text()), limit: max(residues[chosen % residues.size] - under, 0) }
+  found = forecast.look_ahead(plan, schedule.moves(plan.recipes, plan.book()), case.flow, days.size)
+
+  var dues = List<Due>(), failures = List<Failure>()
+  for at, day in days {
+    for renewal in day.renewals { dues.push(Due { day: at + 1, renewal }) }
+    for rack, residue in day.residues {
+      if residue.sum() > plan.limit { failures.push(Failure { day: at + 1, rack }) }
+    }
+  }
+
+  expect found.days == days.size and found.first_failure == failures.first()
+  expect found.tanks == List.filled_by(5, tank => {
+    own = dues.filter(due => due.renewal.tank == tank)
+    Outlook { first: own.first(), renewal_count: own.size }
   })
+}
+
+test "each flow is tried on this morning's tanks" (case: Case, other: Rate) {
+  plan = Plan { ..plan_of(case.text()), flows: [other, case.flow] }
+  found = search.find_flow(plan, schedule.moves(plan.recipes, plan.book()))
+  expect found.trials.map(trial => trial.day)
+    == checked_days(Case { ..case, flow: other }, 1) + checked_days(case, 1)
 }
