@@ -106,12 +106,73 @@ pub type Action = lift | immerse
 // `step` is the dip's position in the rack's recipe.
 pub data Move { time: Seconds, action: Action, rack: Size, step: Size }
 
+// Says that a move is one that was booked, at the time that its recipe gives.
+pub spec fn is_booked(recipes: [Recipe], booked: [Booking], move: Move) -> Bool {
+  move.rack < booked.size
+    and booked[move.rack].recipe < recipes.size
+    and recipes[booked[move.rack].recipe].dips.get(move.step) is some(dip)
+    and move.time - booked[move.rack].start == match move.action {
+      :immerse => dip.enter
+      :lift => dip.lift
+    }
+}
+
+// Says that a rack is put in and lifted for each of its first `count` dips.
+pub spec fn has_dips(moves: [Move], rack: Int, count: Int) -> Bool {
+  every step in 0..count {
+    has_move(moves, :immerse, rack, step) and has_move(moves, :lift, rack, step)
+  }
+}
+
+spec fn has_move(moves: [Move], action: Action, rack: Int, step: Int) -> Bool {
+  moves.any(move => move.action == action and move.rack == rack and move.step == step)
+}
+
+spec fn has_no_repeats(moves: [Move]) -> Bool {
+  every later in 0..moves.size {
+    every earlier in 0..later { moves[earlier] != moves[later] }
+  }
+}
+
+pub spec fn may_precede(one: Move, other: Move) -> Bool {
+  one.time < other.time
+    or (one.time == other.time and (one.action is :lift or other.action is :immerse))
+}
+
 // Returns every move of every rack, in the order that they happen. Within a second the lifts come
 // first, since they make room for the racks that go in.
 pub fn moves(recipes: [Recipe], booked: [Booking]) -> List<Move> {
+  // These are the booked moves, all of them, and once each.
+  claim every move in result { is_booked(recipes, booked, move) }
+  claim every rack, booking in booked { has_dips(result, rack, recipes[booking.recipe].dips.size) }
+  claim has_no_repeats(result)
+  claim every later in 0..result.size {
+    every earlier in 0..later { may_precede(result[earlier], result[later]) }
+  }
+
   var all = List<Move>()
   for rack, booking in booked {
+    invariant every move in all { is_booked(recipes, booked, move) and move.rack < rack }
+    invariant has_no_repeats(all)
+    invariant every done in 0..rack {
+      booked[done].recipe < recipes.size
+        and has_dips(all, done, recipes[booked[done].recipe].dips.size)
+    }
+
     for step, dip in recipes[booking.recipe].dips {
+      invariant every move in all {
+        is_booked(recipes, booked, move)
+          and (move.rack < rack or (move.rack == rack and move.step < step))
+      }
+
+      invariant has_no_repeats(all)
+      invariant every done in 0..rack {
+        booked[done].recipe < recipes.size
+          and has_dips(all, done, recipes[booked[done].recipe].dips.size)
+      }
+
+      invariant has_dips(all, rack, step)
+
       all.push(Move { time: booking.start + dip.enter, action: :immerse, rack, step })
       all.push(Move { time: booking.start + dip.lift, action: :lift, rack, step })
     }
