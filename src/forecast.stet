@@ -3,6 +3,7 @@
 import ./plan { Plan }
 import ./schedule { Move }
 import ./search { is_over }
+import ./timetable { keeps_the_rules }
 import ./units { Flow }
 import ./workshop { Renewal, Workshop }
 
@@ -19,6 +20,8 @@ pub data Forecast {
 
 // The water is off between days, so each begins with the tanks as the last one left them.
 pub fn look_ahead(plan: Plan, moves: [Move], flow: Flow, days: Int) -> Forecast {
+  proved require keeps_the_rules(plan, moves)
+
   var shop = Workshop.new(plan)
   var forecast = Forecast { days, tanks: List.filled(plan.line.tanks.size, Outlook {}) }
   for day in 1..=days {

@@ -8,9 +8,9 @@ import system
 import ./forecast
 import ./plan { Plan }
 import ./report
-import ./schedule
 import ./search
 import ./statements { Source }
+import ./timetable
 
 // Follows the liquid on racks from tank to tank, and finds the lowest rinse flow that cleans them.
 data Options {
@@ -46,7 +46,7 @@ fn main() -> u8 {
   }
 
   booked = today.book()
-  moves = schedule.moves(today.recipes, booked)
+  moves = timetable.moves(today, booked)
   found = search.find_flow(today, moves)
 
   // If no flow passes, the details are of the highest.

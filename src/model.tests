@@ -5,8 +5,8 @@ import ./forecast { Due, Failure, Outlook }
 import ./helpers { plan_of }
 import ./line { Side }
 import ./plan { Plan }
-import ./schedule
 import ./search
+import ./timetable
 import ./workshop { Day, Workshop }
 
 type Two = Int where 0 <= it <= 1
@@ -225,7 +225,7 @@ fn checked_days(case: Case, count: Int) -> List<Day> {
   var shop = Workshop.new(plan)
   var model = Model.new(case), days = List<Day>()
   for _ in 0..count {
-    day = shop.run_day(plan, schedule.moves(plan.recipes, booked), plan.flows[0])
+    day = shop.run_day(plan, timetable.moves(plan, booked), plan.flows[0])
     model.run_day(booked.map(booking => booking.start))
     expect model.renewed == day.renewals.map(each => {
       "{each.time} {each.tank} {each.rack else -1} {each.crossed.substance} {each.crossed.side}"
@@ -280,7 +280,7 @@ test "a forecast tells of the days that the model has checked" (
   days = checked_days(case, 1 + later_days)
   residues = days.flat_map(day => day.residues.map(residue => residue.sum()))
   plan = Plan { ..plan_of(case.text()), limit: max(residues[chosen % residues.size] - under, 0) }
-  found = forecast.look_ahead(plan, schedule.moves(plan.recipes, plan.book()), case.flow, days.size)
+  found = forecast.look_ahead(plan, timetable.moves(plan, plan.book()), case.flow, days.size)
 
   var dues = List<Due>(), failures = List<Failure>()
   for at, day in days {
@@ -299,7 +299,7 @@ test "a forecast tells of the days that the model has checked" (
 
 test "each flow is tried on this morning's tanks" (case: Case, other: Rate) {
   plan = Plan { ..plan_of(case.text()), flows: [other, case.flow] }
-  found = search.find_flow(plan, schedule.moves(plan.recipes, plan.book()))
+  found = search.find_flow(plan, timetable.moves(plan, plan.book()))
   expect found.trials.map(trial => trial.day)
     == checked_days(Case { ..case, flow: other }, 1) + checked_days(case, 1)
 }

@@ -19,23 +19,29 @@ pub data Plan {
   flows: List<Flow>,
 }
 
+// Says that each rack is booked for its recipe, once it's ready, and clear of every other rack.
+pub spec fn Plan.is_met_by(self, booked: [Booking]) -> Bool {
+  booked.size == @racks.size
+    and (every at, rack in @racks {
+      rack.recipe < @recipes.size
+        and booked[at].recipe == rack.recipe
+        and booked[at].start >= rack.ready
+    })
+    and every at in 0..@racks.size {
+      every earlier in 0..at {
+        schedule.keep_apart(
+          @recipes[booked[at].recipe],
+          booked[at].start,
+          @recipes[booked[earlier].recipe],
+          booked[earlier].start,
+        )
+      }
+    }
+}
+
 // Returns a booking for each rack. They're the same at every flow.
 pub fn Plan.book(self) -> List<Booking> {
-  claim result.size == @racks.size
-  claim every at, rack in @racks {
-    result[at].recipe == rack.recipe and result[at].start >= rack.ready
-  }
-
-  claim every at in 0..@racks.size {
-    every earlier in 0..at {
-      schedule.keep_apart(
-        @recipes[result[at].recipe],
-        result[at].start,
-        @recipes[result[earlier].recipe],
-        result[earlier].start,
-      )
-    }
-  }
+  claim @is_met_by(result)
 
   schedule.book(@recipes, @racks.map(rack => Job { recipe: rack.recipe, ready: rack.ready }))
 }

@@ -10,9 +10,14 @@ pub data Dip { tank: Size, enter: Seconds, lift: Seconds, clear: Seconds }
 pub fn Dip.drain_time(self) -> Seconds { @clear - @lift }
 
 pub type Recipe { pub readonly name: Text, pub readonly dips: List<Dip> = [] }
+  claim @dips.is_empty() or @dips[0].enter == 0
+
   // A rack goes straight from each tank to the next, and is never in two at once.
   claim every step in 1..@dips.size { @dips[step].enter == @dips[step - 1].clear }
   claim every dip in @dips { dip.clear <= @dips[@dips.size - 1].clear }
+  claim every later in 0..@dips.size {
+    every earlier in 0..later { @dips[earlier].clear <= @dips[later].enter }
+  }
 
 pub fn Recipe.new(name: Str) -> Recipe { Recipe { name } }
 

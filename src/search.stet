@@ -2,6 +2,7 @@
 import ./ledger { Ledger, Picograms }
 import ./plan { Plan }
 import ./schedule { Move }
+import ./timetable { keeps_the_rules }
 import ./units { Flow }
 import ./workshop { Day, Workshop }
 
@@ -24,6 +25,7 @@ pub fn passes(limit: Picograms, day: Day) -> Bool {
 }
 
 fn run_trial(plan: Plan, moves: [Move], flow: Flow) -> Trial {
+  proved require keeps_the_rules(plan, moves)
   claim result.flow == flow and result.day.residues.size == plan.racks.size
 
   var shop = Workshop.new(plan)
@@ -34,6 +36,8 @@ fn run_trial(plan: Plan, moves: [Move], flow: Flow) -> Trial {
 // Every flow is tried, since more water isn't always cleaner: it can wash a dirty rinse into a
 // later one.
 pub fn find_flow(plan: Plan, moves: [Move]) -> Search {
+  proved require keeps_the_rules(plan, moves)
+
   // No flow and no rack is left out.
   claim result.trials.size == plan.flows.size
   claim every at, trial in result.trials {

@@ -1,7 +1,7 @@
 import ./helpers { plan_of }
 
 fn lowest(plan: Plan) -> Flow? {
-  search = find_flow(plan, schedule.moves(plan.recipes, plan.book()))
+  search = find_flow(plan, timetable.moves(plan, plan.book()))
   search.trials[try search.lowest_passing].flow
 }
 
@@ -36,7 +36,7 @@ test "a low flow can pass where a higher one fails" {
       + "rack A load l recipe r ready 08:00; limit 5 mg; flows 0.1 10 500 L/min"
   )
 
-  search = find_flow(plan, schedule.moves(plan.recipes, plan.book()))
+  search = find_flow(plan, timetable.moves(plan, plan.book()))
   expect search.trials.map(trial => passes(plan.limit, trial.day)) == [true, false, true]
   expect search.lowest_passing == 0
 }

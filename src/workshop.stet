@@ -5,6 +5,7 @@ import ./line { Line, Threshold, mass_in }
 import ./plan { Plan }
 import ./recipe { Seconds }
 import ./schedule { Move }
+import ./timetable { keeps_the_rules }
 import ./units { Flow, Volume }
 
 // `film` is the microlitres that the rack brought in with it.
@@ -42,6 +43,7 @@ pub fn Workshop.new(plan: Plan) -> Workshop {
 
 // Fresh water runs from the first move until the last. The tanks are left as the day leaves them.
 pub fn Workshop.run_day(edit self, plan: Plan, moves: [Move], flow: Flow) -> Day {
+  proved require keeps_the_rules(plan, moves)
   claim result.residues.size == plan.racks.size
 
   @racks = List.filled(plan.racks.size, Progress {})

@@ -4,7 +4,7 @@ import ./helpers { plan_of }
 fn run(text: Str, flow: Str) -> (Workshop, Day) {
   plan = plan_of("{text}; limit 1 mg; flows {flow} L/min")
   var workshop = Workshop.new(plan)
-  day = workshop.run_day(plan, schedule.moves(plan.recipes, plan.book()), plan.flows[0])
+  day = workshop.run_day(plan, timetable.moves(plan, plan.book()), plan.flows[0])
   (workshop, day)
 }
 
