@@ -9,15 +9,17 @@ import ./timetable { keeps_the_rules }
 import ./units { Flow, Volume }
 
 // `film` is the microlitres that the rack brought in with it.
-data Occupant { rack: Size, film: Int }
+data Occupant { rack: Size, film: Int, since: Seconds }
 
-// `film` is the microlitres that the rack was last lifted with.
-data Progress { dips_done: Size = 0, film: Int = 0 }
+// `film` is the microlitres that the rack was last lifted with, and it drains until `drained_at`.
+data Progress { dips_done: Size = 0, film: Int = 0, drained_at: Seconds = 0 }
 
 pub type Workshop {
   pub readonly ledgers: List<Ledger>,  // one for each substance
   occupants: List<Occupant?>,
-  racks: List<Progress>,
+  racks: List<Progress> = [],
+  clear_at: List<Seconds> = [],  // when the last rack has finished draining over each tank
+  now: Seconds = 0,              // how far the water has been run
 }
 
 // `rack` is the one that spent the bath, or none if it was spent before the day began.
@@ -38,7 +40,7 @@ pub fn Workshop.new(plan: Plan) -> Workshop {
     Ledger.new(masses, plan.racks.size)
   })
 
-  Workshop { ledgers, occupants: List.filled(plan.line.tanks.size, none), racks: [] }
+  Workshop { ledgers, occupants: List.filled(plan.line.tanks.size, none) }
 }
 
 // Fresh water runs from the first move until the last. The tanks are left as the day leaves them.
@@ -47,23 +49,24 @@ pub fn Workshop.run_day(edit self, plan: Plan, moves: [Move], flow: Flow) -> Day
   claim result.residues.size == plan.racks.size
 
   @racks = List.filled(plan.racks.size, Progress {})
-  var now = moves[0].time, renewals = List<Renewal>(), lifts = List<Carried>()
+  @clear_at = List.filled(plan.line.tanks.size, 0)
+  @now = moves[0].time
+  var renewals = List<Renewal>(), lifts = List<Carried>()
   for tank in 0..plan.line.tanks.size {
     if @renew_if_spent(plan.line, tank) is some(crossed) {
-      renewals.push(Renewal { time: now, tank, rack: none, crossed })
+      renewals.push(Renewal { time: @now, tank, rack: none, crossed })
     }
   }
 
   for move in moves {
-    @run_water(plan.line, flow, move.time - now)
-    now = move.time
+    @run_water(plan.line, flow, move.time)
     match move.action {
       :immerse => @immerse(plan, move)
       :lift => {
         lifts.push(@lift(plan, move))
         tank = plan.dip(move).tank
         if @renew_if_spent(plan.line, tank) is some(crossed) {
-          renewals.push(Renewal { time: now, tank, rack: move.rack, crossed })
+          renewals.push(Renewal { time: @now, tank, rack: move.rack, crossed })
         }
       }
     }
@@ -75,11 +78,13 @@ pub fn Workshop.run_day(edit self, plan: Plan, moves: [Move], flow: Flow) -> Day
 }
 
 // A microlitre a minute is a sixtieth of one each second.
-fn Workshop.run_water(edit self, line: Line, flow: Flow, seconds: Int) {
-  for _ in 0..seconds {
+fn Workshop.run_water(edit self, line: Line, flow: Flow, until: Seconds) {
+  while @now < until {
     for at, tank in line.tanks {
       if tank.has_inlet { @spill(line, at, flow) }
     }
+
+    @now += 1
   }
 }
 
@@ -99,11 +104,15 @@ fn Workshop.liquid_in(self, line: Line, tank: Size) -> Int {
 
 fn Workshop.immerse(edit self, plan: Plan, move: Move) {
   tank = plan.dip(move).tank
+  progress = @racks[move.rack]
   if @occupants[tank] is not none { panic("a tank holds one rack at a time") }
-  if @racks[move.rack].dips_done != move.step { panic("a rack follows its recipe") }
+  if @now < @clear_at[tank] { panic("no rack goes in while another drains over the tank") }
+  if progress.dips_done != move.step { panic("a rack follows its recipe") }
+  if @now < plan.racks[move.rack].ready { panic("no rack starts before it's ready") }
+  if move.step > 0 and @now != progress.drained_at { panic("a rack drains for its recipe's time") }
   if @crossed(plan.line, tank) is not none { panic("no rack goes into a spent bath") }
 
-  @occupants[tank] = Occupant { rack: move.rack, film: @racks[move.rack].film }
+  @occupants[tank] = Occupant { rack: move.rack, film: progress.film, since: @now }
   for edit ledger in @ledgers { ledger.immerse(move.rack, tank) }
 }
 
@@ -111,13 +120,18 @@ fn Workshop.immerse(edit self, plan: Plan, move: Move) {
 fn Workshop.lift(edit self, plan: Plan, move: Move) -> Carried {
   dip = plan.dip(move)
   if @occupants[dip.tank]?.rack != move.rack { panic("a rack is lifted from the tank it's in") }
+  if @racks[move.rack].dips_done != move.step { panic("a rack follows its recipe") }
+  if @occupants[dip.tank]?.since != @now - (dip.lift - dip.enter) {
+    panic("a rack soaks for its recipe's time")
+  }
 
   film = plan.loads[plan.racks[move.rack].load].film_after(dip.drain_time())
   liquid = @liquid_in(plan.line, dip.tank)
   taken = Fraction { part: film, whole: liquid }
   for edit ledger in @ledgers { ledger.lift(move.rack, dip.tank, taken) }
   @occupants[dip.tank] = none
-  @racks[move.rack] = Progress { dips_done: move.step + 1, film }
+  @clear_at[dip.tank] = @now + dip.drain_time()
+  @racks[move.rack] = Progress { dips_done: move.step + 1, film, drained_at: @clear_at[dip.tank] }
 
   excess = liquid - film - plan.line.tanks[dip.tank].volume
   if excess > 0 { @spill(plan.line, dip.tank, excess * 60) }

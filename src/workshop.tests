@@ -1,3 +1,6 @@
+import runtime
+import sim
+import tasks
 import ./helpers { plan_of }
 
 // Runs a day at one flow, in L/min.
@@ -112,4 +115,38 @@ test "a bath that starts the day spent is renewed before the first rack" {
   )
 
   expect renewals(day) == ["08:00:00 -1 below"] and day.residues == [[100_000 * mg]]
+}
+
+// Runs a day from moves that may break the rules, and returns what stops it. Each is a number of
+// seconds after 08:00, an action, a rack and a step.
+fn objection_to(given: [(Int, schedule.Action, Size, Size)]) -> Text {
+  plan = plan_of(
+    "{acid} rinse water 10 L; load l film 1 mL; recipe r; dip acid 10 s drain 5 s;"
+      + "dip water 10 s drain 5 s; {racks(2)}; limit 1 mg; flows 1 L/min"
+  )
+
+  moves =
+    given.map(((after, action, rack, step)) => Move { time: 28_800 + after, action, rack, step })
+  tasks.isolated(() => {
+    var workshop = Workshop.new(plan)
+    _ = workshop.run_day(plan, moves, 0)
+  }) catch _ {
+    return runtime.last_stop()?.message else "no message"
+  }
+
+  "nothing"
+}
+
+test "a run stops at a move that breaks a rule" {
+  sim.allow_panics(8)
+  into: (Int, schedule.Action, Size, Size) = (0, :immerse, 0, 0)
+  out: (Int, schedule.Action, Size, Size) = (10, :lift, 0, 0)
+  expect objection_to([(-1, :immerse, 0, 0)]).contains("before it's ready")
+  expect objection_to([(0, :immerse, 0, 1)]).contains("follows its recipe")
+  expect objection_to([into, (5, :immerse, 1, 0)]).contains("one rack at a time")
+  expect objection_to([into, (10, :lift, 1, 0)]).contains("from the tank it's in")
+  expect objection_to([into, (each(9, 11), :lift, 0, 0)]).contains("soaks for")
+  expect objection_to([into, out, (each(14, 16), :immerse, 0, 1)]).contains("drains for")
+  expect objection_to([into, out, (14, :immerse, 1, 0)]).contains("drains over the tank")
+  expect objection_to([into, out, (15, :immerse, 1, 0)]).contains("finishes its recipe")
 }
