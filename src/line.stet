@@ -8,7 +8,14 @@ pub type Side = below | above
 // A bath is spent once this substance is on that side of the level.
 pub data Threshold { substance: Size, side: Side, level: Concentration }
 
+// Says that a bath with this mass in this volume may be used, which it may at exactly the level.
+pub spec fn Threshold.allows(self, mass: Int, volume: Int) -> Bool {
+  if @side is :below { mass >= @level * volume } else { mass <= @level * volume }
+}
+
 pub fn Threshold.is_crossed(self, mass: Picograms, volume: Volume) -> Bool {
+  claim result == not @allows(mass, volume)
+
   match @side {
     :below => mass < mass_in(volume, @level)
     :above => mass > mass_in(volume, @level)
@@ -17,6 +24,8 @@ pub fn Threshold.is_crossed(self, mass: Picograms, volume: Volume) -> Bool {
 
 // A microlitre at one microgram a litre holds a picogram.
 pub fn mass_in(volume: Volume, concentration: Concentration) -> Picograms {
+  claim result == volume * concentration
+
   i128(volume) * concentration
 }
 
@@ -30,7 +39,17 @@ pub data Tank {
   thresholds: List<Threshold> = [],
   has_inlet: Bool = false,
 }
+  // Renewing a bath makes it fit to use.
+  where every rule in thresholds {
+    rule.substance < fresh.size
+      and not rule.is_crossed(mass_in(volume, fresh[rule.substance]), volume)
+  }
 
+// Nothing flows into a tank that has a renewal rule, so only a rack can spend it.
 pub data Line { substances: List<Text>, tanks: List<Tank>, plumbing: Plumbing }
+  where (every tank in tanks { tank.thresholds.is_empty() or not tank.has_inlet }),
+    every pipe in plumbing.pipes {
+      if pipe is some(tank) { tank < tanks.size and tanks[tank].thresholds.is_empty() }
+    }
 
 pub fn Line.inlet_count(self) -> Int { @tanks.count(tank => tank.has_inlet) }

@@ -34,6 +34,31 @@ pub data Day {
   lifts: List<Carried>,
 }
 
+// Says that a tank isn't past any of its renewal levels.
+spec fn is_fit(ledgers: [Ledger], line: Line, tank: Int) -> Bool {
+  every rule in line.tanks[tank].thresholds {
+    rule.substance < ledgers.size
+      and tank < ledgers[rule.substance].in_tanks.size
+      and rule.allows(ledgers[rule.substance].in_tanks[tank], line.tanks[tank].volume)
+  }
+}
+
+// Says that each tank is fit for the next rack, unless there's one in it now.
+spec fn Workshop.is_ready(self, line: Line, tank: Int) -> Bool {
+  @occupants.get(tank) is some(some(_)) or is_fit(@ledgers, line, tank)
+}
+
+spec fn Workshop.has_no_spent_bath(self, line: Line) -> Bool {
+  every tank in 0..line.tanks.size { @is_ready(line, tank) }
+}
+
+// Says that a tank holds just what it did.
+spec fn is_untouched(after: [Ledger], before: [Ledger], tank: Int) -> Bool {
+  after.size == before.size and every at in 0..after.size {
+    after[at].in_tanks.get(tank) == before[at].in_tanks.get(tank)
+  }
+}
+
 pub fn Workshop.new(plan: Plan) -> Workshop {
   ledgers = List.filled_by(plan.line.substances.size, substance => {
     masses = plan.line.tanks.map(tank => mass_in(tank.volume, tank.at_start[substance]))
@@ -53,12 +78,16 @@ pub fn Workshop.run_day(edit self, plan: Plan, moves: [Move], flow: Flow) -> Day
   @now = moves[0].time
   var renewals = List<Renewal>(), lifts = List<Carried>()
   for tank in 0..plan.line.tanks.size {
+    invariant every done in 0..tank { is_fit(@ledgers, plan.line, done) }
+
     if @renew_if_spent(plan.line, tank) is some(crossed) {
       renewals.push(Renewal { time: @now, tank, rack: none, crossed })
     }
   }
 
   for move in moves {
+    invariant @has_no_spent_bath(plan.line)
+
     @run_water(plan.line, flow, move.time)
     match move.action {
       :immerse => @immerse(plan, move)
@@ -79,8 +108,14 @@ pub fn Workshop.run_day(edit self, plan: Plan, moves: [Move], flow: Flow) -> Day
 
 // A microlitre a minute is a sixtieth of one each second.
 fn Workshop.run_water(edit self, line: Line, flow: Flow, until: Seconds) {
+  claim if (old self).has_no_spent_bath(line) { @has_no_spent_bath(line) }
+
   while @now < until {
+    invariant if (old self).has_no_spent_bath(line) { @has_no_spent_bath(line) }
+
     for at, tank in line.tanks {
+      invariant if (old self).has_no_spent_bath(line) { @has_no_spent_bath(line) }
+
       if tank.has_inlet { @spill(line, at, flow) }
     }
 
@@ -92,6 +127,10 @@ fn Workshop.run_water(edit self, line: Line, flow: Flow, until: Seconds) {
 // the drain in the same way. It's counted in sixtieths of a microlitre, so that a second of any
 // flow is exact.
 fn Workshop.spill(edit self, line: Line, from: Size, sixtieths: Int) {
+  claim every at, tank in line.tanks {
+    if at != from and not tank.thresholds.is_empty() { is_untouched(@ledgers, old @ledgers, at) }
+  }
+
   for tank in line.plumbing.routes[from] {
     spilled = Fraction { part: sixtieths, whole: @liquid_in(line, tank) * 60 + sixtieths }
     for edit ledger in @ledgers { ledger.overflow(tank, line.plumbing.pipes[tank], spilled) }
@@ -103,6 +142,10 @@ fn Workshop.liquid_in(self, line: Line, tank: Size) -> Int {
 }
 
 fn Workshop.immerse(edit self, plan: Plan, move: Move) {
+  // No rack goes into a spent bath. The caller proves that, so it doesn't rest on the check below.
+  proved require @has_no_spent_bath(plan.line)
+  claim @has_no_spent_bath(plan.line)
+
   tank = plan.dip(move).tank
   progress = @racks[move.rack]
   if @occupants[tank] is not none { panic("a tank holds one rack at a time") }
@@ -118,6 +161,12 @@ fn Workshop.immerse(edit self, plan: Plan, move: Move) {
 
 // What drips off while the rack drains falls back in, so only the drained film is taken.
 fn Workshop.lift(edit self, plan: Plan, move: Move) -> Carried {
+  claim every tank in 0..plan.line.tanks.size {
+    if tank != plan.dip(move).tank and (old self).is_ready(plan.line, tank) {
+      @is_ready(plan.line, tank)
+    }
+  }
+
   dip = plan.dip(move)
   if @occupants[dip.tank]?.rack != move.rack { panic("a rack is lifted from the tank it's in") }
   if @racks[move.rack].dips_done != move.step { panic("a rack follows its recipe") }
@@ -140,12 +189,23 @@ fn Workshop.lift(edit self, plan: Plan, move: Move) -> Carried {
 
 // Returns the first of an empty tank's thresholds that it's past.
 fn Workshop.crossed(self, line: Line, tank: Size) -> Threshold? {
+  claim (result is none) == is_fit(@ledgers, line, tank)
+
   try line.tanks[tank].thresholds.first_where(threshold => {
     threshold.is_crossed(@ledgers[threshold.substance].in_tanks[tank], line.tanks[tank].volume)
   })
 }
 
 fn Workshop.renew_if_spent(edit self, line: Line, tank: Size) -> Threshold? {
+  claim is_fit(@ledgers, line, tank)
+  claim every other in 0..line.tanks.size {
+    if other != tank { is_untouched(@ledgers, old @ledgers, other) }
+  }
+
+  // The harm: a bath that's still good is poured away.
+  claim (result is none) == is_fit(old @ledgers, line, tank)
+  claim if result is none { @ledgers == old @ledgers }
+
   crossed = try @crossed(line, tank)
   bath = line.tanks[tank]
   for substance, fresh in bath.fresh {
