@@ -26,6 +26,7 @@ pub fn passes(limit: Picograms, day: Day) -> Bool {
 
 fn run_trial(plan: Plan, moves: [Move], flow: Flow) -> Trial {
   proved require keeps_the_rules(plan, moves)
+  claim last Workshop.run_day(_, _, _, tried) returned day and tried == flow and result.day == day
   claim result.flow == flow and result.day.residues.size == plan.racks.size
 
   var shop = Workshop.new(plan)

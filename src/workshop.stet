@@ -1,6 +1,6 @@
 // Steps the tanks through a day, a second at a time. Every tank is well mixed, and is brought back
 // to its volume whenever a rack leaves it: any excess overflows, and clean water makes up a lack.
-import ./ledger { Fraction, Ledger, Picograms }
+import ./ledger { Fraction, Ledger, Picograms, only_gained, share_of }
 import ./line { Line, Threshold, mass_in }
 import ./plan { Plan }
 import ./recipe { Seconds }
@@ -127,6 +127,13 @@ fn Workshop.run_water(edit self, line: Line, flow: Flow, until: Seconds) {
 // the drain in the same way. It's counted in sixtieths of a microlitre, so that a second of any
 // flow is exact.
 fn Workshop.spill(edit self, line: Line, from: Size, sixtieths: Int) {
+  // Water follows the pipes, and takes nothing off a rack.
+  claim before Ledger.overflow(_, tank, to, _) {
+    line.plumbing.routes[from].has(tank) and to == line.plumbing.pipes[tank]
+  }
+
+  claim @ledgers.size == old @ledgers.size
+  claim every substance, before in old @ledgers { @ledgers[substance].on_racks == before.on_racks }
   claim every at, tank in line.tanks {
     if at != from and not tank.thresholds.is_empty() { is_untouched(@ledgers, old @ledgers, at) }
   }
@@ -146,6 +153,23 @@ fn Workshop.immerse(edit self, plan: Plan, move: Move) {
   proved require @has_no_spent_bath(plan.line)
   claim @has_no_spent_bath(plan.line)
 
+  // All that's on the rack goes into this dip's tank, and into no other.
+  claim @ledgers.size == old @ledgers.size
+  claim every substance, before in old @ledgers {
+    only_gained(
+      @ledgers[substance].in_tanks,
+      before.in_tanks,
+      plan.dip(move).tank,
+      before.on_racks[move.rack],
+    )
+      and only_gained(
+        @ledgers[substance].on_racks,
+        before.on_racks,
+        move.rack,
+        -before.on_racks[move.rack],
+      )
+  }
+
   tank = plan.dip(move).tank
   progress = @racks[move.rack]
   if @occupants[tank] is not none { panic("a tank holds one rack at a time") }
@@ -159,8 +183,38 @@ fn Workshop.immerse(edit self, plan: Plan, move: Move) {
   for edit ledger in @ledgers { ledger.immerse(move.rack, tank) }
 }
 
+// Says that a rack carries what it did, and a film's share of what was in a tank.
+spec fn has_taken(carried: Int, before: Ledger, rack: Size, tank: Size, film: Fraction) -> Bool {
+  before.in_tanks.get(tank) is some(in_tank)
+    and before.on_racks.get(rack) is some(on_rack)
+    and carried == on_rack + share_of(in_tank, film)
+}
+
+fn take_film(edit ledgers: [Ledger], rack: Size, tank: Size, film: Fraction) {
+  claim every substance, before in old ledgers {
+    ledgers[substance].on_racks.get(rack) is some(carried)
+      and has_taken(carried, before, rack, tank, film)
+  }
+
+  claim every other: Int {
+    if other != tank { is_untouched(ledgers, old ledgers, other) }
+  }
+
+  for edit ledger in ledgers { ledger.lift(rack, tank, film) }
+}
+
 // What drips off while the rack drains falls back in, so only the drained film is taken.
 fn Workshop.lift(edit self, plan: Plan, move: Move) -> Carried {
+  // The rack takes its load's film for this drain time, at the strength of this dip's tank.
+  claim result.film
+    == plan.loads[plan.racks[move.rack].load].film_after(plan.dip(move).drain_time())
+  claim result.masses.size == old @ledgers.size
+  claim every substance, before in old @ledgers {
+    tank = plan.dip(move).tank
+    film = Fraction { part: result.film, whole: (old self).liquid_in(plan.line, tank) }
+    has_taken(result.masses[substance], before, move.rack, tank, film)
+  }
+
   claim every tank in 0..plan.line.tanks.size {
     if tank != plan.dip(move).tank and (old self).is_ready(plan.line, tank) {
       @is_ready(plan.line, tank)
@@ -177,7 +231,7 @@ fn Workshop.lift(edit self, plan: Plan, move: Move) -> Carried {
   film = plan.loads[plan.racks[move.rack].load].film_after(dip.drain_time())
   liquid = @liquid_in(plan.line, dip.tank)
   taken = Fraction { part: film, whole: liquid }
-  for edit ledger in @ledgers { ledger.lift(move.rack, dip.tank, taken) }
+  take_film(edit @ledgers, move.rack, dip.tank, taken)
   @occupants[dip.tank] = none
   @clear_at[dip.tank] = @now + dip.drain_time()
   @racks[move.rack] = Progress { dips_done: move.step + 1, film, drained_at: @clear_at[dip.tank] }
@@ -202,6 +256,12 @@ fn Workshop.renew_if_spent(edit self, line: Line, tank: Size) -> Threshold? {
     if other != tank { is_untouched(@ledgers, old @ledgers, other) }
   }
 
+  claim if result is not none {
+    every substance, fresh in line.tanks[tank].fresh {
+      @ledgers[substance].in_tanks[tank] == line.tanks[tank].volume * fresh
+    }
+  }
+
   // The harm: a bath that's still good is poured away.
   claim (result is none) == is_fit(old @ledgers, line, tank)
   claim if result is none { @ledgers == old @ledgers }
@@ -216,6 +276,9 @@ fn Workshop.renew_if_spent(edit self, line: Line, tank: Size) -> Threshold? {
 }
 
 fn Workshop.unload(edit self, plan: Plan, rack: Size) -> List<Picograms> {
+  // A residue is all that's on the rack, of every substance.
+  claim result == (old @ledgers).map(ledger => ledger.on_racks[rack])
+
   if @racks[rack].dips_done != plan.recipes[plan.racks[rack].recipe].dips.size {
     panic("every rack finishes its recipe")
   }
