@@ -2,10 +2,10 @@
 // days, so today's run alone would seldom say when to renew it.
 import ./plan { Plan }
 import ./schedule { Move }
-import ./search { is_over }
+import ./search { every_rack_meets, is_over }
 import ./timetable { keeps_the_rules }
 import ./units { Flow }
-import ./workshop { Renewal, Workshop }
+import ./workshop { Day, Renewal, Workshop }
 
 // Today is day 1.
 pub data Due { day: Int, renewal: Renewal }
@@ -18,19 +18,55 @@ pub data Forecast {
   first_failure: Failure? = none,  // the first rack that's over the limit
 }
 
+spec fn renewals_of(day: Day, tank: Int) -> [Renewal] {
+  day.renewals.filter(each => each.tank == tank)
+}
+
+// Says that an outlook counts all of a tank's renewals on these days, and names the first.
+spec fn tells_of(outlook: Outlook, days: [Day], tank: Int) -> Bool {
+  outlook.renewal_count == days.sum(day => renewals_of(day, tank).size) and match outlook.first {
+    some(due) => 1 <= due.day <= days.size
+      and renewals_of(days[due.day - 1], tank).first() == due.renewal
+      and every at in 0..due.day - 1 { renewals_of(days[at], tank).is_empty() }
+    none => every day in days { renewals_of(day, tank).is_empty() }
+  }
+}
+
+// Says that this is the first rack on these days that's over the limit, or none if none is.
+spec fn is_first_failure(found: Failure?, days: [Day], limit: Int) -> Bool {
+  match found {
+    some(failure) => 1 <= failure.day <= days.size
+      and days[failure.day - 1].residues.find_where(residue => residue.sum() > limit)
+        == failure.rack
+      and every at in 0..failure.day - 1 { every_rack_meets(limit, days[at]) }
+    none => every day in days { every_rack_meets(limit, day) }
+  }
+}
+
+// The days that have been run so far, in order.
+spec fn days_run() -> [Day] { Workshop.run_day.calls.filter_map(call => call.result) }
+
 // The water is off between days, so each begins with the tanks as the last one left them.
 pub fn look_ahead(plan: Plan, moves: [Move], flow: Flow, days: Int) -> Forecast {
   proved require keeps_the_rules(plan, moves)
+  claim before Workshop.run_day(_, _, _, tried) { tried == flow }
+  claim result.days == days and days_run().size == max(days, 0)
+  claim result.tanks.size == plan.line.tanks.size
+  claim every tank, outlook in result.tanks { tells_of(outlook, days_run(), tank) }
+  claim is_first_failure(result.first_failure, days_run(), plan.limit)
 
   var shop = Workshop.new(plan)
   var forecast = Forecast { days, tanks: List.filled(plan.line.tanks.size, Outlook {}) }
-  for day in 1..=days {
+  for done in 0..days {
+    invariant days_run().size == done
+    invariant every tank, outlook in forecast.tanks { tells_of(outlook, days_run(), tank) }
+    invariant is_first_failure(forecast.first_failure, days_run(), plan.limit)
+
+    day = done + 1
+    spec before = days_run()
     outcome = shop.run_day(plan, moves, flow)
-    for renewal in outcome.renewals {
-      edit outlook = forecast.tanks[renewal.tank]
-      outlook.renewal_count += 1
-      if outlook.first is none { outlook.first = Due { day, renewal } }
-    }
+    prove days_run() == before + [outcome]
+    note_renewals(edit forecast.tanks, day, outcome)
 
     if forecast.first_failure is none
         and outcome.residues.find_where(residue => is_over(plan.limit, residue)) is some(rack) {
@@ -39,4 +75,35 @@ pub fn look_ahead(plan: Plan, moves: [Move], flow: Flow, days: Int) -> Forecast 
   }
 
   forecast
+}
+
+// Says that an outlook has been brought up to date with its own tank's renewals of one day.
+spec fn has_noted(after: Outlook, before: Outlook, day: Int, own: [Renewal]) -> Bool {
+  after.renewal_count == before.renewal_count + own.size
+    and if before.first is none and own.size > 0 {
+      after.first is some(due) and due.day == day and due.renewal == own[0]
+    } else {
+      after.first == before.first
+    }
+}
+
+fn note_renewals(edit tanks: [Outlook], day: Int, outcome: Day) {
+  claim every tank, outlook in tanks {
+    has_noted(outlook, (old tanks)[tank], day, renewals_of(outcome, tank))
+  }
+
+  for at, renewal in outcome.renewals {
+    invariant every tank, outlook in tanks {
+      has_noted(
+        outlook,
+        (old tanks)[tank],
+        day,
+        outcome.renewals[..at].filter(each => each.tank == tank),
+      )
+    }
+
+    edit outlook = tanks[renewal.tank]
+    outlook.renewal_count += 1
+    if outlook.first is none { outlook.first = Due { day, renewal } }
+  }
 }

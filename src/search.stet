@@ -12,7 +12,7 @@ pub data Trial { flow: Flow, day: Day, ledgers: List<Ledger> }
 // `lowest_passing` is a position in `trials`.
 pub data Search { trials: List<Trial>, lowest_passing: Size? }
 
-spec fn every_rack_meets(limit: Int, day: Day) -> Bool {
+pub spec fn every_rack_meets(limit: Int, day: Day) -> Bool {
   every residue in day.residues { residue.sum() <= limit }
 }
 
