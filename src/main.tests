@@ -123,6 +123,90 @@ test "--dips follows each rack from tank to tank" with scenarios {
   })
 }
 
+// No rack uses the running rinses, so the report can be worked out by hand at any flow. A brings 1
+// g of soda to the still rinse, and B 10 g of nitric. Each leaves with a two-hundredth of what's
+// there, and as much again overflows.
+const mixed = """
+  bath soap 10 L
+    holds soda 10 g/L
+    starts with soda 1 g/L
+    renew when soda below 5 g/L
+  bath acid 10 L
+    holds nitric 100 g/L
+    renew when nitric below 98.5 g/L
+  rinse still 9.9 L
+  rinse left 1 L
+    fresh water
+  rinse right 1 L
+    fresh water
+  load trays film 100 mL
+    film 50 mL after 10 s
+  recipe wash
+    dip soap 1 min drain 0 s
+    dip still 1 min drain 10 s
+  recipe etch
+    dip acid 1 min drain 0 s
+    dip still 1 min drain 10 s
+  rack A load trays recipe wash ready 08:00
+  rack B load trays recipe etch ready 08:00
+  flows 3 6 L/min
+  """
+
+test "a rack is reported as over when only its substances together are" with scenarios {
+  with_tool(() => {
+    write_file("mixed", "{mixed}\nlimit 52 mg")
+    result = run_command("mixed")
+    expect result.exit_code == 1
+    expect result.stdout == """
+      No tested flow keeps every rack within 52 mg.
+
+      Flows tested
+      L/min  Water L  Racks over  Worst mg  Worst rack  Result
+          3       19           1    54.950  B           FAIL
+          6       38           1    54.950  B           FAIL
+
+      Residue per rack at 6 L/min
+      Rack  Recipe  Ready     Start     Finish    soda mg  nitric mg  Total mg  Result
+      A     wash    08:00:00  08:00:00  08:02:10    5.000      0.000     5.000  ok
+      B     etch    08:00:00  08:01:10  08:03:20    4.950     50.000    54.950  OVER
+
+      Baths to renew today
+      Time      Bath  Why
+      08:00:00  soap  soda below 5 g/L at the start
+
+      Forecast for 30 working days like this one (today is day 1)
+      Bath  Renewals  First due          Why
+      soap         1  day 1 at 08:00:00  soda below 5 g/L at the start
+      acid        15  day 2 at 08:02:10  nitric below 98.5 g/L after B
+      Warning: on day 1, rack B is over the limit.
+
+      Tanks at the end of today
+      Tank          soda      nitric
+      soap     9.900 g/L  0.000 mg/L
+      acid    0.000 mg/L  99.000 g/L
+      still  99.000 mg/L   1.000 g/L
+      left    0.000 mg/L  0.000 mg/L
+      right   0.000 mg/L  0.000 mg/L
+
+      Where the material went today, in grams
+      Substance  At start  + Added  = In tanks  + On racks  + Drained  + Dumped
+      soda         10.000  100.000      99.980       0.010      0.010    10.000
+      nitric     1000.000    0.000     999.900       0.050      0.050     0.000
+
+      """
+  })
+}
+
+test "--flow is taken exactly, and for each inlet" with scenarios {
+  with_tool(() => {
+    write_file("mixed", "{mixed}\nlimit 54.95 mg")
+    result = run_command("mixed --flow 0.000059")
+    expect result.exit_code == 0
+    expect result.stdout.lines()[0]
+      == "Lowest tested flow that keeps every rack within 54.95 mg: 0.000059 L/min at each of 2 inlets."
+  })
+}
+
 test "a plan that can't be used gets no report" with scenarios {
   with_tool(() => {
     write_file("pipes", "rinse a 1 L\noverflows to b\nrinse b 1 L\noverflows to a\n")
