@@ -92,16 +92,7 @@ fn note_renewals(edit tanks: [Outlook], day: Int, outcome: Day) {
     has_noted(outlook, (old tanks)[tank], day, renewals_of(outcome, tank))
   }
 
-  for at, renewal in outcome.renewals {
-    invariant every tank, outlook in tanks {
-      has_noted(
-        outlook,
-        (old tanks)[tank],
-        day,
-        outcome.renewals[..at].filter(each => each.tank == tank),
-      )
-    }
-
+  for renewal in outcome.renewals {
     edit outlook = tanks[renewal.tank]
     outlook.renewal_count += 1
     if outlook.first is none { outlook.first = Due { day, renewal } }

@@ -152,8 +152,6 @@ pub fn moves(recipes: [Recipe], booked: [Booking]) -> List<Move> {
 
   var all = List<Move>()
   for rack, booking in booked {
-    invariant every move in all { is_booked(recipes, booked, move) and move.rack < rack }
-    invariant has_no_repeats(all)
     invariant every done in 0..rack {
       booked[done].recipe < recipes.size
         and has_dips(all, done, recipes[booked[done].recipe].dips.size)

@@ -43,7 +43,7 @@ spec fn is_fit(ledgers: [Ledger], line: Line, tank: Int) -> Bool {
   }
 }
 
-// Says that each tank is fit for the next rack, unless there's one in it now.
+// Says that a tank is fit for the next rack, unless there's one in it now.
 spec fn Workshop.is_ready(self, line: Line, tank: Int) -> Bool {
   @occupants.get(tank) is some(some(_)) or is_fit(@ledgers, line, tank)
 }
@@ -86,6 +86,7 @@ pub fn Workshop.run_day(edit self, plan: Plan, moves: [Move], flow: Flow) -> Day
   }
 
   for move in moves {
+    // Only a lift can leave an empty bath spent, and it's renewed before the next move.
     invariant @has_no_spent_bath(plan.line)
 
     @run_water(plan.line, flow, move.time)
@@ -114,8 +115,6 @@ fn Workshop.run_water(edit self, line: Line, flow: Flow, until: Seconds) {
     invariant if (old self).has_no_spent_bath(line) { @has_no_spent_bath(line) }
 
     for at, tank in line.tanks {
-      invariant if (old self).has_no_spent_bath(line) { @has_no_spent_bath(line) }
-
       if tank.has_inlet { @spill(line, at, flow) }
     }
 
