@@ -10,7 +10,7 @@
 1. No dissolved material appears or vanishes: all that was put in is in a tank, on a rack, down the drain or in a dumped bath.
 2. A flow passes only if every rack meets my residue limit.
 3. The flow that I'm given is the lowest tested one that passes, and I'm told if none does.
-4. A tank holds one rack at a time.
+4. A tank holds one rack at a time, and takes no other while that one drains over it.
 5. Each rack visits its tanks in recipe order, for the recipe's times, and not before it's ready.
 6. Overflows that run in a loop are refused, and no others are called a loop.
 7. No rack goes into a bath that's already past its renewal limit.
@@ -19,6 +19,7 @@
 - Racks are booked in the order that they're ready, and then as listed. A later one may start first if it fits in a gap.
 - A residue exactly at the limit passes, and a bath exactly at its level isn't renewed.
 - Residues are shown rounded up to 0.001 mg, so any trace shows. Verdicts use the unrounded amounts.
+- Material moves in whole picograms, rounded down, and the rest stays in the tank. A flow isn't rounded, however small it is.
 - A flow is judged on today's racks alone. If the forecast finds a later rack over the limit, it warns, and the exit code stays 0.
 - In the forecast, each day starts with the tanks as the day before left them. Rinses aren't dumped overnight.
 - A bath that starts the day past its level is renewed before the first rack.

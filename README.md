@@ -76,20 +76,46 @@ a `bath` that holds nothing and has a `renew when … above` line.
 
 ## What's proved, and what's tested
 
-Proved, for every input:
+Proved, for every plan that's been read, of any run that finishes:
 
 - For each substance, what was there at the start or was added equals, to the picogram, what's in
   the tanks, on racks, drained and dumped.
+- A rack's whole film goes into the tank that it's dipped in, and it lifts out its drained film's
+  share of that tank, rounded down to a picogram. An overflow moves its share of one tank to where
+  that tank's pipe leads, and changes nothing else. How much liquid is in a tank, how much of it
+  overflows and when are only tested.
+- A film is the measured one at a measured drain time, on the straight line between two of them, and
+  the last one after that. A longer drain never leaves more.
 - The flow that's picked is the lowest tested one at which every rack's computed residue is within
   the limit, and none is picked only if none passes. No flow or rack is left out.
-- The start times never have two racks in or over one tank at once, and no rack starts before it's
-  ready. Each dip of a recipe begins as the one before it ends.
+- In the moves that every day is run from, each rack makes all of its recipe's dips, once each, in
+  order, for the recipe's times, and not before it's ready. None goes into a tank until the one
+  before it has been lifted and has finished draining. That the run then keeps to those moves is
+  checked as it goes.
+- No rack goes into a bath that's past any of its renewal levels. A bath is only renewed when it's
+  past one, and then holds what a fresh one does. This rests on the check of the plan below.
+- The forecast runs the number of days that was asked for, all at one flow. It counts all of their
+  renewals, and names each bath's first and the first rack that's over the limit. That each day
+  begins with the tanks as the last one left them is only tested.
 - Overflows are only accepted if every tank's gets to the drain, and a loop that's reported is real.
 
-Checked at every move of every run: the rack follows its recipe's order, the tank that it goes into
-is empty, and a bath isn't past its renewal level.
+Checked on every run, which stops if one is false:
 
-Only tested: the concentrations, residues and renewal times themselves (against worked examples,
-the textbook rule for a counterflow cascade, and a separate model on generated days), that each
-rack gets the earliest start that fits, the forecast, reading the plan and printing the report.
+- As the plan is read: a fresh bath is within its levels, and no inlet or overflow runs into a tank
+  that has a renewal rule.
+- At every move: the rack is ready and follows its recipe's order, and it has soaked or drained for
+  the recipe's time. The tank that it goes into is empty, has no rack draining over it, and isn't
+  past a renewal level. At the end of the day, every rack has finished.
+
+Only tested:
+
+- The concentrations, residues and renewal times that those steps add up to. They're compared with
+  worked examples, the textbook rule for a counterflow cascade, and a separate model on generated
+  days. Those days have two baths, three rinses and two substances, with any flow up to 12 L/min,
+  tanks that don't start fresh, and up to two renewal rules for a bath.
+- That every flow is tried on this morning's tanks, and that each rack gets the earliest start that
+  fits.
+- Reading the plan, printing the report and the exit code. The proofs stop at the numbers that the
+  report is made from.
+
 Nothing has been compared with measurements from a real line.
