@@ -229,3 +229,12 @@ test "a plan that can't be used gets no report" with scenarios {
     }
   })
 }
+
+test "racks below a comment count when the lines end in a lone CR" with scenarios {
+  with_tool(() => {
+    write_file("morning", "rack A load trays recipe etch ready 08:00\n")
+    write_file("rush", "# a rush order\rrack B load trays recipe etch ready 08:00\r")
+    expect run_command("line morning rush").stdout.lines()[0]
+      == "Lowest tested flow that keeps every rack within 150 mg: 5 L/min."
+  })
+}
