@@ -31,3 +31,37 @@ test "several numbers can share a unit" {
     message: "plan:1: expected a flow: a number, a space, and L/min",
   }
 }
+
+// All that Unicode counts as the end of a line. Word and TextEdit put in the rarer ones.
+table Ending      | text: Str {
+  line_feed       | "\n"
+  windows         | "\r\n"
+  carriage_return | "\r"
+  vertical_tab    | "\u{b}"
+  form_feed       | "\u{c}"
+  next_line       | "\u{85}"
+  line_separator  | "\u{2028}"
+  paragraph       | "\u{2029}"
+}
+
+data Typed { has_words: Bool, comment: Text?, ending: Ending }
+
+test "each line's words are read, whatever is in its comment and however it ends" (
+  lines: List<Typed>,
+) {
+  var text = "", expected = List<Text>()
+  for index, typed in lines {
+    text += if typed.has_words { "rack R{index}" } else { " " }
+    if typed.comment is some(comment) {
+      var on_one_line: Text = comment
+      for ending in Ending.all { on_one_line = on_one_line.replace(ending.text, " ") }
+      text += "#{on_one_line}"
+    }
+
+    text += typed.ending.text
+    if typed.has_words { expected.push("plan:{index + 1} rack|R{index}") }
+  }
+
+  expect split(Source { name: "plan", text }).map(each => "{each.place} {each.words.join("|")}")
+    == expected
+}
