@@ -11,10 +11,17 @@ pub type Names = Map<Text, Size>
 
 pub type Statement { place: Text, words: List<Text>, next: Size = 0 }
 
+// An editor may show any of these as the end of a line, so each has to end a comment. CR LF comes
+// before CR so that it counts once.
+const line_endings: List<Text> = ["\r\n", "\r", "\u{b}", "\u{c}", "\u{85}", "\u{2028}", "\u{2029}"]
+
 // Returns the lines that have any words. A # starts a comment.
 fn split(source: Source) -> List<Statement> {
+  var text: Text = source.text.trim_prefix("\u{feff}")
+  for ending in line_endings { text = text.replace(ending, "\n") }
+
   var statements = List<Statement>()
-  for index, line in source.text.trim_prefix("\u{feff}").lines() {
+  for index, line in text.lines() {
     words: List<Text> = line.cut('#').0.words().map(word => Text(word))
     if words.size > 0 {
       statements.push(Statement { place: "{source.name}:{index + 1}", words })
