@@ -238,3 +238,14 @@ test "racks below a comment count when the lines end in a lone CR" with scenario
       == "Lowest tested flow that keeps every rack within 150 mg: 5 L/min."
   })
 }
+
+test "a bath's morning strength isn't lost to a misspelling" with scenarios {
+  with_tool(() => {
+    write_file(
+      "soap",
+      "bath soap 1 L\nholds soda 9 g/L\nrenew when soda below 5 g/L\n" + "starts with Soda 4 g/L",
+    )
+    result = run_command("line today soap")
+    expect result.exit_code == 2 and result.stderr.starts_with("carryover: soap:4: ")
+  })
+}
