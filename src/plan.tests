@@ -64,3 +64,49 @@ test "a plan needs racks, a limit and flows" {
   expect complaint("{start}{rack} flows 1 L/min").starts_with("the plan has no residue limit")
   expect complaint("{start}{rack} limit 2 mg").starts_with("the plan has no flows to test")
 }
+
+// It has each kind of line but a rinse's `starts with`, which may name a substance of its own.
+const whole = """
+  bath soap 10 L
+  holds soda 50 g/L
+  starts with soda 45 g/L
+  bath acid 10 L
+  holds nitric 200 g/L
+  starts with nitric 190 g/L
+  starts with soda 1 g/L
+  starts with iron 1 g/L
+  renew when nitric below 180 g/L
+  renew when iron above 5 g/L
+  rinse first 10 L
+  overflows to drain
+  rinse final 10 L
+  fresh water
+  overflows to first
+  load trays film 90 mL
+  film 50 mL after 10 s
+  recipe etch
+  dip soap 1 min drain 5 s
+  dip acid 1 min drain 5 s
+  dip first 1 min drain 5 s
+  dip final 1 min drain 5 s
+  rack A load trays recipe etch ready 09:00
+  limit 2 mg
+  flows 1 2 L/min
+  """
+
+test "a plan with any one word misspelled is refused, unless it's just a rack's name" {
+  expect complaint(whole) == "accepted"
+  lines = whole.lines()
+  var accepted = List<Text>()
+  for at, line in lines {
+    for position in 0..line.words().count() {
+      var words: List<Text> = line.words().map(word => Text(word))
+      words[position] += "x"
+      slip = words.join(" ")
+      text = [lines[..at].join(";"), slip, lines[at + 1..].join(";")].join(";")
+      if complaint(text) == "accepted" { accepted.push(slip) }
+    }
+  }
+
+  expect accepted == ["rack Ax load trays recipe etch ready 09:00"]
+}
