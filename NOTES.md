@@ -28,5 +28,6 @@
 - "Water L" counts the inlets alone, and not top-ups or renewals.
 - Hours run on past midnight, so 1 a.m. on a night shift is written and shown as 25:00. A rack can be ready up to 47:59.
 - A plan is refused if a film is larger than its tank, if a fresh bath would already be spent, or if it names a substance that no tank holds or starts with.
+- A bath can only start with a substance that some bath holds or has a renewal rule for, so that a misspelling is caught. `holds iron 0 g/L` introduces any other.
 - A line, and so a comment, ends at any kind of line break: LF, CR LF, a lone CR, or one of Unicode's others.
 - Times are whole seconds, a dip lasts at least 1 s, and a dip or a drain at most 24 h. Measurements go up to 1,000,000 L, L/min or g, and 5,000 g/L. One that's too fine to keep exactly is refused, and not rounded.

@@ -38,6 +38,7 @@ pub fn read_line(sections: [Section]) -> Line {
     pipes.push(if draft.overflow is some(:into(tank)) { tank } else { none })
   }
 
+  check_starting_substances(sections)
   plumbing = Plumbing.new(pipes) catch circle {
     first = circle.tanks[0]
     path = (circle.tanks + [first]).map(tank => tanks[tank].name).join(" -> ")
@@ -62,6 +63,32 @@ fn substances_in(sections: [Section]) -> Names {
   }
 
   substances
+}
+
+// A misspelled `starts with` would pass for a new substance, and leave the bath looking fresh. So a
+// bath can only start with one that some bath holds or has a rule for.
+fn check_starting_substances(sections: [Section]) {
+  details = sections.filter(section => section.kind is :bath).flat_map(bath => bath.details)
+  known = Set.of(details.filter_map(words => {
+    word_after(words, ["holds"]) else word_after(words, ["renew", "when"])
+  }))
+
+  for words in details {
+    if word_after(words, ["starts", "with"]) is some(name) and not known.has(name) {
+      fail words.problem(
+        "no bath holds {name} or has a rule for it: check the spelling, or add `holds {name} 0 g/L`"
+      )
+    }
+  }
+}
+
+// Returns the next word of a line that begins with these.
+fn word_after(take words: Statement, opening: [Str]) -> Text? {
+  for keyword in opening {
+    if not words.accept(keyword) { return none }
+  }
+
+  Text(try words.peek())
 }
 
 fn Draft.add_to_bath(edit self, take words: Statement, substances: Names) {
