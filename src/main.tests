@@ -249,3 +249,13 @@ test "a bath's morning strength isn't lost to a misspelling" with scenarios {
     expect result.exit_code == 2 and result.stderr.starts_with("carryover: soap:4: ")
   })
 }
+
+test "a rack's name can't garble the forecast's warning" with scenarios {
+  with_tool(() => {
+    write_file("one", "rack \u{200f}A\u{202e}\u{1b}[8m load trays recipe etch ready 08:00")
+    result = run_command("line one --dips")
+    expect part(result, "Forecast")
+      .ends_with("Warning: on day 2, rack A\u{fffd}\u{fffd}[8m is over the limit.")
+    expect result.stdout.chars.all(each => each == '\n' or not each.is_unsafe_to_print())
+  })
+}
