@@ -18,6 +18,9 @@ fn columns(rows: [List<Text>], first_number: Int, end_of_numbers: Int) -> Text {
   unicode.format_table(rows, alignments)
 }
 
+// Prints the names in a line as a table does, with no escapes or marks that turn the text around.
+fn safe_line(text: Text) -> Text { unicode.format_table([[text]], []) }
+
 fn flow_text(flow: Flow) -> Text { "{millionths_text(flow)} L/min" }
 
 pub fn verdict(plan: Plan, found: Search) -> Text {
@@ -110,13 +113,13 @@ pub fn outlook(plan: Plan, forecast: Forecast) -> Text {
   }
 
   ending = if forecast.first_failure is some(failure) {
-    "Warning: on day {failure.day}, rack {plan.racks[failure.rack].name} is over the limit.\n"
+    "Warning: on day {failure.day}, rack {plan.racks[failure.rack].name} is over the limit."
   } else {
-    "Every rack stays within the limit.\n"
+    "Every rack stays within the limit."
   }
 
   span = forecast.days.with_noun("working day", "working days")
-  "Forecast for {span} like this one (today is day 1)\n{columns(rows, 1, 2)}{ending}"
+  "Forecast for {span} like this one (today is day 1)\n{columns(rows, 1, 2)}{safe_line(ending)}"
 }
 
 pub fn tanks(plan: Plan, trial: Trial) -> Text {
