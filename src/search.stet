@@ -45,6 +45,9 @@ pub fn find_flow(plan: Plan, moves: [Move]) -> Search {
     trial.flow == plan.flows[at] and trial.day.residues.size == plan.racks.size
   }
 
+  // Each flow is judged on the day that was run at it.
+  claim result.trials == run_trial.calls.filter_map(call => call.result)
+
   claim match result.lowest_passing {
     some(at) => at < result.trials.size
       and every_rack_meets(plan.limit, result.trials[at].day)

@@ -68,10 +68,28 @@ pub fn Workshop.new(plan: Plan) -> Workshop {
   Workshop { ledgers, occupants: List.filled(plan.line.tanks.size, none) }
 }
 
+// What has been taken off each rack so far, in order.
+spec fn residues_unloaded() -> [List<Picograms>] {
+  Workshop.unload.calls.filter_map(call => call.result)
+}
+
+// The renewals that have been made so far, in order.
+spec fn renewals_made() -> [Renewal] {
+  Workshop.renew_if_spent.calls.filter_map(call => call.result else none)
+}
+
 // Fresh water runs from the first move until the last. The tanks are left as the day leaves them.
 pub fn Workshop.run_day(edit self, plan: Plan, moves: [Move], flow: Flow) -> Day {
   proved require keeps_the_rules(plan, moves)
   claim result.residues.size == plan.racks.size
+
+  // The harm: a rack is judged by some other residue than the one that it left the line with.
+  claim result.residues == residues_unloaded()
+  claim before Workshop.unload(_, _, rack) { rack == residues_unloaded().size }
+
+  // The harm: the run goes on with a fresh bath, and nobody is told to make one up.
+  claim result.renewals == renewals_made()
+  claim never uses Ledger.renew except [Workshop.renew_if_spent]
 
   @racks = List.filled(plan.racks.size, Progress {})
   @clear_at = List.filled(plan.line.tanks.size, 0)
@@ -79,15 +97,15 @@ pub fn Workshop.run_day(edit self, plan: Plan, moves: [Move], flow: Flow) -> Day
   var renewals = List<Renewal>(), lifts = List<Carried>()
   for tank in 0..plan.line.tanks.size {
     invariant every done in 0..tank { is_fit(@ledgers, plan.line, done) }
+    invariant renewals == renewals_made()
 
-    if @renew_if_spent(plan.line, tank) is some(crossed) {
-      renewals.push(Renewal { time: @now, tank, rack: none, crossed })
-    }
+    if @renew_if_spent(plan.line, tank, none) is some(renewal) { renewals.push(renewal) }
   }
 
   for move in moves {
     // Only a lift can leave an empty bath spent, and it's renewed before the next move.
     invariant @has_no_spent_bath(plan.line)
+    invariant renewals == renewals_made()
 
     @run_water(plan.line, flow, move.time)
     match move.action {
@@ -95,15 +113,18 @@ pub fn Workshop.run_day(edit self, plan: Plan, moves: [Move], flow: Flow) -> Day
       :lift => {
         lifts.push(@lift(plan, move))
         tank = plan.dip(move).tank
-        if @renew_if_spent(plan.line, tank) is some(crossed) {
-          renewals.push(Renewal { time: @now, tank, rack: move.rack, crossed })
-        }
+        if @renew_if_spent(plan.line, tank, move.rack) is some(renewal) { renewals.push(renewal) }
       }
     }
   }
 
   var residues = List<List<Picograms>>()
-  for rack in 0..plan.racks.size { residues.push(@unload(plan, rack)) }
+  for rack in 0..plan.racks.size {
+    invariant residues == residues_unloaded() and residues.size == rack
+
+    residues.push(@unload(plan, rack))
+  }
+
   Day { residues, renewals, lifts }
 }
 
@@ -249,8 +270,9 @@ fn Workshop.crossed(self, line: Line, tank: Size) -> Threshold? {
   })
 }
 
-fn Workshop.renew_if_spent(edit self, line: Line, tank: Size) -> Threshold? {
+fn Workshop.renew_if_spent(edit self, line: Line, tank: Size, rack: Size?) -> Renewal? {
   claim is_fit(@ledgers, line, tank)
+  claim if result is some(renewal) { renewal.tank == tank and renewal.time == old @now }
   claim every other in 0..line.tanks.size {
     if other != tank { is_untouched(@ledgers, old @ledgers, other) }
   }
@@ -271,7 +293,7 @@ fn Workshop.renew_if_spent(edit self, line: Line, tank: Size) -> Threshold? {
     @ledgers[substance].renew(tank, mass_in(bath.volume, fresh))
   }
 
-  crossed
+  Renewal { time: @now, tank, rack, crossed }
 }
 
 fn Workshop.unload(edit self, plan: Plan, rack: Size) -> List<Picograms> {
