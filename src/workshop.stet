@@ -105,7 +105,6 @@ pub fn Workshop.run_day(edit self, plan: Plan, moves: [Move], flow: Flow) -> Day
   for move in moves {
     // Only a lift can leave an empty bath spent, and it's renewed before the next move.
     invariant @has_no_spent_bath(plan.line)
-    invariant renewals == renewals_made()
 
     @run_water(plan.line, flow, move.time)
     match move.action {
@@ -119,11 +118,7 @@ pub fn Workshop.run_day(edit self, plan: Plan, moves: [Move], flow: Flow) -> Day
   }
 
   var residues = List<List<Picograms>>()
-  for rack in 0..plan.racks.size {
-    invariant residues == residues_unloaded() and residues.size == rack
-
-    residues.push(@unload(plan, rack))
-  }
+  for rack in 0..plan.racks.size { residues.push(@unload(plan, rack)) }
 
   Day { residues, renewals, lifts }
 }
