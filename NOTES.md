@@ -1,6 +1,10 @@
 # Notes
 
 ## Open questions about the spec
+- **Should a flow have to pass on later days too?** It's judged on today's racks alone. With a limit of 0.15 mg the example is given 4 L/min and exits with 0, though F4 is over on day 2, and 8 L/min would pass all 30 days. Only a warning under the forecast says so.
+- **On a night shift, is 00:00 tonight's midnight?** It's taken as the one that began the day, with no warning. So racks at 23:55, 23:55 and 00:00 can be given 0.5 L/min, where 24:00 gives 2. A line for when the shift starts would settle it.
+- **Should a day's racks have to fit in a day?** They needn't. Eighty of the example's forceps racks take 27 hours, and the forecast still counts that as one working day.
+- **Should a plan list its substances?** It doesn't, so a misspelling under a rinse's `starts with`, or in a `holds` line that's the bath's only mention of it, makes a new substance. That counts toward the residue, but not toward a renewal rule for the right spelling.
 - **What is the residue limit a limit on?** It's taken as the milligrams of all substances together in the film that a rack carries off the line. It isn't per substance, or per area of steel.
 - **Where does a rack wait for a busy tank?** Before its first dip, so that it never overstays in acid or dries between tanks. Any number of racks may be moved at once: there's no hoist to queue for.
 - **What does "the flow" mean with several fresh water inlets?** Each inlet gets the whole tested flow.
@@ -20,14 +24,15 @@
 - A residue exactly at the limit passes, and a bath exactly at its level isn't renewed.
 - Residues are shown rounded up to 0.001 mg, so any trace shows. Verdicts use the unrounded amounts.
 - Material moves in whole picograms, rounded down, and the rest stays in the tank. A flow isn't rounded, however small it is.
-- A flow is judged on today's racks alone. If the forecast finds a later rack over the limit, it warns, and the exit code stays 0.
+- A plan needs a `flows` line even when `--flow` is given.
 - In the forecast, each day starts with the tanks as the day before left them. Rinses aren't dumped overnight.
 - A bath that starts the day past its level is renewed before the first rack.
 - Between two measured drain times a film is on the straight line between them. After the last it shrinks no more.
 - A rinse can't overflow into a bath, and a bath gets no fresh water flow. A bath's own excess goes to the drain.
 - "Water L" counts the inlets alone, and not top-ups or renewals.
-- Hours run on past midnight, so 1 a.m. on a night shift is written and shown as 25:00. A rack can be ready up to 47:59.
-- A plan is refused if a film is larger than its tank, if a fresh bath would already be spent, or if it names a substance that no tank holds or starts with.
+- A rack can be ready up to 47:59, and the report's hours run on past midnight too.
+- A plan is refused if a rack's film after draining is larger than the tank that it came from, if a fresh bath would already be spent, or if it names a substance that no tank holds or starts with.
 - A bath can only start with a substance that some bath holds or has a renewal rule for, so that a misspelling is caught. `holds iron 0 g/L` introduces any other.
 - A line, and so a comment, ends at any kind of line break: LF, CR LF, a lone CR, or one of Unicode's others.
+- In the report, a name's control characters and direction overrides are shown as �.
 - Times are whole seconds, a dip lasts at least 1 s, and a dip or a drain at most 24 h. Measurements go up to 1,000,000 L, L/min or g, and 5,000 g/L. One that's too fine to keep exactly is refused, and not rounded.

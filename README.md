@@ -26,8 +26,10 @@ concentrations and a balance of the material. Those are at the passing flow, or 
 - `--days N` forecasts that many working days like today, in place of 30.
 - `--dips` lists every dip, with the film that the rack carries out of it.
 
-It exits with 0 if a flow passes, 1 if none does, 2 if the plan can't be used, and 3 if the report
-couldn't be written.
+A flow is judged on today's racks alone, so look under the forecast for a warning about later days.
+
+It exits with 0 if a flow passes today, 1 if none does, 2 if the plan can't be used, and 3 if the
+report couldn't be written. A closed pipe ends it quietly, with 141.
 
 ## Writing a plan
 
@@ -65,6 +67,9 @@ The units are L, mL, g/L, mg/L, g, mg, L/min, s, min and h. To measure a film, w
 dry and again wet: a gram of water is a millilitre. A still rinse that's dumped when it's dirty is
 a `bath` that holds nothing and has a `renew when … above` line.
 
+On a night shift, write 1 a.m. as 25:00. A rack that's ready at 01:00 is run at the start of the
+day, and the hours of rinsing that follow it can make too low a flow pass.
+
 ## What it assumes
 
 - A film mixes fully into a tank as soon as the rack goes in, so poor agitation or liquid that's
@@ -72,6 +77,7 @@ a `bath` that holds nothing and has a `renew when … above` line.
 - Racks start clean and dry. Drips fall back into the tank that the rack has just left, which no
   other rack can use until the draining is over. Moving to the next tank takes no time.
 - When a rack leaves, its tank is brought back to its volume, by overflowing or with clean water.
+- You renew each bath at the time that the report gives, before the next rack goes in.
 - Fresh water runs from the day's first dip until its last lift, and is mixed in once a second.
 
 ## What's proved, and what's tested
@@ -86,18 +92,22 @@ Proved, for every plan that's been read, of any run that finishes:
   overflows and when are only tested.
 - A film is the measured one at a measured drain time, on the straight line between two of them, and
   the last one after that. A longer drain never leaves more.
-- The flow that's picked is the lowest tested one at which every rack's computed residue is within
-  the limit, and none is picked only if none passes. No flow or rack is left out.
+- The flow that's picked is the lowest tested one at which every rack's residue is within the limit,
+  and none is picked only if none passes. A residue is all that's on the rack at the end of that
+  flow's run, and no flow or rack is left out. That the run lets in the right amount of water is
+  only tested.
 - In the moves that every day is run from, each rack makes all of its recipe's dips, once each, in
   order, for the recipe's times, and not before it's ready. None goes into a tank until the one
   before it has been lifted and has finished draining. That the run then keeps to those moves is
   checked as it goes.
 - No rack goes into a bath that's past any of its renewal levels. A bath is only renewed when it's
-  past one, and then holds what a fresh one does. This rests on the check of the plan below.
+  past one, and then holds what a fresh one does. Every renewal is in the day's list. This rests on
+  the check of the plan below.
 - The forecast runs the number of days that was asked for, all at one flow. It counts all of their
   renewals, and names each bath's first and the first rack that's over the limit. That each day
   begins with the tanks as the last one left them is only tested.
 - Overflows are only accepted if every tank's gets to the drain, and a loop that's reported is real.
+  Reading them from the plan is only tested.
 
 Checked on every run, which stops if one is false:
 
