@@ -259,3 +259,129 @@ test "a rack's name can't garble the forecast's warning" with scenarios {
     expect result.stdout.chars.all(each => each == '\n' or not each.is_unsafe_to_print())
   })
 }
+
+const cascade = """
+  bath acid 20 L
+    holds nitric 200 g/L
+  rinse first 20 L
+  rinse final 20 L
+    fresh water
+    overflows to first
+  load tray film 50 mL
+  recipe etch
+    dip acid 5 min drain 0 s
+    dip first 1 min drain 0 s
+    dip final 1 min drain 0 s
+  limit 0.2 mg
+  """
+
+// Writes the files `cascade`, `flows` and `racks`, which has racks A, B and C ready at these times.
+fn write_cascade(times: [Str]) {
+  write_file("cascade", cascade)
+  write_file("flows", "flows 1 2 4 8 L/min")
+  var racks = ""
+  for at, time in times {
+    racks += "rack {["A", "B", "C"][at]} load tray recipe etch ready {time}\n"
+  }
+
+  write_file("racks", racks)
+}
+
+test "midnight typed as 00:00 is refused" with scenarios {
+  with_tool(() => {
+    write_cascade(["23:55", "23:55", "00:00"])
+    expect run_command("cascade flows racks") == CommandResult {
+      exit_code: 2,
+      stderr: "carryover: racks:3: no rack is ready between C and A, which are 12 hours or more "
+        + "apart: write midnight as 24:00 and 1 a.m. as 25:00, or run separate days separately\n",
+    }
+  })
+}
+
+test "midnight typed as 24:00 follows the evening's racks" with scenarios {
+  with_tool(() => {
+    write_cascade(["23:55", "23:55", "24:00"])
+    result = run_command("cascade flows racks --days 1")
+    expect result.exit_code == 0
+    expect result.stdout == """
+      Lowest tested flow that keeps every rack within 0.2 mg: 2 L/min.
+
+      Flows tested
+      L/min  Water L  Racks over  Worst mg  Worst rack  Result
+          1       17           1     0.246  C           FAIL
+          2       34           0     0.169  C           pass
+          4       68           0     0.090  C           pass
+          8      136           0     0.038  C           pass
+
+      Residue per rack at 2 L/min
+      Rack  Recipe  Ready     Start     Finish    nitric mg  Total mg  Result
+      A     etch    23:55:00  23:55:00  24:02:00      0.051     0.051  ok
+      B     etch    23:55:00  24:00:00  24:07:00      0.113     0.113  ok
+      C     etch    24:00:00  24:05:00  24:12:00      0.169     0.169  ok
+
+      No bath needs renewing today.
+
+      Forecast for 1 working day like this one (today is day 1)
+      Bath  Renewals  First due      Why
+      acid         0  no rule given
+      Every rack stays within the limit.
+
+      Tanks at the end of today
+      Tank         nitric
+      acid    198.504 g/L
+      first  804.116 mg/L
+      final    3.368 mg/L
+
+      Where the material went today, in grams
+      Substance  At start  + Added  = In tanks  + On racks  + Drained  + Dumped
+      nitric     4000.000    0.000    3986.225       0.000     13.775     0.000
+
+      """
+  })
+}
+
+test "a gap of 12 hours is refused, but not a long day whose gaps are shorter" with scenarios {
+  with_tool(() => {
+    write_cascade(["06:00", "18:00"])
+    refused = run_command("cascade flows racks")
+    expect refused.exit_code == 2 and refused.stdout == "" and refused.stderr.contains("24:00")
+
+    write_cascade(["06:00", "17:59", "24:00"])
+    result = run_command("cascade flows racks --days 1")
+    expect result.exit_code == 0
+    expect result.stdout == """
+      Lowest tested flow that keeps every rack within 0.2 mg: 1 L/min.
+
+      Flows tested
+      L/min  Water L  Racks over  Worst mg  Worst rack  Result
+          1     1087           0     0.057  A           pass
+          2     2174           0     0.051  A           pass
+          4     4348           0     0.042  A           pass
+          8     8696           0     0.029  A           pass
+
+      Residue per rack at 1 L/min
+      Rack  Recipe  Ready     Start     Finish    nitric mg  Total mg  Result
+      A     etch    06:00:00  06:00:00  06:07:00      0.057     0.057  ok
+      B     etch    17:59:00  17:59:00  18:06:00      0.057     0.057  ok
+      C     etch    24:00:00  24:00:00  24:07:00      0.057     0.057  ok
+
+      No bath needs renewing today.
+
+      Forecast for 1 working day like this one (today is day 1)
+      Bath  Renewals  First due      Why
+      acid         0  no rule given
+      Every rack stays within the limit.
+
+      Tanks at the end of today
+      Tank         nitric
+      acid    198.504 g/L
+      first  449.167 mg/L
+      final    1.120 mg/L
+
+      Where the material went today, in grams
+      Substance  At start  + Added  = In tanks  + On racks  + Drained  + Dumped
+      nitric     4000.000    0.000    3979.081       0.000     20.919     0.000
+
+      """
+  })
+}
