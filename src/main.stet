@@ -37,6 +37,9 @@ fn complain(exit_code: u8, message: Str) -> u8 {
 }
 
 fn main() -> u8 {
+  // The harm: a flow passes on hours of rinsing that come from a rack put on the wrong day.
+  claim before search.find_flow(given, _) { given.has_no_long_gap() }
+
   options = cli.read<Options>("carryover") catch e { return cli.report(e) }
   today = read_plan(options) catch e {
     return match e {

@@ -39,6 +39,11 @@ pub spec fn Plan.is_met_by(self, booked: [Booking]) -> Bool {
     }
 }
 
+// Says that the racks are in order of ready time, with under 12 hours from each to the next.
+pub spec fn Plan.has_no_long_gap(self) -> Bool {
+  every at in 1..@racks.size { 0 <= @racks[at].ready - @racks[at - 1].ready < 12 * 3600 }
+}
+
 // Returns a booking for each rack. They're the same at every flow.
 pub fn Plan.book(self) -> List<Booking> {
   claim @is_met_by(result)
@@ -49,6 +54,8 @@ pub fn Plan.book(self) -> List<Booking> {
 pub fn Plan.dip(self, move: Move) -> Dip { @recipes[@racks[move.rack].recipe].dips[move.step] }
 
 pub fn read(sources: [Source]) -> Plan {
+  claim if succeeds { result.has_no_long_gap() }
+
   all = statements.sections(sources)
   tank_sections = all.filter(section => section.kind is :bath | :rinse)
   line = read_line(tank_sections)

@@ -110,3 +110,28 @@ test "a plan with any one word misspelled is refused, unless it's just a rack's 
 
   expect accepted == ["rack Ax load trays recipe etch ready 09:00"]
 }
+
+// Ready times are multiples of four hours, or a minute later, so that many gaps are near misses.
+type Watch = Int where 0 <= it < 12
+type ReadyTimes = List<(Watch, Bool)> where 1 <= it.size <= 6
+
+test "racks in any order are refused just when none is ready for 12 hours" (times: ReadyTimes) {
+  minutes = times.map(((watch, is_late)) => watch * 240 + if is_late { 1 } else { 0 })
+  var text = start + tests
+  for at, minute in minutes {
+    text += "rack R{at} load trays recipe etch ready {minute / 60}:{(minute % 60).zero_pad(2)};"
+  }
+
+  var answers = List<Text>()
+  for early, from in minutes {
+    for late, until in minutes {
+      if until - from >= 720 and not minutes.any(other => from < other < until) {
+        answers.push("plan:{8 + early}: no rack is ready between R{early} and R{late},")
+      }
+    }
+  }
+
+  if answers.is_empty() { answers.push("accepted") }
+  given = complaint(text)
+  expect answers.any(answer => given.starts_with(answer))
+}
