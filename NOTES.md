@@ -2,7 +2,6 @@
 
 ## Open questions about the spec
 - **Should a flow have to pass on later days too?** It's judged on today's racks alone. With a limit of 0.15 mg the example is given 4 L/min and exits with 0, though F4 is over on day 2, and 8 L/min would pass all 30 days. Only a warning under the forecast says so.
-- **On a night shift, is 00:00 tonight's midnight?** It's taken as the one that began the day, with no warning. So racks at 23:55, 23:55 and 00:00 can be given 0.5 L/min, where 24:00 gives 2. A line for when the shift starts would settle it.
 - **Should a day's racks have to fit in a day?** They needn't. Eighty of the example's forceps racks take 27 hours, and the forecast still counts that as one working day.
 - **Should a plan list its substances?** It doesn't, so a misspelling under a rinse's `starts with`, or in a `holds` line that's the bath's only mention of it, makes a new substance. That counts toward the residue, but not toward a renewal rule for the right spelling.
 - **What is the residue limit a limit on?** It's taken as the milligrams of all substances together in the film that a rack carries off the line. It isn't per substance, or per area of steel.
@@ -18,6 +17,7 @@
 5. Each rack visits its tanks in recipe order, for the recipe's times, and not before it's ready.
 6. Overflows that run in a loop are refused, and no others are called a loop.
 7. No rack goes into a bath that's already past its renewal limit.
+8. No plan with a gap of 12 hours or more between ready times is given a flow.
 
 ## Other rules that a user would notice
 - Racks are booked in the order that they're ready, and then as listed. A later one may start first if it fits in a gap.
@@ -31,6 +31,7 @@
 - A rinse can't overflow into a bath, and a bath gets no fresh water flow. A bath's own excess goes to the drain.
 - "Water L" counts the inlets alone, and not top-ups or renewals.
 - A rack can be ready up to 47:59, and the report's hours run on past midnight too.
+- The refusal of a 12-hour gap names the racks on each side of the first such gap, and gives the earlier one's file and line.
 - A plan is refused if a rack's film after draining is larger than the tank that it came from, if a fresh bath would already be spent, or if it names a substance that no tank holds or starts with.
 - A bath can only start with a substance that some bath holds or has a renewal rule for, so that a misspelling is caught. `holds iron 0 g/L` introduces any other.
 - A line, and so a comment, ends at any kind of line break: LF, CR LF, a lone CR, or one of Unicode's others.

@@ -67,8 +67,10 @@ The units are L, mL, g/L, mg/L, g, mg, L/min, s, min and h. To measure a film, w
 dry and again wet: a gram of water is a millilitre. A still rinse that's dumped when it's dirty is
 a `bath` that holds nothing and has a `renew when … above` line.
 
-On a night shift, write 1 a.m. as 25:00. A rack that's ready at 01:00 is run at the start of the
-day, and the hours of rinsing that follow it can make too low a flow pass.
+On a night shift, write midnight as 24:00 and 1 a.m. as 25:00. A plan is refused if there are 12
+hours or more from one rack's ready time to the next, so run separate days separately. A slip that
+leaves a shorter gap isn't caught: with racks at 08:00, 16:00 and 01:00, the last is run at the start
+of the day, and the hours of rinsing that follow it can make too low a flow pass.
 
 ## What it assumes
 
@@ -96,6 +98,8 @@ Proved, for every plan that's been read, of any run that finishes:
   and none is picked only if none passes. A residue is all that's on the rack at the end of that
   flow's run, and no flow or rack is left out. That the run lets in the right amount of water is
   only tested.
+- No plan with 12 hours or more from one ready time to the next is given a flow. That shorter gaps
+  are accepted is only tested.
 - In the moves that every day is run from, each rack makes all of its recipe's dips, once each, in
   order, for the recipe's times, and not before it's ready. None goes into a tank until the one
   before it has been lifted and has finished draining. That the run then keeps to those moves is

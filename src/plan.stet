@@ -66,9 +66,10 @@ pub fn read(sources: [Source]) -> Plan {
   recipe_names = statements.names_of(of_kind(all, :recipe))
   recipes = of_kind(all, :recipe).map(section => read_recipe(section, tank_names))
 
-  _ = statements.names_of(of_kind(all, :rack))  // This refuses two racks with one name.
+  rack_sections = of_kind(all, :rack)
+  rack_names = statements.names_of(rack_sections)
   var racks = List<Rack>()
-  for section in of_kind(all, :rack) {
+  for section in rack_sections {
     rack = read_rack(only_line(section), load_names, recipe_names)
     check_films(section.head, loads[rack.load], recipes[rack.recipe], line)
     racks.push(rack)
@@ -79,6 +80,11 @@ pub fn read(sources: [Source]) -> Plan {
   }
 
   racks.sort_by(rack => rack.ready)
+  for at in 1..racks.size {
+    earlier = racks[at - 1]
+    check_gap(rack_sections[rack_names[earlier.name]].head, earlier, racks[at])
+  }
+
   Plan { line, loads, recipes, racks, limit: read_limit(all), flows: read_flows(all) }
 }
 
@@ -150,6 +156,17 @@ fn check_films(words: Statement, load: Load, recipe: Recipe, line: Line) {
     if load.film_after(dip.drain_time()) > tank.volume {
       fail words.problem("the film on {load.name} is more than all of {tank.name}")
     }
+  }
+}
+
+// So long a gap is most likely midnight typed as 00:00, and its rinsing would let too low a flow
+// pass. There's no telling which day was meant.
+fn check_gap(words: Statement, earlier: Rack, later: Rack) {
+  if later.ready - earlier.ready >= 12 * 3600 {
+    fail words.problem(
+      "no rack is ready between {earlier.name} and {later.name}, which are 12 hours or more apart: "
+        + "write midnight as 24:00 and 1 a.m. as 25:00, or run separate days separately"
+    )
   }
 }
 

@@ -39,7 +39,7 @@ recipe slow
   dip huge 1 s drain 0 s
   dip sea 1 s drain 86399 s
   dip drop 24 h drain 24 h
-rack A load all recipe slow ready 00:00
+rack A load all recipe slow ready 36:00
 rack B load all recipe slow ready 47:59
 limit 1000000 g
 flows 0 0.000001 1000000 L/min
