@@ -385,3 +385,43 @@ test "a gap of 12 hours is refused, but not a long day whose gaps are shorter" w
       """
   })
 }
+
+test "a misspelling under a rinse can't hide a spent bath" with scenarios {
+  with_tool(() => {
+    text = """
+      bath acid 100 L
+        holds nitric 200 g/L
+      rinse first 10 L
+        starts with Nitric 50 g/L
+      bath still 10 L
+        renew when nitric above 100 mg/L
+      rinse final 10 L
+        fresh water
+      load l film 100 mL
+      recipe p
+        dip acid 1 min drain 0 s
+        dip first 1 min drain 0 s
+        dip still 1 min drain 0 s
+        dip final 1 min drain 0 s
+      rack A load l recipe p ready 08:00
+      rack B load l recipe p ready 08:00
+      limit 2 mg
+      flows 1 4 L/min
+      """
+
+    write_file("spelled", text.replace("Nitric", "nitric"))
+    expect part(run_command("spelled"), "Baths") == """
+      Baths to renew today
+      Time      Bath   Why
+      08:03:00  still  nitric above 0.1 g/L after A
+      08:04:00  still  nitric above 0.1 g/L after B
+      """
+
+    write_file("slip", text)
+    expect run_command("slip") == CommandResult {
+      exit_code: 2,
+      stderr: "carryover: slip:4: no bath holds Nitric or has a rule for it: check the spelling, "
+        + "or add `holds Nitric 0 g/L` under a bath\n",
+    }
+  })
+}
