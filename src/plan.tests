@@ -65,7 +65,7 @@ test "a plan needs racks, a limit and flows" {
   expect complaint("{start}{rack} limit 2 mg").starts_with("the plan has no flows to test")
 }
 
-// It has each kind of line but a rinse's `starts with`, which may name a substance of its own.
+// It has each kind of line.
 const whole = """
   bath soap 10 L
   holds soda 50 g/L
@@ -78,6 +78,7 @@ const whole = """
   renew when nitric below 180 g/L
   renew when iron above 5 g/L
   rinse first 10 L
+  starts with nitric 50 mg/L
   overflows to drain
   rinse final 10 L
   fresh water

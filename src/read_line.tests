@@ -77,3 +77,36 @@ test "mistakes in a tank" {
     == "plan:1: expected bath, rinse, load, recipe, rack, limit or flows, but found holds"
   expect complaint("rinse a 1 L").starts_with("no tank holds anything")
 }
+
+type Substance = nitric | soda | iron
+type Substances = List<Substance> where it.size <= 2
+data Sketch { is_bath: Bool, holds: Substance?, has_rule_for: Substance?, starts_with: Substances }
+type Sketches = List<Sketch> where it.size <= 4
+
+test "any tank can start with just what some bath holds or has a rule for" (tanks: Sketches) {
+  var text: Text = acid, known: List<Substance> = [:nitric], started = List<Substance>()
+  for at, tank in tanks {
+    text += "{if tank.is_bath { "bath" } else { "rinse" }} t{at} 1 L;"
+    for substance in Set.of(tank.starts_with) {
+      text += "starts with {substance} 1 g/L;"
+      started.push(substance)
+    }
+
+    if tank.is_bath and tank.holds is some(substance) {
+      text += "holds {substance} 0 g/L;"
+      known.push(substance)
+    }
+
+    // A rule for a substance that no tank has is a mistake of another kind.
+    if tank.is_bath and tank.has_rule_for is some(substance) and started.has(substance) {
+      text += "renew when {substance} above 2 g/L;"
+      known.push(substance)
+    }
+  }
+
+  if started.first_where(substance => not known.has(substance)) is some(stray) {
+    expect complaint(text).contains("no bath holds {stray} or has a rule for it")
+  } else {
+    expect complaint(text) == "accepted"
+  }
+}
