@@ -3,7 +3,6 @@
 ## Open questions about the spec
 - **Should a flow have to pass on later days too?** It's judged on today's racks alone. With a limit of 0.15 mg the example is given 4 L/min and exits with 0, though F4 is over on day 2, and 8 L/min would pass all 30 days. Only a warning under the forecast says so.
 - **Should a day's racks have to fit in a day?** They needn't. Eighty of the example's forceps racks take 27 hours, and the forecast still counts that as one working day.
-- **Should a plan list its substances?** It doesn't, so a misspelling under a rinse's `starts with`, or in a `holds` line that's the bath's only mention of it, makes a new substance. That counts toward the residue, but not toward a renewal rule for the right spelling.
 - **What is the residue limit a limit on?** It's taken as the milligrams of all substances together in the film that a rack carries off the line. It isn't per substance, or per area of steel.
 - **Where does a rack wait for a busy tank?** Before its first dip, so that it never overstays in acid or dries between tanks. Any number of racks may be moved at once: there's no hoist to queue for.
 - **What does "the flow" mean with several fresh water inlets?** Each inlet gets the whole tested flow.
@@ -33,7 +32,6 @@
 - A rack can be ready up to 47:59, and the report's hours run on past midnight too.
 - The refusal of a 12-hour gap names the racks on each side of the first such gap, and gives the earlier one's file and line.
 - A plan is refused if a rack's film after draining is larger than the tank that it came from, if a fresh bath would already be spent, or if it names a substance that no tank holds or starts with.
-- A bath can only start with a substance that some bath holds or has a renewal rule for, so that a misspelling is caught. `holds iron 0 g/L` introduces any other.
 - A line, and so a comment, ends at any kind of line break: LF, CR LF, a lone CR, or one of Unicode's others.
 - In the report, a name's control characters and direction overrides are shown as �.
 - Times are whole seconds, a dip lasts at least 1 s, and a dip or a drain at most 24 h. Measurements go up to 1,000,000 L, L/min or g, and 5,000 g/L. One that's too fine to keep exactly is refused, and not rounded.

@@ -67,6 +67,11 @@ The units are L, mL, g/L, mg/L, g, mg, L/min, s, min and h. To measure a film, w
 dry and again wet: a gram of water is a millilitre. A still rinse that's dumped when it's dirty is
 a `bath` that holds nothing and has a `renew when … above` line.
 
+A tank can only start with a substance that some bath holds or has a rule for, so that a misspelling
+is refused. For any other, put `holds iron 0 g/L` under a bath. A misspelling in a lone `holds` line
+isn't caught: it makes a new substance, which counts toward the residue but not toward a renewal
+rule for the right spelling.
+
 On a night shift, write midnight as 24:00 and 1 a.m. as 25:00. A plan is refused if there are 12
 hours or more from one rack's ready time to the next, so run separate days separately. A slip that
 leaves a shorter gap isn't caught: with racks at 08:00, 16:00 and 01:00, the last is run at the start

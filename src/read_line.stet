@@ -65,18 +65,19 @@ fn substances_in(sections: [Section]) -> Names {
   substances
 }
 
-// A misspelled `starts with` would pass for a new substance, and leave the bath looking fresh. So a
-// bath can only start with one that some bath holds or has a rule for.
+// A misspelled `starts with` would pass for a new substance, which no renewal rule watches. So a
+// tank can only start with one that some bath holds or has a rule for.
 fn check_starting_substances(sections: [Section]) {
-  details = sections.filter(section => section.kind is :bath).flat_map(bath => bath.details)
-  known = Set.of(details.filter_map(words => {
+  under_baths = sections.filter(section => section.kind is :bath).flat_map(bath => bath.details)
+  known = Set.of(under_baths.filter_map(words => {
     word_after(words, ["holds"]) else word_after(words, ["renew", "when"])
   }))
 
-  for words in details {
+  for words in sections.flat_map(section => section.details) {
     if word_after(words, ["starts", "with"]) is some(name) and not known.has(name) {
       fail words.problem(
-        "no bath holds {name} or has a rule for it: check the spelling, or add `holds {name} 0 g/L`"
+        "no bath holds {name} or has a rule for it: check the spelling, "
+          + "or add `holds {name} 0 g/L` under a bath"
       )
     }
   }

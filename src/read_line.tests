@@ -43,7 +43,8 @@ test "an overflow loop is refused, even with no water running into it" {
 test "a bath can start with a substance that a fresh one has none of" {
   iron = "{acid} starts with iron 5 g/L;"
   expect complaint(iron)
-    == "plan:3: no bath holds iron or has a rule for it: check the spelling, or add `holds iron 0 g/L`"
+    == "plan:3: no bath holds iron or has a rule for it: check the spelling, "
+      + "or add `holds iron 0 g/L` under a bath"
 
   mention = each("holds iron 0 g/L", "bath next 1 L; renew when iron above 1 g/L")
   expect line_of(iron + mention).tanks[0].at_start == [200_000_000, 5_000_000]

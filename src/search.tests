@@ -32,7 +32,7 @@ test "the limit is on all substances together" {
 test "a low flow can pass where a higher one fails" {
   plan = plan_of(
     "rinse dirty 10 L; starts with salt 1 g/L; fresh water; overflows to clean; rinse clean 10 L;"
-      + "load l film 100 mL; recipe r; dip clean 1 min drain 0 s;"
+      + "bath spare 1 L; holds salt 0 g/L; load l film 100 mL; recipe r; dip clean 1 min drain 0 s;"
       + "rack A load l recipe r ready 08:00; limit 5 mg; flows 0.1 10 500 L/min"
   )
 

@@ -44,7 +44,7 @@ test "a rack that drains for longer carries less, and the rinse overflows by the
 test "running water flushes a rinse exponentially" {
   (_, day) = run(
     "rinse tank 100 L; starts with salt 10 g/L; fresh water; load l film 100 mL;"
-      + "recipe r; dip tank 20 min drain 0 s; {racks(1)}",
+      + "bath spare 1 L; holds salt 0 g/L; recipe r; dip tank 20 min drain 0 s; {racks(1)}",
     "5",
   )
 
@@ -56,7 +56,7 @@ test "a flow that isn't whole microlitres a second loses none of its water" {
   flow = each("0.000001", "0.000059", "0.000061", "0.000119")
   (_, day) = run(
     "rinse tank 1 mL; starts with salt 1000 g/L; fresh water; load l film 1 mL;"
-      + "recipe r; dip tank 10 min drain 0 s; {racks(1)}",
+      + "bath spare 1 L; holds salt 0 g/L; recipe r; dip tank 10 min drain 0 s; {racks(1)}",
     flow,
   )
 
