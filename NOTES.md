@@ -23,7 +23,7 @@
 - A residue exactly at the limit passes, and a bath exactly at its level isn't renewed.
 - Residues are shown rounded up to 0.001 mg, so any trace shows. Verdicts use the unrounded amounts.
 - Material moves in whole picograms, rounded down, and the rest stays in the tank. A flow isn't rounded, however small it is.
-- A plan needs a `flows` line even when `--flow` is given.
+- With `--flow`, a `flows` line that's there is still checked, though its flows aren't tested.
 - In the forecast, each day starts with the tanks as the day before left them. Rinses aren't dumped overnight.
 - A bath that starts the day past its level is renewed before the first rack.
 - Between two measured drain times a film is on the straight line between them. After the last it shrinks no more.

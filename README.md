@@ -22,7 +22,7 @@ The report begins:
 It goes on with each rack's times and residue, today's renewals, a forecast, the tanks'
 concentrations and a balance of the material. Those are at the passing flow, or else the highest.
 
-- `--flow N` tests just that flow, in L/min.
+- `--flow N` tests just that flow, in L/min. The plan then needs no `flows` line.
 - `--days N` forecasts that many working days like today, in place of 30.
 - `--dips` lists every dip, with the film that the rack carries out of it.
 

@@ -28,8 +28,7 @@ Options is cli.Cli { files as "FILE" }
 
 fn read_plan(options: Options) -> Plan {
   sources = options.files.map(file => Source { name: file.text(), text: io.read_text(file.path()) })
-  given = plan.read(sources)
-  if options.flow is some(flow) { Plan { ..given, flows: [flow.units] } } else { given }
+  plan.read(sources, options.flow?.units)
 }
 
 fn complain(exit_code: u8, message: Str) -> u8 {

@@ -425,3 +425,23 @@ test "a misspelling under a rinse can't hide a spent bath" with scenarios {
     }
   })
 }
+
+test "--flow needs no `flows` line, but one that's there is checked" with scenarios {
+  with_tool(() => {
+    write_cascade(["08:00"])
+    result = run_command("cascade racks --flow 3")
+    expect result.exit_code == 0 and result.stdout.contains("Residue per rack at 3 L/min\n")
+    expect run_command("cascade flows racks --flow 3") == result
+
+    write_file("slip", "flows 1 2 L")
+    expect run_command("cascade slip racks --flow 3") == CommandResult {
+      exit_code: 2,
+      stderr: "carryover: slip:1: expected a flow: a number, a space, and L/min\n",
+    }
+
+    expect run_command("cascade racks") == CommandResult {
+      exit_code: 2,
+      stderr: "carryover: the plan has no flows to test: add a line such as `flows 1 2 4 8 L/min`\n",
+    }
+  })
+}

@@ -53,7 +53,8 @@ pub fn Plan.book(self) -> List<Booking> {
 
 pub fn Plan.dip(self, move: Move) -> Dip { @recipes[@racks[move.rack].recipe].dips[move.step] }
 
-pub fn read(sources: [Source]) -> Plan {
+// If `only_flow` is given, it takes the place of any flows that the plan lists.
+pub fn read(sources: [Source], only_flow: Flow? = none) -> Plan {
   claim if succeeds { result.has_no_long_gap() }
 
   all = statements.sections(sources)
@@ -85,7 +86,7 @@ pub fn read(sources: [Source]) -> Plan {
     check_gap(rack_sections[rack_names[earlier.name]].head, earlier, racks[at])
   }
 
-  Plan { line, loads, recipes, racks, limit: read_limit(all), flows: read_flows(all) }
+  Plan { line, loads, recipes, racks, limit: read_limit(all), flows: read_flows(all, only_flow) }
 }
 
 fn of_kind(all: [Section], kind: Kind) -> List<Section> { all.filter(each => each.kind == kind) }
@@ -179,13 +180,14 @@ fn read_limit(all: [Section]) -> Picograms {
   i128(micrograms) * 1_000_000
 }
 
-fn read_flows(all: [Section]) -> List<Flow> {
+fn read_flows(all: [Section], only_flow: Flow?) -> List<Flow> {
   var flows = List<Flow>()
   for section in of_kind(all, :flows) {
     var words = only_line(section)
     for flow in words.measurements(:flow) { flows.push(flow) }
   }
 
+  if only_flow is some(flow) { return [flow] }
   if flows.is_empty() { fail missing("flows to test", "flows 1 2 4 8 L/min") }
   flows.sort()
   flows.dedup()
