@@ -445,3 +445,126 @@ test "--flow needs no `flows` line, but one that's there is checked" with scenar
     }
   })
 }
+
+test "a flow that fails on a later day is followed by the lowest that doesn't" with scenarios {
+  with_tool(() => {
+    write_cascade(["08:00", "08:00"])
+    result = run_command("cascade flows racks --days 5")
+    expect result.exit_code == 0
+    expect result.stdout == """
+      Lowest tested flow that keeps every rack within 0.2 mg: 1 L/min.
+      Warning: at that flow, rack A is over the limit on day 2.
+      Lowest tested flow that passes all 5 days: 4 L/min.
+
+      Flows tested
+      L/min  Water L  Racks over  Worst mg  Worst rack  Result
+          1       12           0     0.144  B           pass
+          2       24           0     0.113  B           pass
+          4       48           0     0.073  B           pass
+          8       96           0     0.036  B           pass
+
+      Residue per rack at 1 L/min
+      Rack  Recipe  Ready     Start     Finish    nitric mg  Total mg  Result
+      A     etch    08:00:00  08:00:00  08:07:00      0.057     0.057  ok
+      B     etch    08:00:00  08:05:00  08:12:00      0.144     0.144  ok
+
+      No bath needs renewing today.
+
+      Forecast for 5 working days like this one (today is day 1)
+      Bath  Renewals  First due      Why
+      acid         0  no rule given
+      Warning: on day 2, rack A is over the limit.
+
+      Tanks at the end of today
+      Tank         nitric
+      acid    199.001 g/L
+      first  801.327 mg/L
+      final    2.873 mg/L
+
+      Where the material went today, in grams
+      Substance  At start  + Added  = In tanks  + On racks  + Drained  + Dumped
+      nitric     4000.000    0.000    3996.109       0.000      3.891     0.000
+
+      """
+  })
+}
+
+test "with --flow, no other flow is tested for the later days" with scenarios {
+  with_tool(() => {
+    write_cascade(["08:00", "08:00"])
+    result = run_command("cascade racks --flow 2 --days 5")
+    expect run_command("cascade flows racks --flow 2 --days 5") == result
+    expect result.exit_code == 0
+    expect result.stdout == """
+      Lowest tested flow that keeps every rack within 0.2 mg: 2 L/min.
+      Warning: at that flow, rack B is over the limit on day 3.
+      No tested flow passes all 5 days.
+
+      Flows tested
+      L/min  Water L  Racks over  Worst mg  Worst rack  Result
+          2       24           0     0.113  B           pass
+
+      Residue per rack at 2 L/min
+      Rack  Recipe  Ready     Start     Finish    nitric mg  Total mg  Result
+      A     etch    08:00:00  08:00:00  08:07:00      0.051     0.051  ok
+      B     etch    08:00:00  08:05:00  08:12:00      0.113     0.113  ok
+
+      No bath needs renewing today.
+
+      Forecast for 5 working days like this one (today is day 1)
+      Bath  Renewals  First due      Why
+      acid         0  no rule given
+      Warning: on day 3, rack B is over the limit.
+
+      Tanks at the end of today
+      Tank         nitric
+      acid    199.001 g/L
+      first  655.348 mg/L
+      final    2.251 mg/L
+
+      Where the material went today, in grams
+      Substance  At start  + Added  = In tanks  + On racks  + Drained  + Dumped
+      nitric     4000.000    0.000    3993.177       0.000      6.823     0.000
+
+      """
+  })
+}
+
+test "when no flow passes today, the first line stands alone" with scenarios {
+  with_tool(() => {
+    write_cascade(["08:00", "08:00", "08:00"])
+    result = run_command("cascade flows racks --flow 1 --days 5")
+    expect result.exit_code == 1
+    expect result.stdout == """
+      No tested flow keeps every rack within 0.2 mg.
+
+      Flows tested
+      L/min  Water L  Racks over  Worst mg  Worst rack  Result
+          1       17           1     0.246  C           FAIL
+
+      Residue per rack at 1 L/min
+      Rack  Recipe  Ready     Start     Finish    nitric mg  Total mg  Result
+      A     etch    08:00:00  08:00:00  08:07:00      0.057     0.057  ok
+      B     etch    08:00:00  08:05:00  08:12:00      0.144     0.144  ok
+      C     etch    08:00:00  08:10:00  08:17:00      0.246     0.246  OVER
+
+      No bath needs renewing today.
+
+      Forecast for 5 working days like this one (today is day 1)
+      Bath  Renewals  First due      Why
+      acid         0  no rule given
+      Warning: on day 1, rack C is over the limit.
+
+      Tanks at the end of today
+      Tank        nitric
+      acid   198.504 g/L
+      first    1.072 g/L
+      final   4.907 mg/L
+
+      Where the material went today, in grams
+      Substance  At start  + Added  = In tanks  + On racks  + Drained  + Dumped
+      nitric     4000.000    0.000    3991.622       0.000      8.377     0.000
+
+      """
+  })
+}

@@ -22,6 +22,12 @@ expect_text() {
 expect_exit 0 "$examples/line.txt" "$examples/today.txt"
 expect_text out 'Lowest tested flow'
 
+sed 's/^limit .*/limit 0.15 mg/' "$examples/line.txt" > strict
+expect_exit 0 strict "$examples/today.txt"
+expect_text out 'within 0.15 mg: 4 L/min'
+expect_text out 'Warning: at that flow, rack F4 is over the limit on day 2.'
+expect_text out 'Lowest tested flow that passes all 30 days: 8 L/min.'
+
 expect_exit 1 "$examples/line.txt" "$examples/today.txt" --flow 0
 expect_text out 'No tested flow'
 
