@@ -568,3 +568,48 @@ test "when no flow passes today, the first line stands alone" with scenarios {
       """
   })
 }
+
+type Flows = List<Litres> where 1 <= it.size <= 4
+type Litres = Int where 0 <= it <= 8
+type Limit = Int where 30 <= it <= 330
+type FewDays = Int where 1 <= it <= 6
+
+// Each flow is first run by itself, to learn from its own forecast whether it fails, and when.
+test "the top of a report says which flow to use for all of the days" (
+  flows: Flows,
+  limit: Limit,
+  days: FewDays,
+) with scenarios {
+  with_tool(() => {
+    listed = flows.map(flow => "{flow}").join(" ")
+    write_file("plan", line.replace("150 mg", "{limit} mg").replace("0 5 10", listed))
+
+    var warning: Text? = none, lasting: Int? = none
+    for flow in flows.sorted() {
+      alone = run_command("plan today --days {days} --flow {flow}")
+      if alone.exit_code == 1 { continue }
+      ending = part(alone, "Forecast").cut_last('\n').1 else panic("a forecast has several lines")
+      if ending == "Every rack stays within the limit." {
+        lasting = flow
+        break
+      }
+
+      (day, some(rest)) = ending.trim_prefix("Warning: on ").cut_text(", ") else panic("it warns")
+      if warning is none {
+        warning = "Warning: at that flow, {rest.trim_suffix(".")} on {day}."
+      }
+    }
+
+    var expected = List<Text>()
+    if warning is some(text) {
+      expected.push(text)
+      expected.push(match lasting {
+        some(flow) => "Lowest tested flow that passes all {days} days: {flow} L/min."
+        none => "No tested flow passes all {days} days."
+      })
+    }
+
+    top = part(run_command("plan today --days {days}"), "")
+    expect top.lines()[1..].join("\n") == expected.join("\n")
+  })
+}
