@@ -1,7 +1,6 @@
 # Notes
 
 ## Open questions about the spec
-- **Should a flow have to pass on later days too?** It's judged on today's racks alone. With a limit of 0.15 mg the example is given 4 L/min and exits with 0, though F4 is over on day 2, and 8 L/min would pass all 30 days. Only a warning under the forecast says so.
 - **Should a day's racks have to fit in a day?** They needn't. Eighty of the example's forceps racks take 27 hours, and the forecast still counts that as one working day.
 - **What is the residue limit a limit on?** It's taken as the milligrams of all substances together in the film that a rack carries off the line. It isn't per substance, or per area of steel.
 - **Where does a rack wait for a busy tank?** Before its first dip, so that it never overstays in acid or dries between tanks. Any number of racks may be moved at once: there's no hoist to queue for.
@@ -17,6 +16,7 @@
 6. Overflows that run in a loop are refused, and no others are called a loop.
 7. No rack goes into a bath that's already past its renewal limit.
 8. No plan with a gap of 12 hours or more between ready times is given a flow.
+9. A flow that's said to pass all the days keeps every rack within the limit on each of them, and no lower tested flow does.
 
 ## Other rules that a user would notice
 - Racks are booked in the order that they're ready, and then as listed. A later one may start first if it fits in a gap.
@@ -25,6 +25,7 @@
 - Material moves in whole picograms, rounded down, and the rest stays in the tank. A flow isn't rounded, however small it is.
 - With `--flow`, a `flows` line that's there is still checked, though its flows aren't tested.
 - In the forecast, each day starts with the tanks as the day before left them. Rinses aren't dumped overnight.
+- To find the flow that passes all the days, each tested flow is forecast from this morning's tanks, with its own renewals. Nothing is said of it when no flow passes today, or when the chosen flow's forecast is clean.
 - A bath that starts the day past its level is renewed before the first rack.
 - Between two measured drain times a film is on the straight line between them. After the last it shrinks no more.
 - A rinse can't overflow into a bath, and a bath gets no fresh water flow. A bath's own excess goes to the drain.

@@ -26,7 +26,14 @@ concentrations and a balance of the material. Those are at the passing flow, or 
 - `--days N` forecasts that many working days like today, in place of 30.
 - `--dips` lists every dip, with the film that the rack carries out of it.
 
-A flow is judged on today's racks alone, so look under the forecast for a warning about later days.
+The flow in the first line is judged on today's racks alone. If its forecast has a rack over the
+limit, two more lines follow it. With a limit of 0.15 mg, the example begins:
+
+    Lowest tested flow that keeps every rack within 0.15 mg: 4 L/min at each of 2 inlets.
+    Warning: at that flow, rack F4 is over the limit on day 2.
+    Lowest tested flow that passes all 30 days: 8 L/min.
+
+If none will do, the third line says so. The rest of the report is still at the first line's flow.
 
 It exits with 0 if a flow passes today, 1 if none does, 2 if the plan can't be used, and 3 if the
 report couldn't be written. A closed pipe ends it quietly, with 141.
@@ -115,6 +122,9 @@ Proved, for every plan that's been read, of any run that finishes:
 - The forecast runs the number of days that was asked for, all at one flow. It counts all of their
   renewals, and names each bath's first and the first rack that's over the limit. That each day
   begins with the tanks as the last one left them is only tested.
+- A flow that's said to pass all the days was run for that many, and kept every rack within the
+  limit on each. Every lower tested flow had a rack over it on one of them, and none is named only if
+  they all had.
 - Overflows are only accepted if every tank's gets to the drain, and a loop that's reported is real.
   Reading them from the plan is only tested.
 
@@ -132,9 +142,9 @@ Only tested:
   worked examples, the textbook rule for a counterflow cascade, and a separate model on generated
   days. Those days have two baths, three rinses and two substances, with any flow up to 12 L/min,
   tanks that don't start fresh, and up to two renewal rules for a bath.
-- That every flow is tried on this morning's tanks, and that each rack gets the earliest start that
-  fits.
-- Reading the plan, printing the report and the exit code. The proofs stop at the numbers that the
-  report is made from.
+- That every flow is tried and forecast from this morning's tanks, with each day's carried on to the
+  next, and that each rack gets the earliest start that fits.
+- Reading the plan, printing the report, when the warning under the first line appears, and the exit
+  code. The proofs stop at the numbers that the report is made from.
 
 Nothing has been compared with measurements from a real line.

@@ -2,7 +2,7 @@
 // days, so today's run alone would seldom say when to renew it.
 import ./plan { Plan }
 import ./schedule { Move }
-import ./search { every_rack_meets, is_over }
+import ./search { every_rack_meets, is_over, passes }
 import ./timetable { keeps_the_rules }
 import ./units { Flow }
 import ./workshop { Day, Renewal, Workshop }
@@ -97,4 +97,50 @@ fn note_renewals(edit tanks: [Outlook], day: Int, outcome: Day) {
     outlook.renewal_count += 1
     if outlook.first is none { outlook.first = Due { day, renewal } }
   }
+}
+
+// Runs the days that look_ahead does, but stops at the first that fails.
+fn passes_all_days(plan: Plan, moves: [Move], flow: Flow, days: Int) -> Bool {
+  proved require keeps_the_rules(plan, moves)
+  claim before Workshop.run_day(_, _, _, tried) { tried == flow }
+  claim result == every day in days_run() { every_rack_meets(plan.limit, day) }
+  claim days_run().size <= max(days, 0)
+
+  // The harm: a rack goes out dirty on one of the days that the flow was said to pass.
+  claim if result {
+    every at in 0..days {
+      every rack in 0..plan.racks.size { days_run()[at].residues[rack].sum() <= plan.limit }
+    }
+  }
+
+  var shop = Workshop.new(plan)
+  for done in 0..days {
+    invariant days_run().size == done
+    invariant every day in days_run() {
+      day.residues.size == plan.racks.size and every_rack_meets(plan.limit, day)
+    }
+
+    if not passes(plan.limit, shop.run_day(plan, moves, flow)) { return false }
+  }
+
+  true
+}
+
+// Each flow is tried in turn, since a higher one can fail where a lower one passes.
+pub fn lowest_lasting_flow(plan: Plan, moves: [Move], days: Int) -> Flow? {
+  proved require keeps_the_rules(plan, moves)
+  claim match result {
+    some(flow) => plan.flows.has(flow)
+      and passes_all_days(plan, moves, flow, days)
+      and every other in plan.flows {
+        if other < flow { not passes_all_days(plan, moves, other, days) }
+      }
+    none => every flow in plan.flows { not passes_all_days(plan, moves, flow, days) }
+  }
+
+  for flow in plan.flows.sorted() {
+    if passes_all_days(plan, moves, flow, days) { return flow }
+  }
+
+  none
 }

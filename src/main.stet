@@ -53,12 +53,19 @@ fn main() -> u8 {
 
   // If no flow passes, the details are of the highest.
   shown = found.trials[found.lowest_passing else (found.trials.size - 1)]
+  ahead = forecast.look_ahead(today, moves, shown.flow, options.days)
+  var verdict = report.verdict(today, found)
+  if found.lowest_passing is not none and ahead.first_failure is some(failure) {
+    lasting = forecast.lowest_lasting_flow(today, moves, options.days)
+    verdict += report.later_days(today, failure, options.days, lasting)
+  }
+
   var parts: List<Text> = [
-    report.verdict(today, found),
+    verdict,
     report.flows(today, moves, found),
     report.racks(today, booked, shown),
     report.renewals(today, shown),
-    report.outlook(today, forecast.look_ahead(today, moves, shown.flow, options.days)),
+    report.outlook(today, ahead),
     report.tanks(today, shown),
     report.balance(today, shown),
   ]

@@ -256,6 +256,8 @@ test "a rack's name can't garble the forecast's warning" with scenarios {
     result = run_command("line one --dips")
     expect part(result, "Forecast")
       .ends_with("Warning: on day 2, rack A\u{fffd}\u{fffd}[8m is over the limit.")
+    expect result.stdout.lines()[1]
+      == "Warning: at that flow, rack A\u{fffd}\u{fffd}[8m is over the limit on day 2."
     expect result.stdout.chars.all(each => each == '\n' or not each.is_unsafe_to_print())
   })
 }

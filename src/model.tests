@@ -7,6 +7,7 @@ import ./line { Side }
 import ./plan { Plan }
 import ./search
 import ./timetable
+import ./units { Flow }
 import ./workshop { Day, Workshop }
 
 type Two = Int where 0 <= it <= 1
@@ -302,4 +303,25 @@ test "each flow is tried on this morning's tanks" (case: Case, other: Rate) {
   found = search.find_flow(plan, timetable.moves(plan, plan.book()))
   expect found.trials.map(trial => trial.day)
     == checked_days(Case { ..case, flow: other }, 1) + checked_days(case, 1)
+}
+
+// The limit is put on one flow's worst residue, or a picogram under it.
+test "the flow that lasts is the lowest whose days, as the model has them, all pass" (
+  case: Case,
+  other: Rate,
+  later_days: Three,
+  chosen: Two,
+  under: Two,
+) {
+  flows: List<Flow> = [other, case.flow]
+  worst = [other, case.flow].map(flow => {
+    days = checked_days(Case { ..case, flow }, 1 + later_days)
+    days.flat_map(day => day.residues.map(residue => residue.sum())).max()
+      else panic("it has a rack")
+  })
+
+  plan = Plan { ..plan_of(case.text()), flows, limit: max(worst[chosen] - under, 0) }
+  passing = [0, 1].filter(at => worst[at] <= plan.limit).map(at => flows[at])
+  expect forecast.lowest_lasting_flow(plan, timetable.moves(plan, plan.book()), 1 + later_days)
+    == passing.min()
 }

@@ -1,6 +1,6 @@
 // Lays out the results as text.
 import unicode { Align }
-import ./forecast { Forecast }
+import ./forecast { Failure, Forecast }
 import ./plan { Plan }
 import ./schedule { Booking, Move }
 import ./search { Search, Trial, is_over, passes }
@@ -36,6 +36,16 @@ pub fn verdict(plan: Plan, found: Search) -> Text {
   }
 
   "Lowest tested flow that keeps every rack within {limit}: {flow}{note}.\n"
+}
+
+// Goes under the verdict, if its flow passes today but fails in the forecast.
+pub fn later_days(plan: Plan, failure: Failure, days: Int, lasting: Flow?) -> Text {
+  rack = plan.racks[failure.rack].name
+  warning = safe_line("Warning: at that flow, rack {rack} is over the limit on day {failure.day}.")
+  warning + match lasting {
+    some(flow) => "Lowest tested flow that passes all {days} days: {flow_text(flow)}.\n"
+    none => "No tested flow passes all {days} days.\n"
+  }
 }
 
 pub fn flows(plan: Plan, moves: [Move], found: Search) -> Text {
