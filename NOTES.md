@@ -1,11 +1,7 @@
 # Notes
 
 ## Open questions about the spec
-- **Should a day's racks have to fit in a day?** They needn't. Eighty of the example's forceps racks take 27 hours, and the forecast still counts that as one working day.
-- **What is the residue limit a limit on?** It's taken as the milligrams of all substances together in the film that a rack carries off the line. It isn't per substance, or per area of steel.
-- **Where does a rack wait for a busy tank?** Before its first dip, so that it never overstays in acid or dries between tanks. Any number of racks may be moved at once: there's no hoist to queue for.
-- **What does "the flow" mean with several fresh water inlets?** Each inlet gets the whole tested flow.
-- **Is a spent bath renewed, or only reported?** It's renewed as soon as the rack that spent it is lifted, and that takes no time.
+None.
 
 ## Rules that must always hold
 1. No dissolved material appears or vanishes: all that was put in is in a tank, on a rack, down the drain or in a dumped bath.
@@ -19,6 +15,11 @@
 9. A flow that's said to pass all the days keeps every rack within the limit on each of them, and no lower tested flow does.
 
 ## Other rules that a user would notice
+- The residue limit is on all of a rack's substances together, in the film that it carries off the line.
+- A rack waits for a busy tank before its first dip, and never between tanks. There's no hoist to queue for, so any number of racks may be moved at once.
+- Each fresh water inlet gets the whole tested flow.
+- A spent bath is renewed as soon as the rack that spent it is lifted, and that takes no time.
+- One pass through the racks is one working day, however long it takes.
 - Racks are booked in the order that they're ready, and then as listed. A later one may start first if it fits in a gap.
 - A residue exactly at the limit passes, and a bath exactly at its level isn't renewed.
 - Residues are shown rounded up to 0.001 mg, so any trace shows. Verdicts use the unrounded amounts.
