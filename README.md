@@ -81,8 +81,8 @@ rule for the right spelling.
 
 On a night shift, write midnight as 24:00 and 1 a.m. as 25:00. A plan is refused if there are 12
 hours or more from one rack's ready time to the next, so run separate days separately. A slip that
-leaves a shorter gap isn't caught: with racks at 08:00, 16:00 and 01:00, the last is run at the start
-of the day, and the hours of rinsing that follow it can make too low a flow pass.
+leaves a shorter gap isn't caught: with racks at 08:00, 16:00 and 01:00, the last is run at the
+start of the day, and the hours of rinsing that follow it can make too low a flow pass.
 
 ## What it assumes
 
@@ -123,8 +123,8 @@ Proved, for every plan that's been read, of any run that finishes:
   renewals, and names each bath's first and the first rack that's over the limit. That each day
   begins with the tanks as the last one left them is only tested.
 - A flow that's said to pass all the days was run for that many, and kept every rack within the
-  limit on each. Every lower tested flow had a rack over it on one of them, and none is named only if
-  they all had.
+  limit on each. Every lower tested flow had a rack over it on one of them, and it only says that no
+  flow passes if they all had.
 - Overflows are only accepted if every tank's gets to the drain, and a loop that's reported is real.
   Reading them from the plan is only tested.
 
