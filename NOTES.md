@@ -5,19 +5,25 @@ None.
 
 ## Rules that must always hold
 1. No dissolved material appears or vanishes: all that was put in is in a tank, on a rack, down the drain or in a dumped bath.
-2. A flow passes only if every rack meets my residue limit.
+2. A flow or a setting passes only if every rack meets my residue limit.
 3. The flow that I'm given is the lowest tested one that passes, and I'm told if none does.
 4. A tank holds one rack at a time, and takes no other while that one drains over it.
 5. Each rack visits its tanks in recipe order, for the recipe's times, and not before it's ready.
 6. Overflows that run in a loop are refused, and no others are called a loop.
 7. No rack goes into a bath that's already past its renewal limit.
-8. No plan with a gap of 12 hours or more between ready times is given a flow.
+8. No plan with a gap of 12 hours or more between ready times is given a flow or a setting.
 9. A flow that's said to pass all the days keeps every rack within the limit on each of them, and no lower tested flow does.
+10. The setting that I'm given keeps every rack within the limit, and no tested setting with a lower total does. The same goes for the one that's said to pass all the days.
+11. Each inlet is run at just the flow that the report gives for it.
 
 ## Other rules that a user would notice
 - The residue limit is on all of a rack's substances together, in the film that it carries off the line.
 - A rack waits for a busy tank before its first dip, and never between tanks. There's no hoist to queue for, so any number of racks may be moved at once.
-- Each fresh water inlet gets the whole tested flow.
+- Each fresh water inlet gets the whole flow of its valve, even if it shares that valve.
+- A rinse has one `fresh water` line, so all of its own valve's flows go on that line.
+- The limit of 10,000 settings is counted after `--set` and `--flow`, and without repeats. A plan with no inlet on its own valve may list any number of flows.
+- With `--set`, the flows that its rinse lists are still checked, though they aren't tested. The rinse's name is all that comes before the last `=`.
+- In "2 of 25 shown", the 25 counts every setting, though those with a higher total than the chosen one needn't be run.
 - A spent bath is renewed as soon as the rack that spent it is lifted, and that takes no time.
 - One pass through the racks is one working day, however long it takes.
 - Racks are booked in the order that they're ready, and then as listed. A later one may start first if it fits in a gap.
@@ -26,7 +32,7 @@ None.
 - Material moves in whole picograms, rounded down, and the rest stays in the tank. A flow isn't rounded, however small it is.
 - With `--flow`, a `flows` line that's there is still checked, though its flows aren't tested.
 - In the forecast, each day starts with the tanks as the day before left them. Rinses aren't dumped overnight.
-- To find the flow that passes all the days, each tested flow is forecast from this morning's tanks, with its own renewals. Nothing is said of it when no flow passes today, or when the chosen flow's forecast is clean.
+- To find the flow or setting that passes all the days, each is forecast from this morning's tanks, with its own renewals. Nothing is said of it when none passes today, or when the chosen one's forecast is clean.
 - A bath that starts the day past its level is renewed before the first rack.
 - Between two measured drain times a film is on the straight line between them. After the last it shrinks no more.
 - A rinse can't overflow into a bath, and a bath gets no fresh water flow. A bath's own excess goes to the drain.
