@@ -2,9 +2,9 @@
 // days, so today's run alone would seldom say when to renew it.
 import ./plan { Plan }
 import ./schedule { Move }
-import ./search { every_rack_meets, is_over, passes }
+import ./search { Score, every_rack_meets, is_over, passes }
 import ./timetable { keeps_the_rules }
-import ./units { Flow }
+import ./valves { Setting }
 import ./workshop { Day, Renewal, Workshop }
 
 // Today is day 1.
@@ -47,9 +47,9 @@ spec fn is_first_failure(found: Failure?, days: [Day], limit: Int) -> Bool {
 spec fn days_run() -> [Day] { Workshop.run_day.calls.filter_map(call => call.result) }
 
 // The water is off between days, so each begins with the tanks as the last one left them.
-pub fn look_ahead(plan: Plan, moves: [Move], flow: Flow, days: Int) -> Forecast {
+pub fn look_ahead(plan: Plan, moves: [Move], setting: Setting, days: Int) -> Forecast {
   proved require keeps_the_rules(plan, moves)
-  claim before Workshop.run_day(_, _, _, tried) { tried == flow }
+  claim before Workshop.run_day(_, _, _, tried) { tried == setting }
   claim result.days == days and days_run().size == max(days, 0)
   claim result.tanks.size == plan.line.tanks.size
   claim every tank, outlook in result.tanks { tells_of(outlook, days_run(), tank) }
@@ -64,7 +64,7 @@ pub fn look_ahead(plan: Plan, moves: [Move], flow: Flow, days: Int) -> Forecast 
 
     day = done + 1
     spec before = days_run()
-    outcome = shop.run_day(plan, moves, flow)
+    outcome = shop.run_day(plan, moves, setting)
     prove days_run() == before + [outcome]
     note_renewals(edit forecast.tanks, day, outcome)
 
@@ -100,13 +100,13 @@ fn note_renewals(edit tanks: [Outlook], day: Int, outcome: Day) {
 }
 
 // Runs the days that look_ahead does, but stops at the first that fails.
-fn passes_all_days(plan: Plan, moves: [Move], flow: Flow, days: Int) -> Bool {
+fn passes_all_days(plan: Plan, moves: [Move], setting: Setting, days: Int) -> Bool {
   proved require keeps_the_rules(plan, moves)
-  claim before Workshop.run_day(_, _, _, tried) { tried == flow }
+  claim before Workshop.run_day(_, _, _, tried) { tried == setting }
   claim result == every day in days_run() { every_rack_meets(plan.limit, day) }
   claim days_run().size <= max(days, 0)
 
-  // The harm: a rack goes out dirty on one of the days that the flow was said to pass.
+  // The harm: a rack goes out dirty on one of the days that the setting was said to pass.
   claim if result {
     every at in 0..days {
       every rack in 0..plan.racks.size { days_run()[at].residues[rack].sum() <= plan.limit }
@@ -120,27 +120,34 @@ fn passes_all_days(plan: Plan, moves: [Move], flow: Flow, days: Int) -> Bool {
       day.residues.size == plan.racks.size and every_rack_meets(plan.limit, day)
     }
 
-    if not passes(plan.limit, shop.run_day(plan, moves, flow)) { return false }
+    if not passes(plan.limit, shop.run_day(plan, moves, setting)) { return false }
   }
 
   true
 }
 
-// Each flow is tried in turn, since a higher one can fail where a lower one passes.
-pub fn lowest_lasting_flow(plan: Plan, moves: [Move], days: Int) -> Flow? {
+// Each setting is tried in turn, since a higher one can fail where a lower one passes.
+pub fn lowest_lasting_setting(plan: Plan, moves: [Move], days: Int) -> Setting? {
   proved require keeps_the_rules(plan, moves)
   claim match result {
-    some(flow) => plan.flows.has(flow)
-      and passes_all_days(plan, moves, flow, days)
-      and every other in plan.flows {
-        if other < flow { not passes_all_days(plan, moves, other, days) }
+    some(setting) => plan.settings().has(setting)
+      and passes_all_days(plan, moves, setting, days)
+      and every other in plan.settings() {
+        if plan.line.total_flow(other) < plan.line.total_flow(setting) {
+          not passes_all_days(plan, moves, other, days)
+        }
       }
-    none => every flow in plan.flows { not passes_all_days(plan, moves, flow, days) }
+    none => every setting in plan.settings() { not passes_all_days(plan, moves, setting, days) }
   }
 
-  for flow in plan.flows.sorted() {
-    if passes_all_days(plan, moves, flow, days) { return flow }
+  var best: Score? = none
+  for setting in plan.settings() {
+    if search.uses_more_water(plan, setting, best) { continue }
+    if passes_all_days(plan, moves, setting, days) {
+      today = search.score_of(plan, moves, setting)
+      if today.beats(best) { best = today }
+    }
   }
 
-  none
+  best?.setting
 }

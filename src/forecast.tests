@@ -9,7 +9,7 @@ fn forecast_for(days: Int) -> Forecast {
       + "limit 250 mg; flows 0 L/min"
   )
 
-  look_ahead(plan, timetable.moves(plan, plan.book()), 0, days)
+  look_ahead(plan, timetable.moves(plan, plan.book()), [0], days)
 }
 
 test "a bath that lasts for six racks is due on the third day, and every third day after" {

@@ -1,7 +1,8 @@
 // The tanks, what's dissolved in them, and the pipes between them.
 import ./ledger { Picograms }
 import ./overflow { Plumbing }
-import ./units { Concentration, Volume }
+import ./units { Concentration, Flow, Volume }
+import ./valves { Setting }
 
 pub type Side = below | above
 
@@ -37,7 +38,7 @@ pub data Tank {
   fresh: List<Concentration>,
   at_start: List<Concentration>,
   thresholds: List<Threshold> = [],
-  has_inlet: Bool = false,
+  valve: Size? = none,  // the one that feeds its inlet, if it has fresh water
 }
   // Renewing a bath makes it fit to use.
   where every rule in thresholds {
@@ -47,9 +48,17 @@ pub data Tank {
 
 // Nothing flows into a tank that has a renewal rule, so only a rack can spend it.
 pub data Line { substances: List<Text>, tanks: List<Tank>, plumbing: Plumbing }
-  where (every tank in tanks { tank.thresholds.is_empty() or not tank.has_inlet }),
+  where (every tank in tanks { tank.thresholds.is_empty() or tank.valve is none }),
     every pipe in plumbing.pipes {
       if pipe is some(tank) { tank < tanks.size and tanks[tank].thresholds.is_empty() }
     }
 
-pub fn Line.inlet_count(self) -> Int { @tanks.count(tank => tank.has_inlet) }
+pub fn Line.inlet_count(self) -> Int { @tanks.count(tank => tank.valve is not none) }
+
+// Returns the flow at each inlet, in the plan's order.
+pub fn Line.inlet_flows(self, setting: Setting) -> List<Flow> {
+  @tanks.filter_map(tank => tank.valve.map(valve => setting[valve]))
+}
+
+// A valve counts once for each inlet that it feeds.
+pub fn Line.total_flow(self, setting: Setting) -> Int { @inlet_flows(setting).sum() }

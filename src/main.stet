@@ -37,7 +37,7 @@ fn complain(exit_code: u8, message: Str) -> u8 {
 
 fn main() -> u8 {
   // The harm: a flow passes on hours of rinsing that come from a rack put on the wrong day.
-  claim before search.find_flow(given, _) { given.has_no_long_gap() }
+  claim before search.find_setting(given, _) { given.has_no_long_gap() }
 
   options = cli.read<Options>("carryover") catch e { return cli.report(e) }
   today = read_plan(options) catch e {
@@ -49,14 +49,12 @@ fn main() -> u8 {
 
   booked = today.book()
   moves = timetable.moves(today, booked)
-  found = search.find_flow(today, moves)
-
-  // If no flow passes, the details are of the highest.
-  shown = found.trials[found.lowest_passing else (found.trials.size - 1)]
-  ahead = forecast.look_ahead(today, moves, shown.flow, options.days)
+  found = search.find_setting(today, moves)
+  shown = found.reported
+  ahead = forecast.look_ahead(today, moves, shown.setting, options.days)
   var verdict = report.verdict(today, found)
-  if found.lowest_passing is not none and ahead.first_failure is some(failure) {
-    lasting = forecast.lowest_lasting_flow(today, moves, options.days)
+  if found.has_passed and ahead.first_failure is some(failure) {
+    lasting = forecast.lowest_lasting_setting(today, moves, options.days)
     verdict += report.later_days(today, failure, options.days, lasting)
   }
 
@@ -76,5 +74,5 @@ fn main() -> u8 {
     return complain(3, "the report is incomplete: {e.text()}")
   }
 
-  if found.lowest_passing is none { 1 } else { 0 }
+  if found.has_passed { 0 } else { 1 }
 }

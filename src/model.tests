@@ -226,7 +226,7 @@ fn checked_days(case: Case, count: Int) -> List<Day> {
   var shop = Workshop.new(plan)
   var model = Model.new(case), days = List<Day>()
   for _ in 0..count {
-    day = shop.run_day(plan, timetable.moves(plan, booked), plan.flows[0])
+    day = shop.run_day(plan, timetable.moves(plan, booked), plan.settings()[0])
     model.run_day(booked.map(booking => booking.start))
     expect model.renewed == day.renewals.map(each => {
       "{each.time} {each.tank} {each.rack else -1} {each.crossed.substance} {each.crossed.side}"
@@ -281,7 +281,7 @@ test "a forecast tells of the days that the model has checked" (
   days = checked_days(case, 1 + later_days)
   residues = days.flat_map(day => day.residues.map(residue => residue.sum()))
   plan = Plan { ..plan_of(case.text()), limit: max(residues[chosen % residues.size] - under, 0) }
-  found = forecast.look_ahead(plan, timetable.moves(plan, plan.book()), case.flow, days.size)
+  found = forecast.look_ahead(plan, timetable.moves(plan, plan.book()), [case.flow], days.size)
 
   var dues = List<Due>(), failures = List<Failure>()
   for at, day in days {
@@ -300,9 +300,16 @@ test "a forecast tells of the days that the model has checked" (
 
 test "each flow is tried on this morning's tanks" (case: Case, other: Rate) {
   plan = Plan { ..plan_of(case.text()), flows: [other, case.flow] }
-  found = search.find_flow(plan, timetable.moves(plan, plan.book()))
-  expect found.trials.map(trial => trial.day)
-    == checked_days(Case { ..case, flow: other }, 1) + checked_days(case, 1)
+  found = search.find_setting(plan, timetable.moves(plan, plan.book()))
+  expect found.scores.map(score => score.setting[0]) == plan.flows.sorted()
+  for score in found.scores {
+    day = checked_days(Case { ..case, flow: score.setting[0] }, 1)[0]
+    residues = day.residues.map(residue => residue.sum())
+    expect score.worst == residues.max() and score.worst_rack == residues.find(score.worst)
+    expect score.racks_over == residues.count(residue => residue > plan.limit)
+    expect search.run_trial(plan, timetable.moves(plan, plan.book()), score.setting).day == day
+    if score.setting == found.reported.setting { expect found.reported.day == day }
+  }
 }
 
 // The limit is put on one flow's worst residue, or a picogram under it.
@@ -322,6 +329,7 @@ test "the flow that lasts is the lowest whose days, as the model has them, all p
 
   plan = Plan { ..plan_of(case.text()), flows, limit: max(worst[chosen] - under, 0) }
   passing = [0, 1].filter(at => worst[at] <= plan.limit).map(at => flows[at])
-  expect forecast.lowest_lasting_flow(plan, timetable.moves(plan, plan.book()), 1 + later_days)
+  expect forecast.lowest_lasting_setting(plan, timetable.moves(plan, plan.book()), 1 + later_days)
+      .map(setting => setting[0])
     == passing.min()
 }

@@ -7,6 +7,7 @@ import ./recipe { Dip, Recipe, Seconds }
 import ./schedule { Booking, Job, Move }
 import ./statements { Kind, Names, Problem, Section, Source, Statement }
 import ./units { Flow }
+import ./valves { Setting }
 
 pub data Rack { name: Text, load: Size, recipe: Size, ready: Seconds }
 
@@ -52,6 +53,14 @@ pub fn Plan.book(self) -> List<Booking> {
 }
 
 pub fn Plan.dip(self, move: Move) -> Dip { @recipes[@racks[move.rack].recipe].dips[move.step] }
+
+// Returns the flows to test for each valve.
+pub fn Plan.choices(self) -> List<List<Flow>> { [@flows] }
+
+// Returns every setting to test, from the lowest total.
+pub fn Plan.settings(self) -> List<Setting> {
+  valves.combinations(@choices()).sorted_by(setting => (@line.total_flow(setting), setting))
+}
 
 // If `only_flow` is given, it takes the place of any flows that the plan lists.
 pub fn read(sources: [Source], only_flow: Flow? = none) -> Plan {

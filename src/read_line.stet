@@ -176,6 +176,6 @@ fn Draft.finish(self, take head: Statement, is_bath: Bool) -> Tank {
     fresh,
     at_start: List.filled_by(fresh.size, substance => @at_start[substance] else fresh[substance]),
     thresholds: @thresholds.map(((threshold, _)) => threshold),
-    has_inlet: @has_inlet,
+    valve: if @has_inlet { 0 } else { none },
   }
 }

@@ -28,7 +28,7 @@ test "baths and a cascade of rinses" {
     thresholds: [Threshold { substance: 1, side: :above, level: 1_000_000 }],
   }
 
-  expect line.tanks.map(tank => tank.has_inlet) == [false, true, false]
+  expect line.tanks.map(tank => tank.valve) == [none, 0, none]
   expect line.plumbing.routes == [[0], [1, 2], [2]]
 }
 

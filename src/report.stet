@@ -3,10 +3,11 @@ import unicode { Align }
 import ./forecast { Failure, Forecast }
 import ./plan { Plan }
 import ./schedule { Booking, Move }
-import ./search { Search, Trial, is_over, passes }
+import ./search { Search, Trial, is_over }
 import ./units {
   Flow, clock_text, concentration_text, grams_text, milligrams_text, millionths_text,
 }
+import ./valves { Setting }
 import ./workshop { Renewal }
 
 // Lines up rows in columns. Those from `first_number` up to `end_of_numbers` hold numbers.
@@ -25,9 +26,9 @@ fn flow_text(flow: Flow) -> Text { "{millionths_text(flow)} L/min" }
 
 pub fn verdict(plan: Plan, found: Search) -> Text {
   limit = "{milligrams_text(plan.limit).without_trailing_zeros()} mg"
-  some(at) = found.lowest_passing else return "No tested flow keeps every rack within {limit}.\n"
+  if not found.has_passed { return "No tested flow keeps every rack within {limit}.\n" }
 
-  flow = flow_text(found.trials[at].flow)
+  flow = flow_text(found.reported.setting[0])
   inlets = plan.line.inlet_count()
   note = match inlets {
     0 => ", though no rinse has fresh water"
@@ -39,11 +40,11 @@ pub fn verdict(plan: Plan, found: Search) -> Text {
 }
 
 // Goes under the verdict, if its flow passes today but fails in the forecast.
-pub fn later_days(plan: Plan, failure: Failure, days: Int, lasting: Flow?) -> Text {
+pub fn later_days(plan: Plan, failure: Failure, days: Int, lasting: Setting?) -> Text {
   rack = plan.racks[failure.rack].name
   warning = safe_line("Warning: at that flow, rack {rack} is over the limit on day {failure.day}.")
   warning + match lasting {
-    some(flow) => "Lowest tested flow that passes all {days} days: {flow_text(flow)}.\n"
+    some(setting) => "Lowest tested flow that passes all {days} days: {flow_text(setting[0])}.\n"
     none => "No tested flow passes all {days} days.\n"
   }
 }
@@ -53,17 +54,15 @@ pub fn flows(plan: Plan, moves: [Move], found: Search) -> Text {
   var rows: List<List<Text>> = [
     ["L/min", "Water L", "Racks over", "Worst mg", "Worst rack", "Result"],
   ]
-  for trial in found.trials {
-    residues = trial.day.residues
-    worst = residues.find_max_by(residue => residue.sum()) else panic("a plan has a rack")
-    litres = (i128(trial.flow) * plan.line.inlet_count() * seconds + 30_000_000) / 60_000_000
+  for score in found.scores {
+    litres = (i128(score.total) * seconds + 30_000_000) / 60_000_000
     rows.push([
-      millionths_text(trial.flow),
+      millionths_text(score.setting[0]),
       "{litres}",
-      "{residues.count(residue => is_over(plan.limit, residue))}",
-      milligrams_text(residues[worst].sum()),
-      plan.racks[worst].name,
-      if passes(plan.limit, trial.day) { "pass" } else { "FAIL" },
+      "{score.racks_over}",
+      milligrams_text(score.worst),
+      plan.racks[score.worst_rack].name,
+      if score.racks_over == 0 { "pass" } else { "FAIL" },
     ])
   }
 
@@ -86,7 +85,7 @@ pub fn racks(plan: Plan, booked: [Booking], trial: Trial) -> Text {
     rows.push(row)
   }
 
-  "Residue per rack at {flow_text(trial.flow)}\n" + columns(rows, 5, heading.size - 1)
+  "Residue per rack at {flow_text(trial.setting[0])}\n" + columns(rows, 5, heading.size - 1)
 }
 
 fn reason(plan: Plan, renewal: Renewal) -> Text {

@@ -1,16 +1,19 @@
-// Tries the day at each flow, and picks the lowest that passes.
+// Tries the day at each setting, and picks the lowest that passes.
 import ./ledger { Ledger, Picograms }
 import ./plan { Plan }
 import ./schedule { Move }
 import ./timetable { keeps_the_rules }
-import ./units { Flow }
+import ./valves { Setting }
 import ./workshop { Day, Workshop }
 
 // `ledgers` are as they stand at the end of the day.
-pub data Trial { flow: Flow, day: Day, ledgers: List<Ledger> }
+pub data Trial { setting: Setting, day: Day, ledgers: List<Ledger> }
 
-// `lowest_passing` is a position in `trials`.
-pub data Search { trials: List<Trial>, lowest_passing: Size? }
+// What's kept of a trial, since thousands of whole ones would fill the memory.
+pub data Score { setting: Setting, total: Int, racks_over: Int, worst: Picograms, worst_rack: Size }
+
+// `reported` is at the first setting that passes, or else has every valve at its highest.
+pub data Search { scores: List<Score>, reported: Trial, has_passed: Bool }
 
 pub spec fn every_rack_meets(limit: Int, day: Day) -> Bool {
   every residue in day.residues { residue.sum() <= limit }
@@ -24,51 +27,79 @@ pub fn passes(limit: Picograms, day: Day) -> Bool {
   not day.residues.any(residue => is_over(limit, residue))
 }
 
-fn run_trial(plan: Plan, moves: [Move], flow: Flow) -> Trial {
+pub fn run_trial(plan: Plan, moves: [Move], setting: Setting) -> Trial {
   proved require keeps_the_rules(plan, moves)
-  claim last Workshop.run_day(_, _, _, tried) returned day and tried == flow and result.day == day
-  claim result.flow == flow and result.day.residues.size == plan.racks.size
+  claim last Workshop.run_day(_, _, _, tried) returned day
+    and tried == setting
+    and result.day == day
+  claim result.setting == setting and result.day.residues.size == plan.racks.size
 
   var shop = Workshop.new(plan)
-  day = shop.run_day(plan, moves, flow)
-  Trial { flow, day, ledgers: shop.ledgers }
+  day = shop.run_day(plan, moves, setting)
+  Trial { setting, day, ledgers: shop.ledgers }
 }
 
-// Every flow is tried, since more water isn't always cleaner: it can wash a dirty rinse into a
-// later one.
-pub fn find_flow(plan: Plan, moves: [Move]) -> Search {
+pub fn score_of(plan: Plan, moves: [Move], setting: Setting) -> Score {
   proved require keeps_the_rules(plan, moves)
 
-  // No flow and no rack is left out.
-  claim result.trials.size == plan.flows.size
-  claim every at, trial in result.trials {
-    trial.flow == plan.flows[at] and trial.day.residues.size == plan.racks.size
+  residues = run_trial(plan, moves, setting).day.residues
+  worst_rack = residues.find_max_by(residue => residue.sum()) else panic("a plan has a rack")
+  Score {
+    setting,
+    total: plan.line.total_flow(setting),
+    racks_over: residues.count(residue => is_over(plan.limit, residue)),
+    worst: residues[worst_rack].sum(),
+    worst_rack,
+  }
+}
+
+// Settings are preferred in this order. Valves are numbered by their first inlets, so the first
+// valve at which two settings differ feeds the first inlet at which they do.
+pub fn Score.rank(self) -> (Int, Picograms, Setting) { (@total, @worst, @setting) }
+
+pub fn Score.beats(self, best: Score?) -> Bool {
+  if best is some(other) { @rank() < other.rank() } else { true }
+}
+
+// Such a setting can't beat the best so far, however clean it is.
+pub fn uses_more_water(plan: Plan, setting: Setting, best: Score?) -> Bool {
+  best is some(other) and plan.line.total_flow(setting) > other.total
+}
+
+// Every setting is tried, since more water isn't always cleaner: it can wash a dirty rinse into a
+// later one.
+pub fn find_setting(plan: Plan, moves: [Move]) -> Search {
+  proved require keeps_the_rules(plan, moves)
+
+  // No setting is left out, and each is judged on the day that was run at it.
+  claim result.scores.map(score => score.setting) == plan.settings()
+  claim every score in result.scores { score == score_of(plan, moves, score.setting) }
+  claim result.reported == run_trial(plan, moves, result.reported.setting)
+
+  claim if result.has_passed {
+    plan.settings().has(result.reported.setting)
+      and every_rack_meets(plan.limit, result.reported.day)
   }
 
-  // Each flow is judged on the day that was run at it.
-  claim result.trials == run_trial.calls.filter_map(call => call.result)
-
-  claim match result.lowest_passing {
-    some(at) => at < result.trials.size
-      and every_rack_meets(plan.limit, result.trials[at].day)
-      and every other in result.trials {
-        if other.flow < result.trials[at].flow { not every_rack_meets(plan.limit, other.day) }
-      }
-    none => every trial in result.trials { not every_rack_meets(plan.limit, trial.day) }
+  claim every other in plan.settings() {
+    if not result.has_passed
+        or plan.line.total_flow(other) < plan.line.total_flow(result.reported.setting) {
+      not every_rack_meets(plan.limit, run_trial(plan, moves, other).day)
+    }
   }
 
-  // The harm: a rack goes out dirty at the flow that was recommended.
-  claim if result.lowest_passing is some(at) {
-    every rack in 0..plan.racks.size { result.trials[at].day.residues[rack].sum() <= plan.limit }
+  // The harm: a rack goes out dirty at the setting that was recommended.
+  claim if result.has_passed {
+    every rack in 0..plan.racks.size { result.reported.day.residues[rack].sum() <= plan.limit }
   }
 
-  var trials = List<Trial>(), lowest_passing: Size? = none
-  for at, flow in plan.flows {
-    trial = run_trial(plan, moves, flow)
-    is_lower = if lowest_passing is some(best) { flow < plan.flows[best] } else { true }
-    if is_lower and passes(plan.limit, trial.day) { lowest_passing = at }
-    trials.push(trial)
+  var scores = List<Score>(), best: Score? = none
+  for setting in plan.settings() {
+    score = score_of(plan, moves, setting)
+    if score.racks_over == 0 and score.beats(best) { best = score }
+    scores.push(score)
   }
 
-  Search { trials, lowest_passing }
+  setting = best?.setting else valves.highest(plan.choices())
+  Search { scores, reported: run_trial(plan, moves, setting), has_passed: best is not none }
 }

@@ -1,8 +1,9 @@
 import ./helpers { plan_of }
+import ./units
 
-fn lowest(plan: Plan) -> Flow? {
-  search = find_flow(plan, timetable.moves(plan, plan.book()))
-  search.trials[try search.lowest_passing].flow
+fn lowest(plan: Plan) -> units.Flow? {
+  search = find_setting(plan, timetable.moves(plan, plan.book()))
+  if search.has_passed { search.reported.setting[0] } else { none }
 }
 
 const two_racks = "bath acid 10 L; holds nitric 100 g/L; rinse water 9.9 L; fresh water;"
@@ -36,7 +37,7 @@ test "a low flow can pass where a higher one fails" {
       + "rack A load l recipe r ready 08:00; limit 5 mg; flows 0.1 10 500 L/min"
   )
 
-  search = find_flow(plan, timetable.moves(plan, plan.book()))
-  expect search.trials.map(trial => passes(plan.limit, trial.day)) == [true, false, true]
-  expect search.lowest_passing == 0
+  search = find_setting(plan, timetable.moves(plan, plan.book()))
+  expect search.scores.map(score => score.racks_over == 0) == [true, false, true]
+  expect search.has_passed and search.reported.setting == [100_000]
 }

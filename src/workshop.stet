@@ -6,7 +6,8 @@ import ./plan { Plan }
 import ./recipe { Seconds }
 import ./schedule { Move }
 import ./timetable { keeps_the_rules }
-import ./units { Flow, Volume }
+import ./units { Volume }
+import ./valves { Setting }
 
 // `film` is the microlitres that the rack brought in with it.
 data Occupant { rack: Size, film: Int, since: Seconds }
@@ -79,7 +80,7 @@ spec fn renewals_made() -> [Renewal] {
 }
 
 // Fresh water runs from the first move until the last. The tanks are left as the day leaves them.
-pub fn Workshop.run_day(edit self, plan: Plan, moves: [Move], flow: Flow) -> Day {
+pub fn Workshop.run_day(edit self, plan: Plan, moves: [Move], setting: Setting) -> Day {
   proved require keeps_the_rules(plan, moves)
   claim result.residues.size == plan.racks.size
 
@@ -106,7 +107,7 @@ pub fn Workshop.run_day(edit self, plan: Plan, moves: [Move], flow: Flow) -> Day
     // Only a lift can leave an empty bath spent, and it's renewed before the next move.
     invariant @has_no_spent_bath(plan.line)
 
-    @run_water(plan.line, flow, move.time)
+    @run_water(plan.line, setting, move.time)
     match move.action {
       :immerse => @immerse(plan, move)
       :lift => {
@@ -124,14 +125,14 @@ pub fn Workshop.run_day(edit self, plan: Plan, moves: [Move], flow: Flow) -> Day
 }
 
 // A microlitre a minute is a sixtieth of one each second.
-fn Workshop.run_water(edit self, line: Line, flow: Flow, until: Seconds) {
+fn Workshop.run_water(edit self, line: Line, setting: Setting, until: Seconds) {
   claim if (old self).has_no_spent_bath(line) { @has_no_spent_bath(line) }
 
   while @now < until {
     invariant if (old self).has_no_spent_bath(line) { @has_no_spent_bath(line) }
 
     for at, tank in line.tanks {
-      if tank.has_inlet { @spill(line, at, flow) }
+      if tank.valve is some(valve) { @spill(line, at, setting[valve]) }
     }
 
     @now += 1
