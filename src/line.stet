@@ -2,7 +2,7 @@
 import ./ledger { Picograms }
 import ./overflow { Plumbing }
 import ./units { Concentration, Flow, Volume }
-import ./valves { Setting }
+import ./valves { Setting, Valve }
 
 pub type Side = below | above
 
@@ -47,7 +47,12 @@ pub data Tank {
   }
 
 // Nothing flows into a tank that has a renewal rule, so only a rack can spend it.
-pub data Line { substances: List<Text>, tanks: List<Tank>, plumbing: Plumbing }
+pub data Line {
+  substances: List<Text>,
+  tanks: List<Tank>,
+  plumbing: Plumbing,
+  valves: List<Valve>,  // in the order of their first inlets
+}
   where (every tank in tanks { tank.thresholds.is_empty() or tank.valve is none }),
     every pipe in plumbing.pipes {
       if pipe is some(tank) { tank < tanks.size and tanks[tank].thresholds.is_empty() }
@@ -55,10 +60,19 @@ pub data Line { substances: List<Text>, tanks: List<Tank>, plumbing: Plumbing }
 
 pub fn Line.inlet_count(self) -> Int { @tanks.count(tank => tank.valve is not none) }
 
-// Returns the flow at each inlet, in the plan's order.
-pub fn Line.inlet_flows(self, setting: Setting) -> List<Flow> {
-  @tanks.filter_map(tank => tank.valve.map(valve => setting[valve]))
+pub fn Line.has_own_valves(self) -> Bool { @valves.any(valve => valve is :own(_)) }
+
+pub data Inlet { tank: Size, flow: Flow }
+
+// Returns each inlet with its flow, in the plan's order.
+pub fn Line.inlets(self, setting: Setting) -> List<Inlet> {
+  var inlets = List<Inlet>()
+  for at, tank in @tanks {
+    if tank.valve is some(valve) { inlets.push(Inlet { tank: at, flow: setting[valve] }) }
+  }
+
+  inlets
 }
 
 // A valve counts once for each inlet that it feeds.
-pub fn Line.total_flow(self, setting: Setting) -> Int { @inlet_flows(setting).sum() }
+pub fn Line.total_flow(self, setting: Setting) -> Int { @inlets(setting).sum(inlet => inlet.flow) }

@@ -1,7 +1,7 @@
 // carryover FILE...
 //
-// Exits with 0 if some flow passes, 1 if none does, 2 for a plan that can't be used, and 3 if the
-// report couldn't be written.
+// Exits with 0 if some setting passes, 1 if none does, 2 for a plan that can't be used, and 3 if
+// the report couldn't be written.
 import cli
 import io
 import system
@@ -15,7 +15,7 @@ import ./timetable
 // Follows the liquid on racks from tank to tank, and finds the lowest rinse flow that cleans them.
 data Options {
   files: Files,          // the tanks, recipes and racks, in one file or several
-  flow: LitresAMinute?,  // test just this flow, in L/min
+  flow: LitresAMinute?,  // test just this flow at the shared valve, in L/min
   days: Days = 30,       // forecast for this many working days
   dips: Bool,            // also list every dip, with the film that it leaves
 }
@@ -60,7 +60,7 @@ fn main() -> u8 {
 
   var parts: List<Text> = [
     verdict,
-    report.flows(today, moves, found),
+    report.scores(today, moves, found),
     report.racks(today, booked, shown),
     report.renewals(today, shown),
     report.outlook(today, ahead),

@@ -615,3 +615,168 @@ test "the top of a report says which flow to use for all of the days" (
     expect top.lines()[1..].join("\n") == expected.join("\n")
   })
 }
+
+// Writes the file `plan`, with a soap bath, the rinse `wash` and an acid bath. `wash` has the lines
+// under that rinse, and `rest` the other rinses and the limit. A semicolon stands for a line break.
+fn write_valved(wash: Str, rest: Str) {
+  text = """
+    bath soap 20 L; holds alkali 50000 mg/L
+    rinse wash 20 L; {wash}
+    bath acid 20 L; holds nitric 200000 mg/L; renew when alkali above 2.5 mg/L
+    {rest}
+    load tray film 50 mL
+    recipe etch
+      dip soap 120 s drain 0 s
+      dip wash 60 s drain 0 s
+      dip acid 300 s drain 0 s
+      dip first 60 s drain 0 s
+      dip final 60 s drain 0 s
+    rack A load tray recipe etch ready 08:00
+    rack B load tray recipe etch ready 08:00
+    rack C load tray recipe etch ready 08:00
+    """
+
+  write_file("plan", text.replace(";", "\n"))
+}
+
+test "each inlet is given its own flow, for today and for all of the days" with scenarios {
+  with_tool(() => {
+    write_valved(
+      "fresh water 0.5 2 L/min",
+      "rinse first 20 L; rinse final 20 L; fresh water 8 1 2 4 2 L/min; overflows to first;"
+        + "limit 0.2 mg",
+    )
+    result = run_command("plan --days 3")
+    expect result.exit_code == 0
+    expect result.stdout == """
+      Lowest tested setting that keeps every rack within 0.2 mg: 2.5 L/min (wash 0.5, final 2).
+      Warning: at that setting, rack C is over the limit on day 2.
+      Lowest tested setting that passes all 3 days: 4.5 L/min (wash 0.5, final 4).
+
+      Settings in L/min (2 of 8 shown)
+      wash  final  Water L  Racks over  Worst mg  Worst rack  Result
+       0.5      1       30           1     0.245  C           FAIL
+       0.5      2       50           0     0.168  C           pass
+
+      Residue per rack at 2.5 L/min (wash 0.5, final 2)
+      Rack  Recipe  Ready     Start     Finish    alkali mg  nitric mg  Total mg  Result
+      A     etch    08:00:00  08:00:00  08:10:00      0.001      0.051     0.051  ok
+      B     etch    08:00:00  08:05:00  08:15:00      0.001      0.113     0.113  ok
+      C     etch    08:00:00  08:10:00  08:20:00      0.001      0.168     0.168  ok
+
+      No bath needs renewing today.
+
+      Forecast for 3 working days like this one (today is day 1)
+      Bath  Renewals  First due          Why
+      soap         0  no rule given
+      acid         3  day 2 at 08:08:00  alkali above 0.0025 g/L after A
+      Warning: on day 2, rack C is over the limit.
+
+      Tanks at the end of today
+      Tank         alkali        nitric
+      soap     49.626 g/L    0.000 mg/L
+      wash   270.376 mg/L    0.000 mg/L
+      acid     1.673 mg/L   198.507 g/L
+      first    0.005 mg/L  802.117 mg/L
+      final    0.000 mg/L    3.359 mg/L
+
+      Where the material went today, in grams
+      Substance  At start  + Added  = In tanks  + On racks  + Drained  + Dumped
+      alkali     1000.000    0.000     997.960       0.000      2.040     0.000
+      nitric     4000.000    0.000    3986.259       0.000     13.741     0.000
+
+      """
+  })
+}
+
+test "a valve that two inlets share counts twice, and is turned down at both" with scenarios {
+  with_tool(() => {
+    write_valved(
+      "fresh water",
+      "rinse first 20 L; fresh water 0 1 L/min; rinse final 20 L; fresh water;"
+        + "limit 0.19 mg; flows 0.5 1 2 4 L/min",
+    )
+    result = run_command("plan --days 1")
+    expect result.exit_code == 0
+    expect result.stdout == """
+      Lowest tested setting that keeps every rack within 0.19 mg: 9 L/min (wash 4, first 1, final 4).
+
+      Settings in L/min (3 of 8 shown)
+      wash  first  final  Water L  Racks over  Worst mg  Worst rack  Result
+         2      1      2      100           1     0.204  C           FAIL
+         4      0      4      160           1     0.196  C           FAIL
+         4      1      4      180           0     0.153  C           pass
+
+      Residue per rack at 9 L/min (wash 4, first 1, final 4)
+      Rack  Recipe  Ready     Start     Finish    alkali mg  nitric mg  Total mg  Result
+      A     etch    08:00:00  08:00:00  08:10:00      0.001      0.049     0.049  ok
+      B     etch    08:00:00  08:05:00  08:15:00      0.001      0.104     0.104  ok
+      C     etch    08:00:00  08:10:00  08:20:00      0.001      0.153     0.153  ok
+
+      No bath needs renewing today.
+
+      Forecast for 1 working day like this one (today is day 1)
+      Bath  Renewals  First due      Why
+      soap         0  no rule given
+      acid         0  after day 1
+      Every rack stays within the limit.
+
+      Tanks at the end of today
+      Tank        alkali       nitric
+      soap    49.626 g/L   0.000 mg/L
+      wash   37.807 mg/L   0.000 mg/L
+      acid    0.982 mg/L  198.507 g/L
+      first   0.004 mg/L    1.069 g/L
+      final   0.000 mg/L   3.058 mg/L
+
+      Where the material went today, in grams
+      Substance  At start  + Added  = In tanks  + On racks  + Drained  + Dumped
+      alkali     1000.000    0.000     993.295       0.000      6.705     0.000
+      nitric     4000.000    0.000    3991.587       0.000      8.413     0.000
+
+      """
+  })
+}
+
+test "with no shared valve, a `flows` line is only checked, and --flow is refused" with scenarios {
+  with_tool(() => {
+    write_cascade(["08:00"])
+    write_file("fixed", cascade.replace("fresh water", "fresh water 3 L/min"))
+    result = run_command("fixed racks")
+    expect result.exit_code == 0 and result.stdout.contains("at 3 L/min (final 3)\n")
+    expect run_command("fixed flows racks") == result
+
+    write_file("slip", "flows 1 2 L")
+    expect run_command("fixed slip racks") == CommandResult {
+      exit_code: 2,
+      stderr: "carryover: slip:1: expected a flow: a number, a space, and L/min\n",
+    }
+
+    expect run_command("fixed flows racks --flow 3") == CommandResult {
+      exit_code: 2,
+      stderr: "carryover: --flow would do nothing, since every inlet has its own valve\n",
+    }
+  })
+}
+
+test "a line with no inlets still needs flows, and is given the lowest" with scenarios {
+  with_tool(() => {
+    write_cascade(["08:00"])
+    write_file("still", cascade.replace("fresh water", ""))
+    expect run_command("still racks").stderr.contains("the plan has no flows to test")
+    expect run_command(each("still flows racks", "still racks --flow 1")).stdout
+      .lines()[0]
+      .ends_with("within 0.2 mg: 1 L/min, though no rinse has fresh water.")
+  })
+}
+
+test "a rinse's name can't garble a setting" with scenarios {
+  with_tool(() => {
+    write_cascade(["08:00", "08:00"])
+    valved = cascade.replace("fresh water", "fresh water 1 4 L/min")
+    write_file("odd", valved.replace("final", "f\u{202e}\u{1b}[8m"))
+    printed = run_command("odd racks --days 5").stdout
+    expect printed.lines()[2].ends_with("all 5 days: 4 L/min (f\u{fffd}\u{fffd}[8m 4).")
+    expect printed.chars.all(each => each == '\n' or not each.is_unsafe_to_print())
+  })
+}

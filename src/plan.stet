@@ -17,7 +17,7 @@ pub data Plan {
   recipes: List<Recipe>,
   racks: List<Rack>,  // by when they're ready, and then as listed
   limit: Picograms,
-  flows: List<Flow>,
+  flows: List<Flow>,  // for the common valve
 }
 
 // Says that each rack is booked for its recipe, once it's ready, and clear of every other rack.
@@ -55,14 +55,19 @@ pub fn Plan.book(self) -> List<Booking> {
 pub fn Plan.dip(self, move: Move) -> Dip { @recipes[@racks[move.rack].recipe].dips[move.step] }
 
 // Returns the flows to test for each valve.
-pub fn Plan.choices(self) -> List<List<Flow>> { [@flows] }
+pub fn Plan.choices(self) -> List<List<Flow>> {
+  @line.valves.map(valve => match valve {
+    :common => @flows
+    :own(flows) => flows
+  })
+}
 
 // Returns every setting to test, from the lowest total.
 pub fn Plan.settings(self) -> List<Setting> {
   valves.combinations(@choices()).sorted_by(setting => (@line.total_flow(setting), setting))
 }
 
-// If `only_flow` is given, it takes the place of any flows that the plan lists.
+// If `only_flow` is given, it takes the place of the plan's `flows` lines.
 pub fn read(sources: [Source], only_flow: Flow? = none) -> Plan {
   claim if succeeds { result.has_no_long_gap() }
 
@@ -95,7 +100,9 @@ pub fn read(sources: [Source], only_flow: Flow? = none) -> Plan {
     check_gap(rack_sections[rack_names[earlier.name]].head, earlier, racks[at])
   }
 
-  Plan { line, loads, recipes, racks, limit: read_limit(all), flows: read_flows(all, only_flow) }
+  limit = read_limit(all)
+  flows = read_flows(all, line, only_flow)
+  Plan { line, loads, recipes, racks, limit, flows }
 }
 
 fn of_kind(all: [Section], kind: Kind) -> List<Section> { all.filter(each => each.kind == kind) }
@@ -189,16 +196,19 @@ fn read_limit(all: [Section]) -> Picograms {
   i128(micrograms) * 1_000_000
 }
 
-fn read_flows(all: [Section], only_flow: Flow?) -> List<Flow> {
-  var flows = List<Flow>()
+fn read_flows(all: [Section], line: Line, only_flow: Flow?) -> List<Flow> {
+  var listed = List<Int>()
   for section in of_kind(all, :flows) {
     var words = only_line(section)
-    for flow in words.measurements(:flow) { flows.push(flow) }
+    listed += words.measurements(:flow)
+  }
+
+  if not line.valves.has(:common) {
+    if only_flow is none { return [] }
+    fail Problem { message: "--flow would do nothing, since every inlet has its own valve" }
   }
 
   if only_flow is some(flow) { return [flow] }
-  if flows.is_empty() { fail missing("flows to test", "flows 1 2 4 8 L/min") }
-  flows.sort()
-  flows.dedup()
-  flows
+  if listed.is_empty() { fail missing("flows to test", "flows 1 2 4 8 L/min") }
+  valves.flows_to_test(listed)
 }

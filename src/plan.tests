@@ -79,6 +79,7 @@ const whole = """
   renew when iron above 5 g/L
   rinse first 10 L
   starts with nitric 50 mg/L
+  fresh water 0 1 L/min
   overflows to drain
   rinse final 10 L
   fresh water

@@ -3,13 +3,14 @@ import ./line { Line, Side, Tank, Threshold, mass_in }
 import ./overflow { Plumbing }
 import ./statements { Names, Problem, Section, Statement }
 import ./units { Concentration, Volume }
+import ./valves { Valve }
 
 // A tank's section as it was written, with none for what it doesn't say.
 data Draft {
   fresh: List<Concentration?>,
   at_start: List<Concentration?>,
   thresholds: List<(Threshold, Statement)> = [],
-  has_inlet: Bool = false,
+  valve: Valve? = none,
   overflow: Outlet? = none,
 }
 
@@ -22,7 +23,7 @@ pub fn read_line(sections: [Section]) -> Line {
     fail Problem { message: "no tank holds anything: add a line such as `holds nitric 200 g/L`" }
   }
 
-  var tanks = List<Tank>(), pipes = List<Size?>()
+  var tanks = List<Tank>(), pipes = List<Size?>(), fitted = List<Valve>()
   for section in sections {
     unsaid = List<Concentration?>.filled(substances.size, none)
     var draft = Draft { fresh: unsaid, at_start: unsaid }
@@ -34,7 +35,8 @@ pub fn read_line(sections: [Section]) -> Line {
       }
     }
 
-    tanks.push(draft.finish(section.head, section.kind is :bath))
+    valve = draft.valve.map(wanted => fit_valve(edit fitted, wanted))
+    tanks.push(draft.finish(section.head, section.kind is :bath, valve))
     pipes.push(if draft.overflow is some(:into(tank)) { tank } else { none })
   }
 
@@ -45,7 +47,16 @@ pub fn read_line(sections: [Section]) -> Line {
     fail sections[first].head.problem("the overflows run in a loop: {path}")
   }
 
-  Line { substances: substances.keys(), tanks, plumbing }
+  // A line with no inlets is still tested at each of the plan's flows.
+  if fitted.is_empty() { fitted.push(:common) }
+  Line { substances: substances.keys(), tanks, plumbing, valves: fitted }
+}
+
+// Returns the number of an inlet's valve, which is added if it isn't there to be shared.
+fn fit_valve(edit fitted: List<Valve>, valve: Valve) -> Size {
+  if valve is :common and fitted.find(valve) is some(number) { return number }
+  fitted.push(valve)
+  fitted.size - 1
 }
 
 // Numbers each substance that some tank holds or starts with, so that a misspelled one elsewhere is
@@ -127,8 +138,12 @@ fn Draft.add_to_rinse(
 ) {
   if words.accept("fresh") {
     words.keyword("water")
-    if @has_inlet { fail words.problem("this rinse already has fresh water") }
-    @has_inlet = true
+    if @valve is not none { fail words.problem("this rinse already has fresh water") }
+    @valve = if words.peek() is none {
+      :common
+    } else {
+      :own(valves.flows_to_test(words.measurements(:flow)))
+    }
   } else if words.accept("starts") {
     words.keyword("with")
     read_concentration(edit @at_start, edit words, substances)
@@ -156,7 +171,7 @@ fn read_concentration(edit all: List<Concentration?>, edit words: Statement, sub
   all[substance] = words.measurement(:concentration)
 }
 
-fn Draft.finish(self, take head: Statement, is_bath: Bool) -> Tank {
+fn Draft.finish(self, take head: Statement, is_bath: Bool, valve: Size?) -> Tank {
   name = head.word("a name")
   if name == "drain" { fail head.problem("a tank can't be called drain") }
   volume: Volume = head.measurement(:volume)
@@ -176,6 +191,6 @@ fn Draft.finish(self, take head: Statement, is_bath: Bool) -> Tank {
     fresh,
     at_start: List.filled_by(fresh.size, substance => @at_start[substance] else fresh[substance]),
     thresholds: @thresholds.map(((threshold, _)) => threshold),
-    valve: if @has_inlet { 0 } else { none },
+    valve,
   }
 }

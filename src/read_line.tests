@@ -32,6 +32,17 @@ test "baths and a cascade of rinses" {
   expect line.plumbing.routes == [[0], [1, 2], [2]]
 }
 
+test "plain inlets share a valve, and the others each have their own, even with the same flows" {
+  line = line_of(
+    "{acid} rinse a 1 L; fresh water 2 0 2.0 L/min; rinse b 1 L; fresh water;"
+      + "rinse c 1 L; fresh water 0 2 L/min; rinse d 1 L; fresh water;"
+      + "rinse e 1 L; fresh water 0.5 L/min"
+  )
+
+  expect line.tanks.map(tank => tank.valve) == [none, 0, 1, 2, 1, 3]
+  expect line.valves == [:own([0, 2_000_000]), :common, :own([0, 2_000_000]), :own([500_000])]
+}
+
 test "an overflow loop is refused, even with no water running into it" {
   expect complaint("{acid} rinse a 1 L; overflows to a")
     == "plan:3: the overflows run in a loop: a -> a"
@@ -66,6 +77,10 @@ test "mistakes in a tank" {
     ("rinse a 1 L; overflows to acid", "4: a rinse can't overflow into a bath"),
     ("rinse a 1 L; overflows to b", "4: there's no tank called b"),
     ("rinse a 1 L; fresh water; fresh water", "5: this rinse already has fresh water"),
+    ("rinse a 1 L; fresh water 1 L/min; fresh water", "5: this rinse already has fresh water"),
+    ("rinse a 1 L; fresh water 1 2", "4: expected a flow: a number, a space, and L/min"),
+    ("rinse a 1 L; fresh water L/min", "4: expected a flow: a number, a space, and L/min"),
+    ("rinse a 1 L; fresh water 1 -1 L/min", "4: a flow has to be from 0 to 1000000 L/min"),
     (
       "rinse a 1 L; overflows to drain; overflows to a",
       "5: a rinse can only overflow to one place",

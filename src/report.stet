@@ -1,9 +1,10 @@
 // Lays out the results as text.
 import unicode { Align }
 import ./forecast { Failure, Forecast }
+import ./line { Line }
 import ./plan { Plan }
 import ./schedule { Booking, Move }
-import ./search { Search, Trial, is_over }
+import ./search { Score, Search, Trial, is_over }
 import ./units {
   Flow, clock_text, concentration_text, grams_text, milligrams_text, millionths_text,
 }
@@ -24,49 +25,90 @@ fn safe_line(text: Text) -> Text { unicode.format_table([[text]], []) }
 
 fn flow_text(flow: Flow) -> Text { "{millionths_text(flow)} L/min" }
 
-pub fn verdict(plan: Plan, found: Search) -> Text {
-  limit = "{milligrams_text(plan.limit).without_trailing_zeros()} mg"
-  if not found.has_passed { return "No tested flow keeps every rack within {limit}.\n" }
+// With no inlet on its own valve, a setting is one flow, and the report speaks only of that.
+fn setting_noun(line: Line) -> Str {
+  if line.has_own_valves() { "setting" } else { "flow" }
+}
 
-  flow = flow_text(found.reported.setting[0])
+fn setting_text(line: Line, setting: Setting) -> Text {
+  if not line.has_own_valves() { return flow_text(setting[0]) }
+  inlets =
+    line.inlets(setting).map(inlet => "{line.tanks[inlet.tank].name} {millionths_text(inlet.flow)}")
+  "{flow_text(line.total_flow(setting))} ({inlets.join(", ")})"
+}
+
+pub fn verdict(plan: Plan, found: Search) -> Text {
+  noun = setting_noun(plan.line)
+  limit = "{milligrams_text(plan.limit).without_trailing_zeros()} mg"
+  if not found.has_passed { return "No tested {noun} keeps every rack within {limit}.\n" }
+
+  chosen = setting_text(plan.line, found.reported.setting)
   inlets = plan.line.inlet_count()
   note = match inlets {
     0 => ", though no rinse has fresh water"
     1 => ""
-    else => " at each of {inlets} inlets"
+    else => if plan.line.has_own_valves() { "" } else { " at each of {inlets} inlets" }
   }
 
-  "Lowest tested flow that keeps every rack within {limit}: {flow}{note}.\n"
+  safe_line("Lowest tested {noun} that keeps every rack within {limit}: {chosen}{note}.")
 }
 
-// Goes under the verdict, if its flow passes today but fails in the forecast.
+// Goes under the verdict, if its setting passes today but fails in the forecast.
 pub fn later_days(plan: Plan, failure: Failure, days: Int, lasting: Setting?) -> Text {
+  noun = setting_noun(plan.line)
   rack = plan.racks[failure.rack].name
-  warning = safe_line("Warning: at that flow, rack {rack} is over the limit on day {failure.day}.")
-  warning + match lasting {
-    some(setting) => "Lowest tested flow that passes all {days} days: {flow_text(setting[0])}.\n"
-    none => "No tested flow passes all {days} days.\n"
+  warning = "Warning: at that {noun}, rack {rack} is over the limit on day {failure.day}."
+  advice = match lasting.map(setting => setting_text(plan.line, setting)) {
+    some(text) => "Lowest tested {noun} that passes all {days} days: {text}."
+    none => "No tested {noun} passes all {days} days."
   }
+
+  safe_line(warning) + safe_line(advice)
 }
 
-pub fn flows(plan: Plan, moves: [Move], found: Search) -> Text {
+// Shows every flow. Settings may run to thousands, so it shows just the one that's reported, and
+// what comes of turning each valve down a step.
+pub fn scores(plan: Plan, moves: [Move], found: Search) -> Text {
+  if not plan.line.has_own_valves() {
+    return "Flows tested\n" + score_table(plan, moves, found.scores, ["L/min"], setting => setting)
+  }
+
+  reported = found.reported.setting
+  wanted = valves.steps_down(plan.choices(), reported) + [reported]
+  shown = found.scores.filter(score => wanted.has(score.setting)).sorted_by(score => score.rank())
+  names = plan.line.inlets(reported).map(inlet => plan.line.tanks[inlet.tank].name)
+  "Settings in L/min ({shown.size} of {plan.settings().size} shown)\n"
+    + score_table(plan, moves, shown, names, setting => {
+      plan.line.inlets(setting).map(inlet => inlet.flow)
+    })
+}
+
+// `flows_of` gives a flow to go under each of the titles.
+fn score_table(
+  plan: Plan,
+  moves: [Move],
+  shown: [Score],
+  titles: List<Text>,
+  flows_of: fn(Setting) -> List<Flow>,
+) -> Text {
   seconds = moves[moves.size - 1].time - moves[0].time
   var rows: List<List<Text>> = [
-    ["L/min", "Water L", "Racks over", "Worst mg", "Worst rack", "Result"],
+    titles + ["Water L", "Racks over", "Worst mg", "Worst rack", "Result"],
   ]
-  for score in found.scores {
+  for score in shown {
     litres = (i128(score.total) * seconds + 30_000_000) / 60_000_000
-    rows.push([
-      millionths_text(score.setting[0]),
-      "{litres}",
-      "{score.racks_over}",
-      milligrams_text(score.worst),
-      plan.racks[score.worst_rack].name,
-      if score.racks_over == 0 { "pass" } else { "FAIL" },
-    ])
+    rows.push(
+      flows_of(score.setting).map(flow => millionths_text(flow)) + [
+        "{litres}",
+        "{score.racks_over}",
+        milligrams_text(score.worst),
+        plan.racks[score.worst_rack].name,
+        if score.racks_over == 0 { "pass" } else { "FAIL" },
+      ]
+    )
   }
 
-  "Flows tested\n" + columns(rows, 0, 4)
+  columns(rows, 0, titles.size + 3)
 }
 
 pub fn racks(plan: Plan, booked: [Booking], trial: Trial) -> Text {
@@ -85,7 +127,8 @@ pub fn racks(plan: Plan, booked: [Booking], trial: Trial) -> Text {
     rows.push(row)
   }
 
-  "Residue per rack at {flow_text(trial.setting[0])}\n" + columns(rows, 5, heading.size - 1)
+  title = safe_line("Residue per rack at {setting_text(plan.line, trial.setting)}")
+  title + columns(rows, 5, heading.size - 1)
 }
 
 fn reason(plan: Plan, renewal: Renewal) -> Text {

@@ -2,8 +2,20 @@
 // the flows to test for each valve.
 import ./units { Flow }
 
+pub type Valve =
+  | common           // feeds every inlet that has no valve of its own, at the plan's flows
+  | own(List<Flow>)  // feeds one inlet, at these flows
+
 // One flow for each valve.
 pub type Setting = List<Flow>
+
+// Flows may be listed in any order, and a repeat counts once.
+pub fn flows_to_test(listed: [Int]) -> List<Flow> {
+  var flows = listed.map(flow => Flow(flow))
+  flows.sort()
+  flows.dedup()
+  flows
+}
 
 // Says that a setting has every valve at one of its flows.
 pub spec fn is_among(setting: [Flow], choices: [List<Flow>]) -> Bool {
@@ -23,4 +35,16 @@ pub fn combinations(choices: [List<Flow>]) -> List<Setting> {
 
 pub fn highest(choices: [List<Flow>]) -> Setting {
   choices.map(flows => flows.max() else panic("a valve has a flow"))
+}
+
+// For each valve that isn't at its lowest, returns the setting with just that one a step lower.
+pub fn steps_down(choices: [List<Flow>], setting: Setting) -> List<Setting> {
+  var steps = List<Setting>()
+  for valve, flows in choices {
+    var lower = setting
+    lower[valve] = flows.filter(flow => flow < setting[valve]).max() else continue
+    steps.push(lower)
+  }
+
+  steps
 }
