@@ -5,6 +5,7 @@ import ./forecast { Due, Failure, Outlook }
 import ./helpers { plan_of }
 import ./line { Side }
 import ./plan { Plan }
+import ./report
 import ./search
 import ./timetable
 import ./units { Flow }
@@ -16,7 +17,7 @@ type Five = Int where 0 <= it <= 4
 type Brief = Int where 0 <= it <= 12
 
 // Tanks 0 and 1 are baths, and the others are rinses.
-data Pipework { has_inlet: Bool, outlet: Three }
+data Pipework { has_inlet: Bool, outlet: Three, own_flow: Rate? = none }
 data Step { tank: Five, extra_soak: Brief, drain: Brief }
 type Steps = List<Step> where 1 <= it.size <= 7
 data Arrival { load: Two, recipe: Two, minute: Three }
@@ -66,6 +67,8 @@ fn Case.rules_of(self, tank: Int) -> List<Rule> {
   if tank < 2 { @rules[tank].map(rule => rules[tank][rule]) } else { [] }
 }
 
+fn flow_text(flow: Int) -> Text { "{flow / 1_000_000}.{(flow % 1_000_000).zero_pad(6)} L/min" }
+
 fn Case.tank_text(self, tank: Int) -> Text {
   var text = match tank {
     0 => "bath t0 4 L; holds a 100 g/L;"
@@ -83,14 +86,17 @@ fn Case.tank_text(self, tank: Int) -> Text {
     text += "renew when {substances[rule.substance]} {rule.side} {rule.level} g/L;"
   }
 
-  if tank >= 2 and @rinses[tank - 2].has_inlet { text += "fresh water;" }
+  if tank >= 2 and @rinses[tank - 2].has_inlet {
+    text += "fresh water {@rinses[tank - 2].own_flow.map(flow => flow_text(flow)) else ""};"
+  }
+
   if @outlet(tank) is some(next) { text += "overflows to t{next};" }
   text
 }
 
 fn Case.text(self) -> Text {
   var text = "limit 1 mg; load l0 film 200 mL; film 100 mL after 10 s; load l1 film 70 mL;"
-    + "flows {@flow / 1_000_000}.{(@flow % 1_000_000).zero_pad(6)} L/min;"
+    + "flows {flow_text(@flow)};"
 
   for tank in 0..5 { text += @tank_text(tank) }
 
@@ -207,7 +213,7 @@ fn Model.run_day(edit self, starts: [Int]) {
 
     for tank in 2..5 {
       if now == last or not @case.rinses[tank - 2].has_inlet { continue }
-      amount = F64(@case.flow) / 1e6 / 60.0
+      amount = F64(@case.rinses[tank - 2].own_flow else @case.flow) / 1e6 / 60.0
       @tanks[tank].mix_in(water(amount))
       @overflow(tank, amount)
     }
@@ -281,7 +287,8 @@ test "a forecast tells of the days that the model has checked" (
   days = checked_days(case, 1 + later_days)
   residues = days.flat_map(day => day.residues.map(residue => residue.sum()))
   plan = Plan { ..plan_of(case.text()), limit: max(residues[chosen % residues.size] - under, 0) }
-  found = forecast.look_ahead(plan, timetable.moves(plan, plan.book()), [case.flow], days.size)
+  found =
+    forecast.look_ahead(plan, timetable.moves(plan, plan.book()), plan.settings()[0], days.size)
 
   var dues = List<Due>(), failures = List<Failure>()
   for at, day in days {
@@ -298,7 +305,13 @@ test "a forecast tells of the days that the model has checked" (
   })
 }
 
-test "each flow is tried on this morning's tanks" (case: Case, other: Rate) {
+fn Case.with_one_valve(take self) -> Case {
+  for edit rinse in @rinses { rinse.own_flow = none }
+  self
+}
+
+test "each flow is tried on this morning's tanks" (drawn: Case, other: Rate) {
+  case = drawn.with_one_valve()
   plan = Plan { ..plan_of(case.text()), flows: [other, case.flow] }
   found = search.find_setting(plan, timetable.moves(plan, plan.book()))
   expect found.scores.map(score => score.setting[0]) == plan.flows.sorted()
@@ -314,12 +327,13 @@ test "each flow is tried on this morning's tanks" (case: Case, other: Rate) {
 
 // The limit is put on one flow's worst residue, or a picogram under it.
 test "the flow that lasts is the lowest whose days, as the model has them, all pass" (
-  case: Case,
+  drawn: Case,
   other: Rate,
   later_days: Three,
   chosen: Two,
   under: Two,
 ) {
+  case = drawn.with_one_valve()
   flows: List<Flow> = [other, case.flow]
   worst = [other, case.flow].map(flow => {
     days = checked_days(Case { ..case, flow }, 1 + later_days)
@@ -332,4 +346,126 @@ test "the flow that lasts is the lowest whose days, as the model has them, all p
   expect forecast.lowest_lasting_setting(plan, timetable.moves(plan, plan.book()), 1 + later_days)
       .map(setting => setting[0])
     == passing.min()
+}
+
+// Flows are whole litres a minute, so that many settings have the same total.
+type Listed = List<Three> where 1 <= it.size <= 3
+type Feed = own(Listed) | plain | still
+
+// A setting as the ticket has it: each inlet's tank and flow, with the residues of each day.
+data Candidate { inlets: List<(Int, Int)>, residues: List<List<i128>> }
+
+fn Candidate.total(self) -> Int { @inlets.sum(inlet => inlet.1) }
+fn Candidate.worst(self, day: Int) -> i128 { @residues[day].max() else panic("it has a rack") }
+
+fn Candidate.is_below(self, other: Candidate) -> Bool {
+  for at, (_, flow) in @inlets {
+    if flow > other.inlets[at].1 { return false }
+  }
+
+  @inlets != other.inlets
+}
+
+fn Candidate.text(self) -> Text {
+  "{@total()} L/min ({@inlets.map(((tank, flow)) => "t{tank} {flow}").join(", ")})"
+}
+
+// Gives each inlet a valve that's fixed at its flow.
+fn Case.fixed_at(take self, inlets: [(Int, Int)]) -> Case {
+  for edit rinse in @rinses { rinse.has_inlet = false }
+  for (tank, flow) in inlets {
+    @rinses[tank - 2].has_inlet = true
+    @rinses[tank - 2].own_flow = flow * 1_000_000
+  }
+
+  self
+}
+
+// Tries every flow at every rinse, and returns those that the valves allow, in the ticket's order.
+fn candidates(case: Case, feeds: [Feed], common: Listed, days: Int) -> List<Candidate> {
+  var found = List<Candidate>()
+  for code in 0..27 {
+    flows = [code / 9, code / 3 % 3, code % 3]
+    is_allowed = [0, 1, 2].all(at => match feeds[at] {
+      :own(listed) => listed.has(flows[at])
+      :plain => common.has(flows[at])
+        and [0, 1, 2].all(other => feeds[other] is not :plain or flows[other] == flows[at])
+      :still => flows[at] == 0
+    })
+
+    if not is_allowed { continue }
+
+    inlets = [0, 1, 2].filter(at => feeds[at] is not :still).map(at => (at + 2, flows[at]))
+    residues = checked_days(case.fixed_at(inlets), days)
+      .map(day => { day.residues.map(residue => i128(residue.sum())) })
+    found.push(Candidate { inlets, residues })
+  }
+
+  found.sorted_by(each => (each.total(), each.worst(0), each.inlets))
+}
+
+fn Case.text_with(self, feeds: [Feed], common: Listed) -> Text {
+  var text = Case { ..@fixed_at([]), flow: common[0] * 1_000_000 }.text()
+  for flow in common { text += "flows {flow} L/min;" }
+  for at, feed in feeds {
+    head = "rinse t{at + 2} {litres[at + 2]} L;"
+    text = text.replace(
+      head,
+      head + match feed {
+        :own(listed) => "fresh water {listed.map(flow => "{flow}").join(" ")} L/min;"
+        :plain => "fresh water;"
+        :still => ""
+      },
+    )
+  }
+
+  text
+}
+
+// The limit is put on some day's worst residue at some setting, or a picogram under it.
+test "the settings that are reported are the first that pass, as the model has their days" (
+  case: Case,
+  own: Listed,
+  own_at: Three,
+  others: [Feed; 2],
+  common: Listed,
+  chosen: (Size, Two),
+  under: Two,
+) {
+  var feeds: List<Feed> = [others[0], others[1]]
+  feeds.insert(own_at, :own(own))
+  all = candidates(case, feeds, common, 2)
+  limit = max(all[chosen.0 % all.size].worst(chosen.1) - under, 0)
+  plan = Plan { ..plan_of(case.text_with(feeds, common)), limit }
+  moves = timetable.moves(plan, plan.book())
+  found = search.find_setting(plan, moves)
+
+  today = all.first_where(each => each.worst(0) <= limit)
+  expect found.has_passed == (today is not none)
+  if today is some(first) {
+    expect report.verdict(plan, found).ends_with(": {first.text()}.\n")
+  }
+
+  shown = today else all[all.size - 1]
+  expect report.racks(plan, plan.book(), found.reported).lines()[0]
+    == "Residue per rack at {shown.text()}"
+  expect found.reported.day.residues.map(residue => i128(residue.sum())) == shown.residues[0]
+
+  // A setting is a step down if it's below the one that's shown, with no other between them.
+  rows = all.filter(
+    each => each == shown
+      or (each.is_below(shown)
+        and not all.any(between => each.is_below(between) and between.is_below(shown)))
+  )
+  printed = report.scores(plan, moves, found)
+  expect printed.lines()[0] == "Settings in L/min ({rows.size} of {all.size} shown)"
+  expect printed.lines()[2..].map(row => row.words().list()[..shown.inlets.size].join(" "))
+    == rows.map(row => row.inlets.map(inlet => "{inlet.1}").join(" "))
+
+  lasting = forecast.lowest_lasting_setting(plan, moves, 2)
+  expect report.later_days(plan, Failure { day: 2, rack: 0 }, 2, lasting).lines()[1]
+    == match all.first_where(each => max(each.worst(0), each.worst(1)) <= limit) {
+      some(first) => "Lowest tested setting that passes all 2 days: {first.text()}."
+      none => "No tested setting passes all 2 days."
+    }
 }
