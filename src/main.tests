@@ -879,3 +879,18 @@ test "of two that are just as clean, the one that's lower at the first inlet is"
       """
   })
 }
+
+test "more than 10,000 settings are refused" with scenarios {
+  with_tool(() => {
+    many = List.filled_by(21, at => "{at + 1}").join(" ")
+    write_valved(
+      "fresh water {many} 22 L/min",
+      "rinse first 20 L; fresh water {many} 22 L/min;"
+        + "rinse final 20 L; fresh water; overflows to first; limit 0.2 mg; flows {many} L/min",
+    )
+    expect run_command("plan") == CommandResult {
+      exit_code: 2,
+      stderr: "carryover: the valves have more than 10,000 settings: list fewer flows\n",
+    }
+  })
+}

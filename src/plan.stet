@@ -102,7 +102,9 @@ pub fn read(sources: [Source], only_flow: Flow? = none) -> Plan {
 
   limit = read_limit(all)
   flows = read_flows(all, line, only_flow)
-  Plan { line, loads, recipes, racks, limit, flows }
+  plan = Plan { line, loads, recipes, racks, limit, flows }
+  check_setting_count(plan)
+  plan
 }
 
 fn of_kind(all: [Section], kind: Kind) -> List<Section> { all.filter(each => each.kind == kind) }
@@ -184,6 +186,13 @@ fn check_gap(words: Statement, earlier: Rack, later: Rack) {
       "no rack is ready between {earlier.name} and {later.name}, which are 12 hours or more apart: "
         + "write midnight as 24:00 and 1 a.m. as 25:00, or run separate days separately"
     )
+  }
+}
+
+fn check_setting_count(plan: Plan) {
+  if plan.line.has_own_valves() and valves.are_too_many(plan.choices()) {
+    most = valves.max_settings.with_commas()
+    fail Problem { message: "the valves have more than {most} settings: list fewer flows" }
   }
 }
 

@@ -65,6 +65,30 @@ test "a plan needs racks, a limit and flows" {
   expect complaint("{start}{rack} limit 2 mg").starts_with("the plan has no flows to test")
 }
 
+// Returns a plan whose own valves have these numbers of flows, and which has that many plain
+// inlets.
+fn with_valves(own: [Int], plain: Int, common: Int) -> Text {
+  var text = "{start}{rack} limit 2 mg; flows {listing(common)};"
+  for at, count in own { text += "rinse own{at} 1 L; fresh water {listing(count)};" }
+  for at in 0..plain { text += "rinse plain{at} 1 L; fresh water;" }
+  text
+}
+
+// The first flow is listed twice.
+fn listing(count: Int) -> Text {
+  "0 {List.filled_by(count, flow => "{flow}").join(" ")} L/min"
+}
+
+test "up to 10,000 settings are accepted, and any number of flows if no inlet has its own valve" {
+  too_many = "the valves have more than 10,000 settings: list fewer flows"
+  expect complaint(with_valves([100], 2, 100)) == "accepted"
+  expect complaint(with_valves([100, 100], 0, 100)) == "accepted"
+  expect complaint(with_valves([], each(0, 2), 10_001)) == "accepted"
+  expect complaint(with_valves([73, 137], 0, 1)) == too_many
+  expect complaint(with_valves([1], 1, 10_001)) == too_many
+  expect complaint(with_valves(List.filled(70, 2), 0, 1)) == too_many
+}
+
 // It has each kind of line.
 const whole = """
   bath soap 10 L

@@ -22,6 +22,27 @@ pub spec fn is_among(setting: [Flow], choices: [List<Flow>]) -> Bool {
   setting.size == choices.size and every valve, flows in choices { flows.has(setting[valve]) }
 }
 
+pub const max_settings = 10_000
+
+pub spec fn setting_count(choices: [List<Flow>]) -> Int {
+  last = choices.last() else return 1
+  setting_count(choices[..choices.size - 1]) * last.size
+}
+
+// Stops counting at the limit, since a few dozen valves have more settings than an Int can hold.
+pub fn are_too_many(choices: [List<Flow>]) -> Bool {
+  require every flows in choices { flows.size > 0 }
+  claim result == (setting_count(choices) > 10_000)
+
+  var count = 1
+  for flows in choices {
+    count *= flows.size
+    if count > max_settings { return true }
+  }
+
+  false
+}
+
 pub fn combinations(choices: [List<Flow>]) -> List<Setting> {
   claim every setting: Setting { result.has(setting) == is_among(setting, choices) }
 
