@@ -143,10 +143,8 @@ pub fn lowest_lasting_setting(plan: Plan, moves: [Move], days: Int) -> Setting? 
   var best: Score? = none
   for setting in plan.settings() {
     if search.uses_more_water(plan, setting, best) { continue }
-    if passes_all_days(plan, moves, setting, days) {
-      today = search.score_of(plan, moves, setting)
-      if today.beats(best) { best = today }
-    }
+    if best is not none and not search.score_of(plan, moves, setting).beats(best) { continue }
+    if passes_all_days(plan, moves, setting, days) { best = search.score_of(plan, moves, setting) }
   }
 
   best?.setting

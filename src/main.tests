@@ -892,5 +892,7 @@ test "more than 10,000 settings are refused" with scenarios {
       exit_code: 2,
       stderr: "carryover: the valves have more than 10,000 settings: list fewer flows\n",
     }
+
+    expect run_command("plan --flow 4").stdout.contains("(1 of 484 shown)")
   })
 }

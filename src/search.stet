@@ -66,13 +66,24 @@ pub fn uses_more_water(plan: Plan, setting: Setting, best: Score?) -> Bool {
   best is some(other) and plan.line.total_flow(setting) > other.total
 }
 
-// Every setting is tried, since more water isn't always cleaner: it can wash a dirty rinse into a
-// later one.
+// Every setting is tried up to the lowest total that passes, since more water isn't always cleaner:
+// it can wash a dirty rinse into a later one. With no inlet on its own valve the rest are too,
+// since the report lists every flow.
 pub fn find_setting(plan: Plan, moves: [Move]) -> Search {
   proved require keeps_the_rules(plan, moves)
 
-  // No setting is left out, and each is judged on the day that was run at it.
-  claim result.scores.map(score => score.setting) == plan.settings()
+  // No setting that the report could show is left out, and each is judged on its own day.
+  claim if not plan.line.has_own_valves() {
+    result.scores.map(score => score.setting) == plan.settings()
+  }
+
+  claim every other in plan.settings() {
+    if not result.has_passed
+        or plan.line.total_flow(other) <= plan.line.total_flow(result.reported.setting) {
+      any score in result.scores { score.setting == other }
+    }
+  }
+
   claim every score in result.scores { score == score_of(plan, moves, score.setting) }
   claim result.reported == run_trial(plan, moves, result.reported.setting)
 
@@ -95,6 +106,7 @@ pub fn find_setting(plan: Plan, moves: [Move]) -> Search {
 
   var scores = List<Score>(), best: Score? = none
   for setting in plan.settings() {
+    if plan.line.has_own_valves() and uses_more_water(plan, setting, best) { continue }
     score = score_of(plan, moves, setting)
     if score.racks_over == 0 and score.beats(best) { best = score }
     scores.push(score)

@@ -1,5 +1,6 @@
 #!/bin/sh
-# Runs a far larger day than a workshop's, and a plan with every measurement at its limit.
+# Runs a far larger day than a workshop's, the most settings that are allowed, and a plan with every
+# measurement at its limit.
 set -eu
 
 # There are 10 baths, each with a cascade of three rinses, and 2,000 racks that are ready at once.
@@ -22,6 +23,15 @@ awk 'BEGIN {
 }' > large
 "$PROGRAM" large --dips > out
 [ "$(grep -c ' ok$' out)" = 2000 ]
+
+# None of these settings passes, so they're all run.
+examples=$(dirname "$0")/../examples
+flows=$(awk 'BEGIN { for (n = 1; n <= 100; n++) printf "%.1f ", n / 10 }')
+sed "s|fresh water|& $flows L/min|; s/^limit .*/limit 0.01 mg/" "$examples/line.txt" > many
+code=0
+"$PROGRAM" many "$examples/today.txt" > out || code=$?
+[ "$code" = 1 ]
+grep -q '^Settings in L/min (3 of 10000 shown)$' out
 
 cat > extreme <<'END'
 bath huge 1000000 L
