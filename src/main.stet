@@ -16,6 +16,7 @@ import ./timetable
 data Options {
   files: Files,          // the tanks, recipes and racks, in one file or several
   flow: LitresAMinute?,  // test just this flow at the shared valve, in L/min
+  set: List<Text>,       // give a rinse its own valve at just this flow, in L/min
   days: Days = 30,       // forecast for this many working days
   dips: Bool,            // also list every dip, with the film that it leaves
 }
@@ -24,11 +25,11 @@ type Files = List<cli.File> where it.size > 0
 type LitresAMinute = Decimal(6) where 0 <= it <= 1_000_000
 type Days = Int where it >= 1
 
-Options is cli.Cli { files as "FILE" }
+Options is cli.Cli { files as "FILE", set as "--set RINSE=FLOW" }
 
 fn read_plan(options: Options) -> Plan {
   sources = options.files.map(file => Source { name: file.text(), text: io.read_text(file.path()) })
-  plan.read(sources, options.flow?.units)
+  plan.read(sources, options.flow?.units, options.set)
 }
 
 fn complain(exit_code: u8, message: Str) -> u8 {

@@ -894,5 +894,114 @@ test "more than 10,000 settings are refused" with scenarios {
     }
 
     expect run_command("plan --flow 4").stdout.contains("(1 of 484 shown)")
+    expect run_command("plan --set wash=1").stdout.contains("(2 of 462 shown)")
+  })
+}
+
+test "when no setting passes, every valve is reported at its highest" with scenarios {
+  with_tool(() => {
+    write_valved(
+      "fresh water",
+      "rinse first 20 L; fresh water 0 1 L/min; rinse final 20 L; fresh water;"
+        + "limit 0.2 mg; flows 1 2 4 L/min",
+    )
+    result = run_command("plan --set wash=0.25 --flow 1 --days 1")
+    expect result.exit_code == 1
+    expect result.stdout == """
+      No tested setting keeps every rack within 0.2 mg.
+
+      Settings in L/min (2 of 2 shown)
+      wash  first  final  Water L  Racks over  Worst mg  Worst rack  Result
+      0.25      0      1       25           1     0.304  C           FAIL
+      0.25      1      1       45           1     0.245  C           FAIL
+
+      Residue per rack at 2.25 L/min (wash 0.25, first 1, final 1)
+      Rack  Recipe  Ready     Start     Finish    alkali mg  nitric mg  Total mg  Result
+      A     etch    08:00:00  08:00:00  08:10:00      0.001      0.057     0.057  ok
+      B     etch    08:00:00  08:05:00  08:15:00      0.001      0.144     0.144  ok
+      C     etch    08:00:00  08:10:00  08:20:00      0.001      0.245     0.245  OVER
+
+      No bath needs renewing today.
+
+      Forecast for 1 working day like this one (today is day 1)
+      Bath  Renewals  First due      Why
+      soap         0  no rule given
+      acid         0  after day 1
+      Warning: on day 1, rack C is over the limit.
+
+      Tanks at the end of today
+      Tank         alkali       nitric
+      soap     49.626 g/L   0.000 mg/L
+      wash   316.812 mg/L   0.000 mg/L
+      acid     1.760 mg/L  198.507 g/L
+      first    0.006 mg/L    1.069 g/L
+      final    0.000 mg/L   4.892 mg/L
+
+      Where the material went today, in grams
+      Substance  At start  + Added  = In tanks  + On racks  + Drained  + Dumped
+      alkali     1000.000    0.000     998.890       0.000      1.110     0.000
+      nitric     4000.000    0.000    3991.624       0.000      8.376     0.000
+
+      """
+  })
+}
+
+const shared_final = "rinse first 20 L; rinse final 20 L; fresh water; overflows to first;"
+  + "limit 0.2 mg; flows 1 2 L/min"
+
+test "--set acts as if each rinse that it names had just that flow" with scenarios {
+  with_tool(() => {
+    write_valved("fresh water 0.5 2 L/min", shared_final)
+    result = run_command("plan --dips --set final=2 --set wash=3")
+    expect result.exit_code == 0
+    expect part(result, "") == """
+      Lowest tested setting that keeps every rack within 0.2 mg: 5 L/min (wash 3, final 2).
+      Warning: at that setting, rack C is over the limit on day 2.
+      No tested setting passes all 30 days.
+      """
+
+    write_valved("fresh water 3 L/min", shared_final.replace("water", "water 2 L/min"))
+    expect run_command("plan --dips") == result
+  })
+}
+
+test "mistakes with --set" with scenarios {
+  with_tool(() => {
+    write_valved("fresh water 0.5 2 L/min", shared_final)
+    for (arguments, message) in [
+      ("wash=1 --set first=2", "--set first: that isn't a rinse with fresh water"),
+      ("acid=1", "--set acid: that isn't a rinse with fresh water"),
+      ("Final=1", "--set Final: that isn't a rinse with fresh water"),
+      ("wash=1 --set final=1 --set wash=1", "--set wash: that rinse is set twice"),
+      ("final=fast", "--set final: expected a number with up to 6 decimals, but found fast"),
+      ("final=-1", "--set final: a flow has to be from 0 to 1000000 L/min"),
+      ("final", "--set final: expected a rinse, an = and a flow in L/min"),
+      ("final=2 --flow 4", "--flow would do nothing, since every inlet has its own valve"),
+    ] {
+      expect run_command("plan --set {arguments}")
+        == CommandResult { exit_code: 2, stderr: "carryover: {message}\n" }
+    }
+
+    write_valved("fresh water 0.5 2 L", shared_final)
+    expect run_command("plan --set wash=1").stderr.starts_with("carryover: plan:4: expected a flow")
+  })
+}
+
+test "--set takes the numbers that --flow does, even for a rinse with = in its name"
+    with scenarios {
+  with_tool(() => {
+    write_cascade(["08:00"])
+    write_file("odd", cascade.replace("final", "a=b"))
+    numbers = "0 -0 +1 .5 1. 1e2 0.000001 0.0000001 1.0000000 1000000 1000000.000001 1,5 1e99 "
+    for number in numbers.split(' ') {
+      by_flow = run_command("odd racks --days 1 --flow={number}")
+      by_set = run_command("odd racks --days 1 --set a=b={number}")
+      expect by_set.exit_code == by_flow.exit_code
+      if by_flow.exit_code == 2 {
+        expect by_set.stderr.starts_with("carryover: --set a=b: ")
+      } else {
+        expect part(by_set, "Tanks") == part(by_flow, "Tanks")
+      }
+    }
   })
 }

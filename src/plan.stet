@@ -6,7 +6,7 @@ import ./read_line { read_line }
 import ./recipe { Dip, Recipe, Seconds }
 import ./schedule { Booking, Job, Move }
 import ./statements { Kind, Names, Problem, Section, Source, Statement }
-import ./units { Flow }
+import ./units { Flow, Quantity }
 import ./valves { Setting }
 
 pub data Rack { name: Text, load: Size, recipe: Size, ready: Seconds }
@@ -67,13 +67,14 @@ pub fn Plan.settings(self) -> List<Setting> {
   valves.combinations(@choices()).sorted_by(setting => (@line.total_flow(setting), setting))
 }
 
-// If `only_flow` is given, it takes the place of the plan's `flows` lines.
-pub fn read(sources: [Source], only_flow: Flow? = none) -> Plan {
+// If `only_flow` is given, it takes the place of the plan's `flows` lines. `sets` are the values of
+// the option --set.
+pub fn read(sources: [Source], only_flow: Flow? = none, sets: [Text] = []) -> Plan {
   claim if succeeds { result.has_no_long_gap() }
 
   all = statements.sections(sources)
   tank_sections = all.filter(section => section.kind is :bath | :rinse)
-  line = read_line(tank_sections)
+  line = read_line(tank_sections, read_sets(sets))
   tank_names = statements.names_of(tank_sections)
 
   load_names = statements.names_of(of_kind(all, :load))
@@ -117,6 +118,25 @@ fn missing(what: Str, example: Str) -> Problem {
 fn only_line(section: Section) -> Statement {
   if section.details.first() is some(stray) { fail stray.expected(statements.any_kind) }
   section.head
+}
+
+// Reads values such as "final=3". A rinse's name may have an = in it, but a number can't.
+fn read_sets(sets: [Text]) -> Map<Text, Flow> {
+  var fixed = Map<Text, Flow>()
+  for given in sets {
+    (name, some(number)) = given.cut_last('=')
+      else fail Problem { message: "--set {given}: expected a rinse, an = and a flow in L/min" }
+
+    if fixed.has(name) {
+      fail Problem { message: "--set {name}: that rinse is set twice" }
+    }
+
+    fixed[name] = Quantity.flow.read(number, "L/min") catch e {
+      fail Problem { message: "--set {name}: {e.message}" }
+    }
+  }
+
+  fixed
 }
 
 fn read_load(take section: Section) -> Load {

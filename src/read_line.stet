@@ -2,7 +2,7 @@
 import ./line { Line, Side, Tank, Threshold, mass_in }
 import ./overflow { Plumbing }
 import ./statements { Names, Problem, Section, Statement }
-import ./units { Concentration, Volume }
+import ./units { Concentration, Flow, Volume }
 import ./valves { Valve }
 
 // A tank's section as it was written, with none for what it doesn't say.
@@ -16,7 +16,8 @@ data Draft {
 
 type Outlet = drain | into(Size)
 
-pub fn read_line(sections: [Section]) -> Line {
+// A rinse that `fixed` names gets its own valve with that one flow, whatever it says itself.
+pub fn read_line(sections: [Section], fixed: Map<Text, Flow>) -> Line {
   names = statements.names_of(sections)
   substances = substances_in(sections)
   if substances.is_empty() {
@@ -24,7 +25,8 @@ pub fn read_line(sections: [Section]) -> Line {
   }
 
   var tanks = List<Tank>(), pipes = List<Size?>(), fitted = List<Valve>()
-  for section in sections {
+  for name, at in names {
+    section = sections[at]
     unsaid = List<Concentration?>.filled(substances.size, none)
     var draft = Draft { fresh: unsaid, at_start: unsaid }
     for detail in section.details {
@@ -35,9 +37,16 @@ pub fn read_line(sections: [Section]) -> Line {
       }
     }
 
+    if draft.valve is not none and fixed.get(name) is some(flow) { draft.valve = :own([flow]) }
     valve = draft.valve.map(wanted => fit_valve(edit fitted, wanted))
     tanks.push(draft.finish(section.head, section.kind is :bath, valve))
     pipes.push(if draft.overflow is some(:into(tank)) { tank } else { none })
+  }
+
+  for name, _ in fixed {
+    if not tanks.any(tank => tank.name == name and tank.valve is not none) {
+      fail Problem { message: "--set {name}: that isn't a rinse with fresh water" }
+    }
   }
 
   check_starting_substances(sections)

@@ -2,7 +2,7 @@ import ./statements { Source }
 
 // A semicolon stands for a line break.
 fn line_of(text: Str) -> Line {
-  read_line(statements.sections([Source { name: "plan", text: text.replace(";", "\n") }]))
+  read_line(statements.sections([Source { name: "plan", text: text.replace(";", "\n") }]), Map())
 }
 
 fn complaint(text: Str) -> Text {
