@@ -42,11 +42,15 @@ pub fn run_trial(plan: Plan, moves: [Move], setting: Setting) -> Trial {
 pub fn score_of(plan: Plan, moves: [Move], setting: Setting) -> Score {
   proved require keeps_the_rules(plan, moves)
 
-  residues = run_trial(plan, moves, setting).day.residues
+  run_trial(plan, moves, setting).score(plan)
+}
+
+fn Trial.score(self, plan: Plan) -> Score {
+  residues = @day.residues
   worst_rack = residues.find_max_by(residue => residue.sum()) else panic("a plan has a rack")
   Score {
-    setting,
-    total: plan.line.total_flow(setting),
+    setting: @setting,
+    total: plan.line.total_flow(@setting),
     racks_over: residues.count(residue => is_over(plan.limit, residue)),
     worst: residues[worst_rack].sum(),
     worst_rack,
@@ -104,14 +108,22 @@ pub fn find_setting(plan: Plan, moves: [Move]) -> Search {
     every rack in 0..plan.racks.size { result.reported.day.residues[rack].sum() <= plan.limit }
   }
 
-  var scores = List<Score>(), best: Score? = none
+  highest = valves.highest(plan.choices())
+  var scores = List<Score>(), best: Score? = none, kept: Trial? = none
   for setting in plan.settings() {
     if plan.line.has_own_valves() and uses_more_water(plan, setting, best) { continue }
-    score = score_of(plan, moves, setting)
-    if score.racks_over == 0 and score.beats(best) { best = score }
+    trial = run_trial(plan, moves, setting)
+    score = trial.score(plan)
+    if score.racks_over == 0 and score.beats(best) {
+      best = score
+      kept = trial
+    } else if best is none and setting == highest {
+      kept = trial
+    }
+
     scores.push(score)
   }
 
-  setting = best?.setting else valves.highest(plan.choices())
-  Search { scores, reported: run_trial(plan, moves, setting), has_passed: best is not none }
+  reported = kept else panic("if none passes, every setting is tried")
+  Search { scores, reported, has_passed: best is not none }
 }
