@@ -49,12 +49,13 @@ spec fn days_run() -> [Day] { Workshop.run_day.calls.filter_map(call => call.res
 // The water is off between days, so each begins with the tanks as the last one left them.
 pub fn look_ahead(plan: Plan, moves: [Move], setting: Setting, days: Int) -> Forecast {
   proved require keeps_the_rules(plan, moves)
-  claim before Workshop.run_day(_, _, _, tried) { tried == setting }
+  claim before Workshop.run_day(_, _, _, tried) { tried == plan.line.inlets(setting) }
   claim result.days == days and days_run().size == max(days, 0)
   claim result.tanks.size == plan.line.tanks.size
   claim every tank, outlook in result.tanks { tells_of(outlook, days_run(), tank) }
   claim is_first_failure(result.first_failure, days_run(), plan.limit)
 
+  inlets = plan.line.inlets(setting)
   var shop = Workshop.new(plan)
   var forecast = Forecast { days, tanks: List.filled(plan.line.tanks.size, Outlook {}) }
   for done in 0..days {
@@ -64,7 +65,7 @@ pub fn look_ahead(plan: Plan, moves: [Move], setting: Setting, days: Int) -> For
 
     day = done + 1
     spec before = days_run()
-    outcome = shop.run_day(plan, moves, setting)
+    outcome = shop.run_day(plan, moves, inlets)
     prove days_run() == before + [outcome]
     note_renewals(edit forecast.tanks, day, outcome)
 
@@ -102,7 +103,7 @@ fn note_renewals(edit tanks: [Outlook], day: Int, outcome: Day) {
 // Runs the days that look_ahead does, but stops at the first that fails.
 fn passes_all_days(plan: Plan, moves: [Move], setting: Setting, days: Int) -> Bool {
   proved require keeps_the_rules(plan, moves)
-  claim before Workshop.run_day(_, _, _, tried) { tried == setting }
+  claim before Workshop.run_day(_, _, _, tried) { tried == plan.line.inlets(setting) }
   claim result == every day in days_run() { every_rack_meets(plan.limit, day) }
   claim days_run().size <= max(days, 0)
 
@@ -113,6 +114,7 @@ fn passes_all_days(plan: Plan, moves: [Move], setting: Setting, days: Int) -> Bo
     }
   }
 
+  inlets = plan.line.inlets(setting)
   var shop = Workshop.new(plan)
   for done in 0..days {
     invariant days_run().size == done
@@ -120,7 +122,7 @@ fn passes_all_days(plan: Plan, moves: [Move], setting: Setting, days: Int) -> Bo
       day.residues.size == plan.racks.size and every_rack_meets(plan.limit, day)
     }
 
-    if not passes(plan.limit, shop.run_day(plan, moves, setting)) { return false }
+    if not passes(plan.limit, shop.run_day(plan, moves, inlets)) { return false }
   }
 
   true
@@ -140,12 +142,67 @@ pub fn lowest_lasting_setting(plan: Plan, moves: [Move], days: Int) -> Setting? 
     none => every setting in plan.settings() { not passes_all_days(plan, moves, setting, days) }
   }
 
+  // Of those that pass, none comes before it.
+  claim if result is some(setting) {
+    every other in plan.settings() {
+      if search.score_of(plan, moves, other) returns today {
+        if today.comes_before(search.score_of(plan, moves, setting)) {
+          not passes_all_days(plan, moves, other, days)
+        }
+      }
+    }
+  }
+
   var best: Score? = none
-  for setting in plan.settings() {
+  settings = plan.settings()
+  for at, setting in settings {
+    invariant if best is some(found) {
+      found == search.score_of(plan, moves, found.setting)
+        and found.total == plan.line.total_flow(found.setting)
+        and settings.has(found.setting)
+        and passes_all_days(plan, moves, found.setting, days)
+    }
+
+    invariant every other in settings[..at] {
+      (best is some(found) and plan.line.total_flow(other) >= found.total)
+        or not passes_all_days(plan, moves, other, days)
+    }
+
+    invariant every other in settings[..at] {
+      if search.score_of(plan, moves, other) returns today {
+        (best is some(found) and not today.comes_before(found))
+          or not passes_all_days(plan, moves, other, days)
+      }
+    }
+
     if search.uses_more_water(plan, setting, best) { continue }
     if best is not none and not search.score_of(plan, moves, setting).beats(best) { continue }
-    if passes_all_days(plan, moves, setting, days) { best = search.score_of(plan, moves, setting) }
+    if passes_all_days(plan, moves, setting, days) {
+      today = search.score_of(plan, moves, setting)
+      proof search.order_is_transitive(today, best else today)
+      best = today
+    }
   }
 
   best?.setting
+}
+
+// With no inlet on its own valve, the flow that's named is the lowest that passes all the days.
+pub proof fn no_lower_flow_lasts(plan: Plan, moves: [Move], days: Int, other: Setting) {
+  require keeps_the_rules(plan, moves), plan.line.valves == [:common]
+  require plan.settings().has(other)
+  claim if lowest_lasting_setting(plan, moves, days) returns found {
+    if search.score_of(plan, moves, other) returns _ {
+      (found is some(named) and named[0] <= other[0])
+        or not passes_all_days(plan, moves, other, days)
+    }
+  }
+
+  if lowest_lasting_setting(plan, moves, days) returns found {
+    prove plan.choices() == [plan.flows]
+    prove other.size == 1
+    if found is some(named) and other[0] < named[0] {
+      search.lower_flow_comes_first(plan, moves, other, named)
+    }
+  }
 }

@@ -64,8 +64,21 @@ pub fn Line.has_own_valves(self) -> Bool { @valves.any(valve => valve is :own(_)
 
 pub data Inlet { tank: Size, flow: Flow }
 
-// Returns each inlet with its flow, in the plan's order.
+pub spec fn Line.has_inlets(self, inlets: [Inlet]) -> Bool {
+  every inlet in inlets {
+    inlet.tank < @tanks.size and @tanks[inlet.tank].valve is not none
+  }
+}
+
+// Returns each inlet with its flow, in the plan's order. Both a day's run and the report of it are
+// made from this list.
 pub fn Line.inlets(self, setting: Setting) -> List<Inlet> {
+  claim @has_inlets(result) and result.size == @inlet_count()
+  claim every at in 1..result.size { result[at - 1].tank < result[at].tank }
+  claim every inlet in result {
+    @tanks[inlet.tank].valve is some(valve) and setting.get(valve) == inlet.flow
+  }
+
   var inlets = List<Inlet>()
   for at, tank in @tanks {
     if tank.valve is some(valve) { inlets.push(Inlet { tank: at, flow: setting[valve] }) }
@@ -75,4 +88,8 @@ pub fn Line.inlets(self, setting: Setting) -> List<Inlet> {
 }
 
 // A valve counts once for each inlet that it feeds.
-pub fn Line.total_flow(self, setting: Setting) -> Int { @inlets(setting).sum(inlet => inlet.flow) }
+pub fn Line.total_flow(self, setting: Setting) -> Int {
+  claim if setting.size == 1 { result == setting[0] * @inlet_count() }
+
+  @inlets(setting).sum(inlet => inlet.flow)
+}

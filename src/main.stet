@@ -40,6 +40,11 @@ fn main() -> u8 {
   // The harm: a flow passes on hours of rinsing that come from a rack put on the wrong day.
   claim before search.find_setting(given, _) { given.has_no_long_gap() }
 
+  // The forecast is of the setting that's reported.
+  claim before forecast.look_ahead(_, _, setting, _) {
+    last search.find_setting returned found and setting == found.reported.setting
+  }
+
   options = cli.read<Options>("carryover") catch e { return cli.report(e) }
   today = read_plan(options) catch e {
     return match e {

@@ -232,7 +232,7 @@ fn checked_days(case: Case, count: Int) -> List<Day> {
   var shop = Workshop.new(plan)
   var model = Model.new(case), days = List<Day>()
   for _ in 0..count {
-    day = shop.run_day(plan, timetable.moves(plan, booked), plan.settings()[0])
+    day = shop.run_day(plan, timetable.moves(plan, booked), plan.line.inlets(plan.settings()[0]))
     model.run_day(booked.map(booking => booking.start))
     expect model.renewed == day.renewals.map(each => {
       "{each.time} {each.tank} {each.rack else -1} {each.crossed.substance} {each.crossed.side}"

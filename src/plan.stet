@@ -56,6 +56,8 @@ pub fn Plan.dip(self, move: Move) -> Dip { @recipes[@racks[move.rack].recipe].di
 
 // Returns the flows to test for each valve.
 pub fn Plan.choices(self) -> List<List<Flow>> {
+  claim if @line.valves == [:common] { result == [@flows] }
+
   @line.valves.map(valve => match valve {
     :common => @flows
     :own(flows) => flows
@@ -64,6 +66,8 @@ pub fn Plan.choices(self) -> List<List<Flow>> {
 
 // Returns every setting to test, from the lowest total.
 pub fn Plan.settings(self) -> List<Setting> {
+  claim every setting: Setting { result.has(setting) == valves.is_among(setting, @choices()) }
+
   valves.combinations(@choices()).sorted_by(setting => (@line.total_flow(setting), setting))
 }
 
@@ -71,6 +75,9 @@ pub fn Plan.settings(self) -> List<Setting> {
 // the option --set.
 pub fn read(sources: [Source], only_flow: Flow? = none, sets: [Text] = []) -> Plan {
   claim if succeeds { result.has_no_long_gap() }
+  claim if succeeds and result.line.has_own_valves() {
+    valves.setting_count(result.choices()) <= 10_000
+  }
 
   all = statements.sections(sources)
   tank_sections = all.filter(section => section.kind is :bath | :rinse)

@@ -47,14 +47,34 @@ pub fn combinations(choices: [List<Flow>]) -> List<Setting> {
   claim every setting: Setting { result.has(setting) == is_among(setting, choices) }
 
   var settings: List<Setting> = [[]]
-  for flows in choices {
-    settings = settings.flat_map(begun => flows.map(flow => begun + [flow]))
+  for valve, flows in choices {
+    invariant every setting: Setting {
+      settings.has(setting) == is_among(setting, choices[..valve])
+    }
+
+    settings = with_another_valve(settings, flows)
   }
 
   settings
 }
 
+fn with_another_valve(settings: [Setting], flows: [Flow]) -> List<Setting> {
+  claim every longer: Setting {
+    result.has(longer)
+      == (longer.size > 0
+        and settings.has(longer[..longer.size - 1])
+        and flows.has(longer[longer.size - 1]))
+  }
+
+  settings.flat_map(begun => flows.map(flow => begun + [flow]))
+}
+
 pub fn highest(choices: [List<Flow>]) -> Setting {
+  claim is_among(result, choices)
+  claim every valve, flows in choices {
+    every flow in flows { flow <= result[valve] }
+  }
+
   choices.map(flows => flows.max() else panic("a valve has a flow"))
 }
 

@@ -1,13 +1,12 @@
 // Steps the tanks through a day, a second at a time. Every tank is well mixed, and is brought back
 // to its volume whenever a rack leaves it: any excess overflows, and clean water makes up a lack.
 import ./ledger { Fraction, Ledger, Picograms, only_gained, share_of }
-import ./line { Line, Threshold, mass_in }
+import ./line { Inlet, Line, Threshold, mass_in }
 import ./plan { Plan }
 import ./recipe { Seconds }
 import ./schedule { Move }
 import ./timetable { keeps_the_rules }
 import ./units { Volume }
-import ./valves { Setting }
 
 // `film` is the microlitres that the rack brought in with it.
 data Occupant { rack: Size, film: Int, since: Seconds }
@@ -80,9 +79,10 @@ spec fn renewals_made() -> [Renewal] {
 }
 
 // Fresh water runs from the first move until the last. The tanks are left as the day leaves them.
-pub fn Workshop.run_day(edit self, plan: Plan, moves: [Move], setting: Setting) -> Day {
-  proved require keeps_the_rules(plan, moves)
+pub fn Workshop.run_day(edit self, plan: Plan, moves: [Move], inlets: [Inlet]) -> Day {
+  proved require keeps_the_rules(plan, moves), plan.line.has_inlets(inlets)
   claim result.residues.size == plan.racks.size
+  claim before Workshop.run_inlets(_, line, used) { line == plan.line and used == inlets }
 
   // The harm: a rack is judged by some other residue than the one that it left the line with.
   claim result.residues == residues_unloaded()
@@ -107,7 +107,7 @@ pub fn Workshop.run_day(edit self, plan: Plan, moves: [Move], setting: Setting) 
     // Only a lift can leave an empty bath spent, and it's renewed before the next move.
     invariant @has_no_spent_bath(plan.line)
 
-    @run_water(plan.line, setting, move.time)
+    @run_water(plan.line, inlets, move.time)
     match move.action {
       :immerse => @immerse(plan, move)
       :lift => {
@@ -124,19 +124,32 @@ pub fn Workshop.run_day(edit self, plan: Plan, moves: [Move], setting: Setting) 
   Day { residues, renewals, lifts }
 }
 
-// A microlitre a minute is a sixtieth of one each second.
-fn Workshop.run_water(edit self, line: Line, setting: Setting, until: Seconds) {
+fn Workshop.run_water(edit self, line: Line, inlets: [Inlet], until: Seconds) {
+  proved require line.has_inlets(inlets)
   claim if (old self).has_no_spent_bath(line) { @has_no_spent_bath(line) }
+  claim Workshop.run_inlets.calls.size == max(until - old @now, 0) and @now == max(until, old @now)
 
   while @now < until {
     invariant if (old self).has_no_spent_bath(line) { @has_no_spent_bath(line) }
 
-    for at, tank in line.tanks {
-      if tank.valve is some(valve) { @spill(line, at, setting[valve]) }
-    }
-
+    @run_inlets(line, inlets)
     @now += 1
   }
+}
+
+// Lets in a second's water. A microlitre a minute is a sixtieth of one each second.
+fn Workshop.run_inlets(edit self, line: Line, inlets: [Inlet]) {
+  proved require line.has_inlets(inlets)
+  claim if (old self).has_no_spent_bath(line) { @has_no_spent_bath(line) }
+
+  // Each inlet is run once, at its own flow.
+  claim Workshop.spill.calls.size == inlets.size
+  claim before Workshop.spill(_, _, tank, flow) {
+    inlet = inlets[Workshop.spill.calls.size]
+    tank == inlet.tank and flow == inlet.flow
+  }
+
+  for inlet in inlets { @spill(line, inlet.tank, inlet.flow) }
 }
 
 // Mixes too much liquid into a tank, and lets it overflow. It's mixed into each tank on the way to

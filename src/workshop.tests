@@ -7,7 +7,7 @@ import ./helpers { plan_of }
 fn run(text: Str, flow: Str) -> (Workshop, Day) {
   plan = plan_of("{text}; limit 1 mg; flows {flow} L/min")
   var workshop = Workshop.new(plan)
-  day = workshop.run_day(plan, timetable.moves(plan, plan.book()), [plan.flows[0]])
+  day = workshop.run_day(plan, timetable.moves(plan, plan.book()), plan.line.inlets(plan.flows))
   (workshop, day)
 }
 
@@ -129,7 +129,7 @@ fn objection_to(given: [(Int, schedule.Action, Size, Size)]) -> Text {
     given.map(((after, action, rack, step)) => Move { time: 28_800 + after, action, rack, step })
   tasks.isolated(() => {
     var workshop = Workshop.new(plan)
-    _ = workshop.run_day(plan, moves, [0])
+    _ = workshop.run_day(plan, moves, [])
   }) catch _ {
     return runtime.last_stop()?.message else "no message"
   }
