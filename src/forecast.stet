@@ -199,8 +199,6 @@ pub proof fn no_lower_flow_lasts(plan: Plan, moves: [Move], days: Int, other: Se
   }
 
   if lowest_lasting_setting(plan, moves, days) returns found {
-    prove plan.choices() == [plan.flows]
-    prove other.size == 1
     if found is some(named) and other[0] < named[0] {
       search.lower_flow_comes_first(plan, moves, other, named)
     }

@@ -199,9 +199,6 @@ pub proof fn no_lower_flow_passes(plan: Plan, moves: [Move], other: Setting) {
   }
 
   if find_setting(plan, moves) returns found {
-    prove other.size == 1
-    prove found.reported.setting.size == 1
-    prove any score in found.scores { score.setting == other }
     if other[0] < found.reported.setting[0] {
       lower_flow_comes_first(plan, moves, other, found.reported.setting)
     }

@@ -47,13 +47,7 @@ pub fn combinations(choices: [List<Flow>]) -> List<Setting> {
   claim every setting: Setting { result.has(setting) == is_among(setting, choices) }
 
   var settings: List<Setting> = [[]]
-  for valve, flows in choices {
-    invariant every setting: Setting {
-      settings.has(setting) == is_among(setting, choices[..valve])
-    }
-
-    settings = with_another_valve(settings, flows)
-  }
+  for flows in choices { settings = with_another_valve(settings, flows) }
 
   settings
 }

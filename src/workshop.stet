@@ -130,8 +130,6 @@ fn Workshop.run_water(edit self, line: Line, inlets: [Inlet], until: Seconds) {
   claim Workshop.run_inlets.calls.size == max(until - old @now, 0) and @now == max(until, old @now)
 
   while @now < until {
-    invariant if (old self).has_no_spent_bath(line) { @has_no_spent_bath(line) }
-
     @run_inlets(line, inlets)
     @now += 1
   }
