@@ -22,7 +22,8 @@ The report begins:
 It goes on with each rack's times and residue, today's renewals, a forecast, the tanks'
 concentrations and a balance of the material. Those are at the passing flow, or else the highest.
 
-- `--flow N` tests just that flow, in L/min. The plan then needs no `flows` line.
+- `--flow N` tests just that flow, in L/min, in place of the `flows` line, which isn't needed then.
+- `--set RINSE=N` gives that rinse's inlet its own valve, at just that flow. It can be repeated.
 - `--days N` forecasts that many working days like today, in place of 30.
 - `--dips` lists every dip, with the film that the rack carries out of it.
 
@@ -35,8 +36,8 @@ limit, two more lines follow it. With a limit of 0.15 mg, the example begins:
 
 If none will do, the third line says so. The rest of the report is still at the first line's flow.
 
-It exits with 0 if a flow passes today, 1 if none does, 2 if the plan can't be used, and 3 if the
-report couldn't be written. A closed pipe ends it quietly, with 141.
+It exits with 0 if a flow or a setting passes today, 1 if none does, 2 if the plan can't be used,
+and 3 if the report couldn't be written. A closed pipe ends it quietly, with 141.
 
 ## Writing a plan
 
@@ -52,7 +53,7 @@ Its sections may come in any order. Each name is one word, and `#` starts a comm
       starts with nitric 50 mg/L        # if it isn't clean water this morning
 
     rinse final 80 L
-      fresh water                       # gets the flow that's being tested
+      fresh water                       # gets each of `flows`, unless it lists its own
       overflows to first
 
     load forceps film 160 mL            # what clings to a rack as it leaves the liquid
@@ -84,6 +85,29 @@ hours or more from one rack's ready time to the next, so run separate days separ
 leaves a shorter gap isn't caught: with racks at 08:00, 16:00 and 01:00, the last is run at the
 start of the day, and the hours of rinsing that follow it can make too low a flow pass.
 
+## Valves
+
+Inlets with plain `fresh water` share one valve, and each gets its whole flow. A rinse that says
+`fresh water 0.5 1 2 L/min` has its own valve, with those flows to test. A lone flow is fixed. If
+every inlet has its own valve, the plan needs no `flows` line, and `--flow` is refused.
+
+A setting is one flow for each valve, and every combination counts. More than 10,000 are refused.
+Settings are ordered by their total over all inlets, then by today's worst residue, and then by the
+flow at the first inlet where they differ. You're given the first that passes. With
+`0.5 1 2 4 8 L/min` at both inlets and a limit of 0.15 mg, the example begins:
+
+    Lowest tested setting that keeps every rack within 0.15 mg: 4.5 L/min (soap-rinse 0.5, final 4).
+    Warning: at that setting, rack F4 is over the limit on day 2.
+    Lowest tested setting that passes all 30 days: 8.5 L/min (soap-rinse 0.5, final 8).
+
+    Settings in L/min (2 of 25 shown)
+    soap-rinse  final  Water L  Racks over  Worst mg  Worst rack  Result
+           0.5      2      461           1     0.221  F4          FAIL
+           0.5      4      830           0     0.144  F4          pass
+
+The table has the reported setting, and what comes of turning each valve down a step. If none
+passes, the report has every valve at its highest.
+
 ## What it assumes
 
 - A film mixes fully into a tank as soon as the rack goes in, so poor agitation or liquid that's
@@ -108,8 +132,16 @@ Proved, for every plan that's been read, of any run that finishes:
   the last one after that. A longer drain never leaves more.
 - The flow that's picked is the lowest tested one at which every rack's residue is within the limit,
   and none is picked only if none passes. A residue is all that's on the rack at the end of that
-  flow's run, and no flow or rack is left out. That the run lets in the right amount of water is
-  only tested.
+  flow's run, and no flow or rack is left out.
+- The setting that's picked keeps every rack within the limit. No combination of the valves' flows
+  with a lower total does, nor one with the same total and a lower worst residue. None is picked
+  only if none passes, and then every valve is at its highest. That the last ties go by the plan's
+  order of inlets is only tested.
+- For each second that the water runs, each inlet lets in a second of its valve's flow in that
+  setting, today and in the forecast. Which valve an inlet is on, when the water starts and stops,
+  and printing those flows are only tested.
+- No plan that has an inlet on its own valve is accepted with more than 10,000 settings. That 10,000
+  are accepted is only tested.
 - No plan with 12 hours or more from one ready time to the next is given a flow. That shorter gaps
   are accepted is only tested.
 - In the moves that every day is run from, each rack makes all of its recipe's dips, once each, in
@@ -119,12 +151,12 @@ Proved, for every plan that's been read, of any run that finishes:
 - No rack goes into a bath that's past any of its renewal levels. A bath is only renewed when it's
   past one, and then holds what a fresh one does. Every renewal is in the day's list. This rests on
   the check of the plan below.
-- The forecast runs the number of days that was asked for, all at one flow. It counts all of their
-  renewals, and names each bath's first and the first rack that's over the limit. That each day
-  begins with the tanks as the last one left them is only tested.
+- The forecast runs the number of days that was asked for, all at the reported flow or setting. It
+  counts all of their renewals, and names each bath's first and the first rack that's over the
+  limit. That each day begins with the tanks as the last one left them is only tested.
 - A flow that's said to pass all the days was run for that many, and kept every rack within the
   limit on each. Every lower tested flow had a rack over it on one of them, and it only says that no
-  flow passes if they all had.
+  flow passes if they all had. The same goes for a setting, and those that come before it.
 - Overflows are only accepted if every tank's gets to the drain, and a loop that's reported is real.
   Reading them from the plan is only tested.
 
@@ -140,11 +172,12 @@ Only tested:
 
 - The concentrations, residues and renewal times that those steps add up to. They're compared with
   worked examples, the textbook rule for a counterflow cascade, and a separate model on generated
-  days. Those days have two baths, three rinses and two substances, with any flow up to 12 L/min,
-  tanks that don't start fresh, and up to two renewal rules for a bath.
+  days. Those days have two baths, three rinses and two substances, with any flow up to 12 L/min
+  at each inlet, tanks that don't start fresh, and up to two renewal rules for a bath.
 - That every flow is tried and forecast from this morning's tanks, with each day's carried on to the
   next, and that each rack gets the earliest start that fits.
-- Reading the plan, printing the report, when the warning under the first line appears, and the exit
-  code. The proofs stop at the numbers that the report is made from.
+- Reading the plan and `--set`, printing the report, which settings its table shows, when the
+  warning under the first line appears, and the exit code. The proofs stop at the numbers that the
+  report is made from.
 
 Nothing has been compared with measurements from a real line.

@@ -28,6 +28,22 @@ expect_text out 'within 0.15 mg: 4 L/min'
 expect_text out 'Warning: at that flow, rack F4 is over the limit on day 2.'
 expect_text out 'Lowest tested flow that passes all 30 days: 8 L/min.'
 
+sed 's|fresh water|& 0.5 1 2 4 8 L/min|' strict > valved
+expect_exit 0 valved "$examples/today.txt"
+cat > expected <<'END'
+Lowest tested setting that keeps every rack within 0.15 mg: 4.5 L/min (soap-rinse 0.5, final 4).
+Warning: at that setting, rack F4 is over the limit on day 2.
+Lowest tested setting that passes all 30 days: 8.5 L/min (soap-rinse 0.5, final 8).
+
+Settings in L/min (2 of 25 shown)
+soap-rinse  final  Water L  Racks over  Worst mg  Worst rack  Result
+       0.5      2      461           1     0.221  F4          FAIL
+       0.5      4      830           0     0.144  F4          pass
+
+Residue per rack at 4.5 L/min (soap-rinse 0.5, final 4)
+END
+head -n 10 out | diff expected -
+
 expect_exit 1 "$examples/line.txt" "$examples/today.txt" --flow 0
 expect_text out 'No tested flow'
 
