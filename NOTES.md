@@ -1,7 +1,7 @@
 # Notes
 
 ## Open questions about the spec
-None.
+- What should happen to a `dose when due` bath that's past an `above` level? The ticket has it dosed whenever it's due, but a dose takes nothing out, so the next rack would go into a spent bath, against rule 7. For now it's renewed that time, and not dosed.
 
 ## Rules that must always hold
 1. No dissolved material appears or vanishes: all that was put in is in a tank, on a rack, down the drain or in a dumped bath.
@@ -15,6 +15,9 @@ None.
 9. A flow that's said to pass all the days keeps every rack within the limit on each of them, and no lower tested flow does.
 10. The setting that I'm given keeps every rack within the limit, and no tested setting with a lower total does. The same goes for the one that's said to pass all the days.
 11. Each inlet is run at just the flow that the report gives for it.
+12. What I'm told to add is just what brings each weak substance back to its fresh strength.
+13. Every dose that today's run makes is in today's list.
+14. A plan with no `dose when due` line has nothing about doses in its report, and its baths are only ever renewed.
 
 ## Other rules that a user would notice
 - The residue limit is on all of a rack's substances together, in the film that it carries off the line.
@@ -24,16 +27,19 @@ None.
 - The limit of 10,000 settings is counted after `--set` and `--flow`, and without repeats. A plan with no inlet on its own valve may list any number of flows.
 - With `--set`, the flows that its rinse lists are still checked, though they aren't tested. The rinse's name is all that comes before the last `=`.
 - In "2 of 25 shown", the 25 counts every setting, though those with a higher total than the chosen one needn't be run.
-- A spent bath is renewed as soon as the rack that spent it is lifted, and that takes no time.
+- A spent bath is renewed or dosed as soon as the rack that spent it is lifted, and that takes no time.
+- When a `dose when due` bath has to be renewed, "Why" names the first `above` level that it's past, even if it's weak as well.
+- A dose has a row for every substance that it adds any of, even if that rounds to 0.000 g.
+- `dose when due` may come before or after its bath's `renew when` lines.
 - One pass through the racks is one working day, however long it takes.
 - Racks are booked in the order that they're ready, and then as listed. A later one may start first if it fits in a gap.
-- A residue exactly at the limit passes, and a bath exactly at its level isn't renewed.
+- A residue exactly at the limit passes, and a bath exactly at its level isn't renewed or dosed.
 - Residues are shown rounded up to 0.001 mg, so any trace shows. Verdicts use the unrounded amounts.
 - Material moves in whole picograms, rounded down, and the rest stays in the tank. A flow isn't rounded, however small it is.
 - With `--flow`, a `flows` line that's there is still checked, though its flows aren't tested.
 - In the forecast, each day starts with the tanks as the day before left them. Rinses aren't dumped overnight.
-- To find the flow or setting that passes all the days, each is forecast from this morning's tanks, with its own renewals. Nothing is said of it when none passes today, or when the chosen one's forecast is clean.
-- A bath that starts the day past its level is renewed before the first rack.
+- To find the flow or setting that passes all the days, each is forecast from this morning's tanks, with its own renewals and doses. Nothing is said of it when none passes today, or when the chosen one's forecast is clean.
+- A bath that starts the day past its level is renewed or dosed before the first rack.
 - Between two measured drain times a film is on the straight line between them. After the last it shrinks no more.
 - A rinse can't overflow into a bath, and a bath gets no fresh water flow. A bath's own excess goes to the drain.
 - "Water L" counts the inlets alone, and not top-ups or renewals.
