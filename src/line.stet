@@ -38,7 +38,8 @@ pub data Tank {
   fresh: List<Concentration>,
   at_start: List<Concentration>,
   thresholds: List<Threshold> = [],
-  valve: Size? = none,  // the one that feeds its inlet, if it has fresh water
+  is_dosed: Bool = false,  // when it's due, in place of being renewed
+  valve: Size? = none,     // the one that feeds its inlet, if it has fresh water
 }
   // Renewing a bath makes it fit to use.
   where every rule in thresholds {

@@ -1005,3 +1005,39 @@ test "--set takes the numbers that --flow does, even for a rinse with = in its n
     }
   })
 }
+
+// Writes the file `plan`, with these tanks and a recipe that dips in `acid` and then in `final`.
+// Racks R1, R2 and so on are ready at these times. A semicolon stands for a line break.
+fn write_dosed(tanks: Str, times: [Str], rest: Str) {
+  var text = "{tanks}; load forceps film 100 mL;"
+    + "recipe p; dip acid 60 s drain 0 s; dip final 60 s drain 0 s; {rest};"
+  for at, time in times { text += "rack R{at + 1} load forceps recipe p ready {time};" }
+  write_file("plan", text.replace(";", "\n"))
+}
+
+const nitric_bath = "bath acid 10 L; holds nitric 200 g/L;"
+const final_rinse = "rinse final 20 L; fresh water"
+
+test "`dose when due` is refused under a rinse, twice, or with no rule" with scenarios {
+  with_tool(() => {
+    rule = "renew when nitric below 195 g/L;"
+    for (tanks, message) in [
+      (
+        "{rule} {final_rinse}; dose when due",
+        "6: expected `fresh water`, `overflows to` or `starts with` under a rinse, but found dose",
+      ),
+      (
+        "{rule} dose when due; dose when due; {final_rinse}",
+        "5: this bath already has `dose when due`",
+      ),
+      (
+        "dose when due; {final_rinse}",
+        "3: this bath would never be due for a dose: add a `renew when` line",
+      ),
+    ] {
+      write_dosed(nitric_bath + tanks, ["08:00"], "limit 250 mg; flows 1 8 L/min")
+      expect run_command("plan")
+        == CommandResult { exit_code: 2, stderr: "carryover: plan:{message}\n" }
+    }
+  })
+}

@@ -10,6 +10,7 @@ data Draft {
   fresh: List<Concentration?>,
   at_start: List<Concentration?>,
   thresholds: List<(Threshold, Statement)> = [],
+  dose_line: Statement? = none,
   valve: Valve? = none,
   overflow: Outlet? = none,
 }
@@ -131,8 +132,13 @@ fn Draft.add_to_bath(edit self, take words: Statement, substances: Names) {
 
     level = words.measurement(:concentration)
     @thresholds.push((Threshold { substance, side, level }, words))
+  } else if words.accept("dose") {
+    words.keyword("when")
+    words.keyword("due")
+    if @dose_line is not none { fail words.problem("this bath already has `dose when due`") }
+    @dose_line = words
   } else {
-    fail words.expected("`holds`, `starts with` or `renew when` under a bath")
+    fail words.expected("`holds`, `starts with`, `renew when` or `dose when due` under a bath")
   }
 
   words.end()
@@ -193,6 +199,10 @@ fn Draft.finish(self, take head: Statement, is_bath: Bool, valve: Size?) -> Tank
     }
   }
 
+  if @dose_line is some(words) and @thresholds.is_empty() {
+    fail words.problem("this bath would never be due for a dose: add a `renew when` line")
+  }
+
   Tank {
     name,
     volume,
@@ -200,6 +210,7 @@ fn Draft.finish(self, take head: Statement, is_bath: Bool, valve: Size?) -> Tank
     fresh,
     at_start: List.filled_by(fresh.size, substance => @at_start[substance] else fresh[substance]),
     thresholds: @thresholds.map(((threshold, _)) => threshold),
+    is_dosed: @dose_line is not none,
     valve,
   }
 }

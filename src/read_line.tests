@@ -43,6 +43,13 @@ test "plain inlets share a valve, and the others each have their own, even with 
   expect line.valves == [:own([0, 2_000_000]), :common, :own([0, 2_000_000]), :own([500_000])]
 }
 
+test "`dose when due` is for its own bath, and can come before or after the rule" {
+  rule = "renew when nitric below 180 g/L;"
+  lines = each("{rule} dose when due;", "dose when due; {rule}")
+  line = line_of("{acid} {lines} bath next 1 L; holds nitric 200 g/L; {rule}")
+  expect line.tanks.map(tank => tank.is_dosed) == [true, false]
+}
+
 test "an overflow loop is refused, even with no water running into it" {
   expect complaint("{acid} rinse a 1 L; overflows to a")
     == "plan:3: the overflows run in a loop: a -> a"
@@ -72,8 +79,11 @@ test "mistakes in a tank" {
     ("renew when nitric below 201 g/L", "3: a fresh bath would already need renewing"),
     (
       "fresh water",
-      "3: expected `holds`, `starts with` or `renew when` under a bath, but found fresh",
+      "3: expected `holds`, `starts with`, `renew when` or `dose when due` under a bath, "
+        + "but found fresh",
     ),
+    ("dose when low", "3: expected `due`, but found low"),
+    ("dose when due daily", "3: expected the end of the line, but found daily"),
     ("rinse a 1 L; overflows to acid", "4: a rinse can't overflow into a bath"),
     ("rinse a 1 L; overflows to b", "4: there's no tank called b"),
     ("rinse a 1 L; fresh water; fresh water", "5: this rinse already has fresh water"),
