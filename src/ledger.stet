@@ -23,7 +23,7 @@ pub type Ledger {
   pub readonly drained: Picograms = 0,
   pub readonly dumped: Picograms = 0,
   pub readonly at_start: Picograms,
-  pub readonly added: Picograms = 0,  // by renewals
+  pub readonly added: Picograms = 0,  // by renewals and doses
 }
   // No dissolved material appears or vanishes.
   claim @at_start + @added == @in_tanks.sum() + @on_racks.sum() + @unloaded + @drained + @dumped
@@ -106,4 +106,12 @@ pub fn Ledger.renew(edit self, tank: Size, fresh: Picograms) {
   @dumped += @in_tanks[tank]
   @added += fresh
   @in_tanks[tank] = fresh
+}
+
+// Brings a bath up to this much of the substance, if it has less, and returns what that took.
+pub fn Ledger.dose(edit self, tank: Size, fresh: Picograms) -> Picograms {
+  lack = max(fresh - @in_tanks[tank], 0)
+  @added += lack
+  @in_tanks[tank] += lack
+  lack
 }

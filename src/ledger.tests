@@ -22,3 +22,9 @@ test "a renewal counts what was dumped and what was added" {
   ledger.renew(0, 1000)
   expect ledger.in_tanks == [1000] and ledger.dumped == 700 and ledger.added == 1000
 }
+
+test "a dose adds what's lacking, and takes nothing out" {
+  var ledger = Ledger.new([700, 1000, 1200], 0)
+  expect [0, 1, 2].map(tank => ledger.dose(tank, 1000)) == [300, 0, 0]
+  expect ledger.in_tanks == [1000, 1000, 1200] and ledger.dumped == 0 and ledger.added == 300
+}

@@ -33,6 +33,7 @@ data Case {
   flow: Rate,
   starts_with: [[Strength?; 2]; 5],
   rules: [Chosen; 2],
+  dosed: [Bool; 2],
 }
 
 data Rule { substance: Int, side: Side, level: F64 }
@@ -67,6 +68,8 @@ fn Case.rules_of(self, tank: Int) -> List<Rule> {
   if tank < 2 { @rules[tank].map(rule => rules[tank][rule]) } else { [] }
 }
 
+fn Case.is_dosed(self, tank: Int) -> Bool { not @rules_of(tank).is_empty() and @dosed[tank] }
+
 fn flow_text(flow: Int) -> Text { "{flow / 1_000_000}.{(flow % 1_000_000).zero_pad(6)} L/min" }
 
 fn Case.tank_text(self, tank: Int) -> Text {
@@ -85,6 +88,8 @@ fn Case.tank_text(self, tank: Int) -> Text {
   for rule in @rules_of(tank) {
     text += "renew when {substances[rule.substance]} {rule.side} {rule.level} g/L;"
   }
+
+  if @is_dosed(tank) { text += "dose when due;" }
 
   if tank >= 2 and @rinses[tank - 2].has_inlet {
     text += "fresh water {@rinses[tank - 2].own_flow.map(flow => flow_text(flow)) else ""};"
@@ -137,6 +142,7 @@ data Model {
   tanks: List<Liquid>,
   films: List<Liquid>,
   renewed: List<Text> = [],
+  dosed: List<(Text, Liquid)> = [],  // each dose, and how much stronger it made its bath
   lifted: List<(Int, Liquid)> = [],  // each rack and its film, as it leaves each tank
   roundings: Int = 0,                // how often a picogram may have been held back
 }
@@ -154,16 +160,39 @@ fn Model.new(case: Case) -> Model {
   Model { case, tanks, films: [] }
 }
 
-// The rack is -1 for a bath that starts the day spent.
-fn Model.renew_if_spent(edit self, tank: Int, rack: Int, now: Int) {
-  for rule in @case.rules_of(tank) {
-    strength = @tanks[tank].grams_a_litre[rule.substance]
+fn Case.broken_rule(self, tank: Int, liquid: Liquid) -> Rule? {
+  for rule in @rules_of(tank) {
+    strength = liquid.grams_a_litre[rule.substance]
     if if rule.side is :below { strength < rule.level } else { strength > rule.level } {
-      @tanks[tank] = fresh_tank(tank)
-      @renewed.push("{now} {tank} {rack} {rule.substance} {rule.side}")
+      return rule
+    }
+  }
+
+  none
+}
+
+// The rack is -1 for a bath that starts the day spent. A dose is tried on a sample first, and the
+// bath is renewed after all if the sample still breaks a rule.
+fn Model.tend(edit self, tank: Int, rack: Int, now: Int) {
+  var rule = @case.broken_rule(tank, @tanks[tank]) else return
+  if @case.is_dosed(tank) {
+    var sample = copy @tanks[tank], gain = water(litres[tank])
+    for substance, strength in fresh[tank] {
+      if sample.grams_a_litre[substance] < strength {
+        gain.grams_a_litre[substance] = strength - sample.grams_a_litre[substance]
+        sample.grams_a_litre[substance] = strength
+      }
+    }
+
+    rule = @case.broken_rule(tank, sample) else {
+      @tanks[tank] = sample
+      @dosed.push(("{now} {tank} {rack} {rule.substance} {rule.side}", gain))
       return
     }
   }
+
+  @tanks[tank] = fresh_tank(tank)
+  @renewed.push("{now} {tank} {rack} {rule.substance} {rule.side}")
 }
 
 fn Model.overflow(edit self, tank: Int, amount: F64) {
@@ -182,7 +211,7 @@ fn Model.lift(edit self, rack: Int, arrival: Arrival, step: Step, now: Int) {
   if excess > 0.0 { @overflow(step.tank, excess) } else { @tanks[step.tank].mix_in(water(-excess)) }
 
   @lifted.push((rack, @films[rack]))
-  @renew_if_spent(step.tank, rack, now)
+  @tend(step.tank, rack, now)
 }
 
 fn Model.run_day(edit self, starts: [Int]) {
@@ -198,10 +227,11 @@ fn Model.run_day(edit self, starts: [Int]) {
 
   @films = racks.map(_ => water(0.0))
   @renewed = []
+  @dosed = []
   @lifted = []
   first = starts.min() else panic("there's a rack")
   last = dips.map(dip => dip.3).max() else panic("there's a dip")
-  for tank in 0..5 { @renew_if_spent(tank, -1, first) }
+  for tank in 0..5 { @tend(tank, -1, first) }
   for now in first..=last {
     for (rack, step, _, out) in dips {
       if out == now { @lift(rack, racks[rack], step, now) }
@@ -238,6 +268,10 @@ fn checked_days(case: Case, count: Int) -> List<Day> {
       "{each.time} {each.tank} {each.rack else -1} {each.crossed.substance} {each.crossed.side}"
     })
 
+    expect model.dosed.map(dose => dose.0) == day.doses.map(each => {
+      "{each.time} {each.tank} {each.rack else -1} {each.crossed.substance} {each.crossed.side}"
+    })
+
     expect day.lifts.map(lift => Int(lift.move.rack)) == model.lifted.map(lift => lift.0)
 
     for substance, ledger in shop.ledgers {
@@ -247,6 +281,10 @@ fn checked_days(case: Case, count: Int) -> List<Day> {
 
       for at, (_, film) in model.lifted {
         expect model.is_close(day.lifts[at].masses[substance], film, substance)
+      }
+
+      for at, (_, gain) in model.dosed {
+        expect model.is_close(day.doses[at].added[substance], gain, substance)
       }
 
       for at, tank in model.tanks { expect model.is_close(ledger.in_tanks[at], tank, substance) }
@@ -272,6 +310,7 @@ test "a trickle, which never flushes out what rounding holds back, matches the m
     flow: 1,
     starts_with: [[none; 2]; 5],
     rules: [[0], [0]],
+    dosed: [each(false, true), false],
   }
 
   _ = checked_days(case, 2)

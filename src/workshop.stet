@@ -25,12 +25,16 @@ pub type Workshop {
 // `rack` is the one that spent the bath, or none if it was spent before the day began.
 pub data Renewal { time: Seconds, tank: Size, rack: Size?, crossed: Threshold }
 
+// It's made when a renewal would have been. `added` has a mass for each substance.
+pub data Dose { time: Seconds, tank: Size, rack: Size?, crossed: Threshold, added: List<Picograms> }
+
 // What a rack carried out of a tank: `film` microlitres, with these masses of each substance.
 pub data Carried { move: Move, film: Volume, masses: List<Picograms> }
 
 pub data Day {
   residues: List<List<Picograms>>,  // by rack, and then by substance
   renewals: List<Renewal>,
+  doses: List<Dose>,
   lifts: List<Carried>,
 }
 
@@ -95,16 +99,17 @@ pub fn Workshop.run_day(edit self, plan: Plan, moves: [Move], inlets: [Inlet]) -
   @racks = List.filled(plan.racks.size, Progress {})
   @clear_at = List.filled(plan.line.tanks.size, 0)
   @now = moves[0].time
-  var renewals = List<Renewal>(), lifts = List<Carried>()
+  var renewals = List<Renewal>(), doses = List<Dose>(), lifts = List<Carried>()
   for tank in 0..plan.line.tanks.size {
     invariant every done in 0..tank { is_fit(@ledgers, plan.line, done) }
     invariant renewals == renewals_made()
 
+    if @dose_if_due(plan.line, tank, none) is some(dose) { doses.push(dose) }
     if @renew_if_spent(plan.line, tank, none) is some(renewal) { renewals.push(renewal) }
   }
 
   for move in moves {
-    // Only a lift can leave an empty bath spent, and it's renewed before the next move.
+    // Only a lift can leave an empty bath spent, and it's dosed or renewed before the next move.
     invariant @has_no_spent_bath(plan.line)
 
     @run_water(plan.line, inlets, move.time)
@@ -113,6 +118,7 @@ pub fn Workshop.run_day(edit self, plan: Plan, moves: [Move], inlets: [Inlet]) -
       :lift => {
         lifts.push(@lift(plan, move))
         tank = plan.dip(move).tank
+        if @dose_if_due(plan.line, tank, move.rack) is some(dose) { doses.push(dose) }
         if @renew_if_spent(plan.line, tank, move.rack) is some(renewal) { renewals.push(renewal) }
       }
     }
@@ -121,7 +127,7 @@ pub fn Workshop.run_day(edit self, plan: Plan, moves: [Move], inlets: [Inlet]) -
   var residues = List<List<Picograms>>()
   for rack in 0..plan.racks.size { residues.push(@unload(plan, rack)) }
 
-  Day { residues, renewals, lifts }
+  Day { residues, renewals, doses, lifts }
 }
 
 fn Workshop.run_water(edit self, line: Line, inlets: [Inlet], until: Seconds) {
@@ -268,13 +274,36 @@ fn Workshop.lift(edit self, plan: Plan, move: Move) -> Carried {
   Carried { move, film, masses: @ledgers.map(ledger => ledger.on_racks[move.rack]) }
 }
 
-// Returns the first of an empty tank's thresholds that it's past.
+// Returns the first of an empty tank's thresholds that it's past. For a bath that's dosed, one that
+// no dose could mend comes before the others, since it's why the bath has to be renewed.
 fn Workshop.crossed(self, line: Line, tank: Size) -> Threshold? {
   claim (result is none) == is_fit(@ledgers, line, tank)
 
-  try line.tanks[tank].thresholds.first_where(threshold => {
-    threshold.is_crossed(@ledgers[threshold.substance].in_tanks[tank], line.tanks[tank].volume)
+  bath = line.tanks[tank]
+  past = bath.thresholds.filter(threshold => {
+    threshold.is_crossed(@ledgers[threshold.substance].in_tanks[tank], bath.volume)
   })
+
+  if bath.is_dosed and past.first_where(threshold => threshold.side is :above) is some(excess) {
+    return excess
+  }
+
+  try past.first()
+}
+
+// A dose takes nothing out, so a bath that has too much of something is left to be renewed.
+fn Workshop.dose_if_due(edit self, line: Line, tank: Size, rack: Size?) -> Dose? {
+  bath = line.tanks[tank]
+  if not bath.is_dosed { return none }
+  crossed = try @crossed(line, tank)
+  if crossed.side is :above { return none }
+
+  var added = List<Picograms>()
+  for substance, fresh in bath.fresh {
+    added.push(@ledgers[substance].dose(tank, mass_in(bath.volume, fresh)))
+  }
+
+  Dose { time: @now, tank, rack, crossed, added }
 }
 
 fn Workshop.renew_if_spent(edit self, line: Line, tank: Size, rack: Size?) -> Renewal? {

@@ -117,6 +117,40 @@ test "a bath that starts the day spent is renewed before the first rack" {
   expect renewals(day) == ["08:00:00 -1 below"] and day.residues == [[100_000 * mg]]
 }
 
+fn doses(day: Day) -> List<Text> {
+  day.doses.map(each => "{units.clock_text(each.time)} {each.rack else -1} {each.added}")
+}
+
+test "a bath is dosed just when it would have been renewed, and nothing is dumped" {
+  rule = "renew when nitric below 81 g/L; dose when due;"
+  (workshop, day) = run("{acid} {rule} {one_dip} {racks(7)}", "0")
+  expect doses(day) == ["08:03:00 2 [{271_000 * mg}]", "08:06:00 5 [{271_000 * mg}]"]
+  expect day.renewals.is_empty() and day.residues[3] == day.residues[0]
+  expect workshop.ledgers[0].dumped == 0 and workshop.ledgers[0].added == 2 * 271_000 * mg
+}
+
+const pickle = "{acid} holds iron 0 g/L; renew when nitric below 60 g/L;"
+  + "renew when iron above 5 g/L; dose when due;"
+
+test "a weak bath that's exactly at an `above` level is dosed, and keeps what it has too much of" {
+  (_, day) =
+    run("{pickle} starts with nitric 50 g/L; starts with iron 5 g/L; {one_dip} {racks(1)}", "0")
+
+  expect doses(day) == ["08:00:00 -1 [{500_000 * mg}, 0]"] and day.renewals.is_empty()
+  expect day.residues == [[100_000 * mg, 5000 * mg]]
+}
+
+test "a bath that's past an `above` level is renewed for that, and not dosed, however weak it is" {
+  nitric = each(50, 70, 100)
+  (_, day) = run(
+    "{pickle} starts with nitric {nitric} g/L; starts with iron 5.000001 g/L; {one_dip} {racks(1)}",
+    "0",
+  )
+
+  expect renewals(day) == ["08:00:00 -1 above"] and day.doses.is_empty()
+  expect day.residues == [[100_000 * mg, 0]]
+}
+
 // Runs a day from moves that may break the rules, and returns what stops it. Each is a number of
 // seconds after 08:00, an action, a rack and a step.
 fn objection_to(given: [(Int, schedule.Action, Size, Size)]) -> Text {
