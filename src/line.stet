@@ -63,6 +63,8 @@ pub fn Line.inlet_count(self) -> Int { @tanks.count(tank => tank.valve is not no
 
 pub fn Line.has_own_valves(self) -> Bool { @valves.any(valve => valve is :own(_)) }
 
+pub fn Line.has_dosed_baths(self) -> Bool { @tanks.any(tank => tank.is_dosed) }
+
 pub data Inlet { tank: Size, flow: Flow }
 
 pub spec fn Line.has_inlets(self, inlets: [Inlet]) -> Bool {

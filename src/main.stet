@@ -69,11 +69,10 @@ fn main() -> u8 {
     report.scores(today, moves, found),
     report.racks(today, booked, shown),
     report.renewals(today, shown),
-    report.outlook(today, ahead),
-    report.tanks(today, shown),
-    report.balance(today, shown),
   ]
 
+  if today.line.has_dosed_baths() { parts.push(report.doses(today, shown)) }
+  parts += [report.outlook(today, ahead), report.tanks(today, shown), report.balance(today, shown)]
   if options.dips { parts.push(report.dips(today, booked, shown)) }
 
   io.with_stdout(add => add(parts.join("\n"))) catch e {

@@ -1041,3 +1041,55 @@ test "`dose when due` is refused under a rinse, twice, or with no rule" with sce
     }
   })
 }
+
+test "a bath that's too dirty to dose is listed as a renewal, between its doses" with scenarios {
+  with_tool(() => {
+    write_dosed(
+      "{nitric_bath} renew when nitric below 199 g/L; renew when soda above 1.5 g/L; dose when due;"
+        + "bath soap 1000 L; holds soda 100 g/L; {final_rinse}",
+      [],
+      "recipe both; dip soap 60 s drain 0 s; dip acid 60 s drain 0 s; limit 50 g; flows 1 L/min;"
+        + ["A", "B", "C"].map(name => "rack {name} load forceps recipe both ready 08:00").join(";"),
+    )
+
+    // Each rack brings in 10 g of soda, and leaves with 1/101 of all that's in the bath.
+    result = run_command("plan --days 1")
+    expect part(result, "Baths to renew") == """
+      Baths to renew today
+      Time      Bath  Why
+      08:03:00  acid  soda above 1.5 g/L after B
+      """
+    expect part(result, "Baths to dose") == """
+      Baths to dose today
+      Time      Bath  Substance   Add g  Why
+      08:02:00  acid  nitric     19.802  nitric below 199 g/L after A
+      08:04:00  acid  nitric     19.802  nitric below 199 g/L after C
+      """
+  })
+}
+
+test "a dose has a row for each substance that it adds, however little" with scenarios {
+  with_tool(() => {
+    write_dosed(
+      "bath acid 10 L; holds dye 0.001 mg/L; holds salt 1 g/L; holds nitric 200 g/L;"
+        + "starts with dye 0 g/L; starts with nitric 170 g/L; renew when nitric below 180 g/L;"
+        + "dose when due; {final_rinse}",
+      ["08:00"],
+      "limit 150 mg; flows 2 L/min",
+    )
+    expect part(run_command("plan"), "Baths") == """
+      Baths to dose today
+      Time      Bath  Substance    Add g  Why
+      08:00:00  acid  dye          0.000  nitric below 180 g/L at the start
+      08:00:00  acid  nitric     300.000  nitric below 180 g/L at the start
+      """
+  })
+}
+
+test "with no dose today, the report says so after the renewals" with scenarios {
+  with_tool(() => {
+    write_file("dosed", line.replace("98.5 g/L", "50 g/L\ndose when due"))
+    expect run_command("dosed today").stdout
+      .contains("\nNo bath needs renewing today.\n\nNo bath needs dosing today.\n\nForecast ")
+  })
+}

@@ -1,7 +1,7 @@
 // Lays out the results as text.
 import unicode { Align }
 import ./forecast { Failure, Forecast }
-import ./line { Line }
+import ./line { Line, Threshold }
 import ./plan { Plan }
 import ./schedule { Booking, Move }
 import ./search { Score, Search, Trial, is_over }
@@ -9,7 +9,6 @@ import ./units {
   Flow, clock_text, concentration_text, grams_text, milligrams_text, millionths_text,
 }
 import ./valves { Setting }
-import ./workshop { Renewal }
 
 // Lines up rows in columns. Those from `first_number` up to `end_of_numbers` hold numbers.
 fn columns(rows: [List<Text>], first_number: Int, end_of_numbers: Int) -> Text {
@@ -131,10 +130,9 @@ pub fn racks(plan: Plan, booked: [Booking], trial: Trial) -> Text {
   title + columns(rows, 5, heading.size - 1)
 }
 
-fn reason(plan: Plan, renewal: Renewal) -> Text {
-  crossed = renewal.crossed
+fn reason(plan: Plan, crossed: Threshold, spent_by: Size?) -> Text {
   name = plan.line.substances[crossed.substance]
-  when = if renewal.rack is some(rack) { "after {plan.racks[rack].name}" } else { "at the start" }
+  when = if spent_by is some(rack) { "after {plan.racks[rack].name}" } else { "at the start" }
   "{name} {crossed.side} {millionths_text(crossed.level)} g/L {when}"
 }
 
@@ -142,10 +140,30 @@ pub fn renewals(plan: Plan, trial: Trial) -> Text {
   if trial.day.renewals.is_empty() { return "No bath needs renewing today.\n" }
   var rows: List<List<Text>> = [["Time", "Bath", "Why"]]
   for renewal in trial.day.renewals {
-    rows.push([clock_text(renewal.time), plan.line.tanks[renewal.tank].name, reason(plan, renewal)])
+    why = reason(plan, renewal.crossed, renewal.rack)
+    rows.push([clock_text(renewal.time), plan.line.tanks[renewal.tank].name, why])
   }
 
   "Baths to renew today\n" + columns(rows, 0, 0)
+}
+
+pub fn doses(plan: Plan, trial: Trial) -> Text {
+  if trial.day.doses.is_empty() { return "No bath needs dosing today.\n" }
+  var rows: List<List<Text>> = [["Time", "Bath", "Substance", "Add g", "Why"]]
+  for dose in trial.day.doses {
+    for substance, mass in dose.added {
+      if mass == 0 { continue }
+      rows.push([
+        clock_text(dose.time),
+        plan.line.tanks[dose.tank].name,
+        plan.line.substances[substance],
+        grams_text(mass),
+        reason(plan, dose.crossed, dose.rack),
+      ])
+    }
+  }
+
+  "Baths to dose today\n" + columns(rows, 3, 4)
 }
 
 pub fn outlook(plan: Plan, forecast: Forecast) -> Text {
@@ -154,7 +172,8 @@ pub fn outlook(plan: Plan, forecast: Forecast) -> Text {
     if not tank.is_bath { continue }
     var row: List<Text> = [tank.name, "{forecast.tanks[at].renewal_count}"]
     if forecast.tanks[at].first is some(due) {
-      row += ["day {due.day} at {clock_text(due.renewal.time)}", reason(plan, due.renewal)]
+      why = reason(plan, due.renewal.crossed, due.renewal.rack)
+      row += ["day {due.day} at {clock_text(due.renewal.time)}", why]
     } else {
       row.push(
         if tank.thresholds.is_empty() { "no rule given" } else { "after day {forecast.days}" }

@@ -44,6 +44,18 @@ Residue per rack at 4.5 L/min (soap-rinse 0.5, final 4)
 END
 head -n 10 out | diff expected -
 
+awk '{ print } /nitric below/ { print "dose when due" }' "$examples/line.txt" > dosed
+expect_exit 0 dosed "$examples/today.txt"
+cat > expected <<'END'
+No bath needs renewing today.
+
+Baths to dose today
+Time      Bath  Substance     Add g  Why
+09:31:40  acid  nitric     4002.395  nitric below 180 g/L after F4
+
+END
+grep -A 5 '^No bath needs renewing' out | diff expected -
+
 expect_exit 1 "$examples/line.txt" "$examples/today.txt" --flow 0
 expect_text out 'No tested flow'
 
