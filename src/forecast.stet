@@ -5,12 +5,19 @@ import ./schedule { Move }
 import ./search { Score, every_rack_meets, is_over, passes }
 import ./timetable { keeps_the_rules }
 import ./valves { Setting }
-import ./workshop { Day, Renewal, Workshop }
+import ./workshop { Day, Dose, Renewal, Workshop }
 
 // Today is day 1.
 pub data Due { day: Int, renewal: Renewal }
-pub data Outlook { first: Due? = none, renewal_count: Int = 0 }
+pub data DoseDue { day: Int, dose: Dose }
 pub data Failure { day: Int, rack: Size }
+
+pub data Outlook {
+  first: Due? = none,
+  renewal_count: Int = 0,
+  first_dose: DoseDue? = none,
+  dose_count: Int = 0,
+}
 
 pub data Forecast {
   days: Int,
@@ -67,7 +74,7 @@ pub fn look_ahead(plan: Plan, moves: [Move], setting: Setting, days: Int) -> For
     spec before = days_run()
     outcome = shop.run_day(plan, moves, inlets)
     prove days_run() == before + [outcome]
-    note_renewals(edit forecast.tanks, day, outcome)
+    note_day(edit forecast.tanks, day, outcome)
 
     if forecast.first_failure is none
         and outcome.residues.find_where(residue => is_over(plan.limit, residue)) is some(rack) {
@@ -88,7 +95,7 @@ spec fn has_noted(after: Outlook, before: Outlook, day: Int, own: [Renewal]) -> 
     }
 }
 
-fn note_renewals(edit tanks: [Outlook], day: Int, outcome: Day) {
+fn note_day(edit tanks: [Outlook], day: Int, outcome: Day) {
   claim every tank, outlook in tanks {
     has_noted(outlook, (old tanks)[tank], day, renewals_of(outcome, tank))
   }
@@ -97,6 +104,12 @@ fn note_renewals(edit tanks: [Outlook], day: Int, outcome: Day) {
     edit outlook = tanks[renewal.tank]
     outlook.renewal_count += 1
     if outlook.first is none { outlook.first = Due { day, renewal } }
+  }
+
+  for dose in outcome.doses {
+    edit outlook = tanks[dose.tank]
+    outlook.dose_count += 1
+    if outlook.first_dose is none { outlook.first_dose = DoseDue { day, dose } }
   }
 }
 

@@ -1065,6 +1065,14 @@ test "a bath that's too dirty to dose is listed as a renewal, between its doses"
       08:02:00  acid  nitric     19.802  nitric below 199 g/L after A
       08:04:00  acid  nitric     19.802  nitric below 199 g/L after C
       """
+    expect part(result, "Forecast") == """
+      Forecast for 1 working day like this one (today is day 1)
+      Bath  Renewals  First due          Why
+      acid         1  day 1 at 08:03:00  soda above 1.5 g/L after B
+      soap         0  no rule given
+      Doses for acid: 2, the first on day 1 at 08:02:00.
+      Every rack stays within the limit.
+      """
   })
 }
 
@@ -1091,5 +1099,17 @@ test "with no dose today, the report says so after the renewals" with scenarios 
     write_file("dosed", line.replace("98.5 g/L", "50 g/L\ndose when due"))
     expect run_command("dosed today").stdout
       .contains("\nNo bath needs renewing today.\n\nNo bath needs dosing today.\n\nForecast ")
+  })
+}
+
+test "a bath's name can't garble its doses" with scenarios {
+  with_tool(() => {
+    dosed = line.replace("98.5 g/L", "98.5 g/L\ndose when due")
+    write_file("odd", dosed.replace("acid", "a\u{202e}\u{1b}[8m"))
+    printed = run_command("odd today").stdout
+    expect printed.contains(
+      "\nDoses for a\u{fffd}\u{fffd}[8m: 30, the first on day 1 at 08:02:10.\n"
+    )
+    expect printed.chars.all(each => each == '\n' or not each.is_unsafe_to_print())
   })
 }

@@ -1,7 +1,7 @@
 // Checks generated days against a plain model. It keeps concentrations in floats where the program
 // keeps whole masses, and looks at every rack each second. It takes the start times from the
 // program, since schedule.tests checks those.
-import ./forecast { Due, Failure, Outlook }
+import ./forecast { DoseDue, Due, Failure, Outlook }
 import ./helpers { plan_of }
 import ./line { Side }
 import ./plan { Plan }
@@ -329,9 +329,10 @@ test "a forecast tells of the days that the model has checked" (
   found =
     forecast.look_ahead(plan, timetable.moves(plan, plan.book()), plan.settings()[0], days.size)
 
-  var dues = List<Due>(), failures = List<Failure>()
+  var dues = List<Due>(), doses = List<DoseDue>(), failures = List<Failure>()
   for at, day in days {
     for renewal in day.renewals { dues.push(Due { day: at + 1, renewal }) }
+    for dose in day.doses { doses.push(DoseDue { day: at + 1, dose }) }
     for rack, residue in day.residues {
       if residue.sum() > plan.limit { failures.push(Failure { day: at + 1, rack }) }
     }
@@ -340,7 +341,13 @@ test "a forecast tells of the days that the model has checked" (
   expect found.days == days.size and found.first_failure == failures.first()
   expect found.tanks == List.filled_by(5, tank => {
     own = dues.filter(due => due.renewal.tank == tank)
-    Outlook { first: own.first(), renewal_count: own.size }
+    own_doses = doses.filter(due => due.dose.tank == tank)
+    Outlook {
+      first: own.first(),
+      renewal_count: own.size,
+      first_dose: own_doses.first(),
+      dose_count: own_doses.size,
+    }
   })
 }
 

@@ -1,7 +1,7 @@
 // Lays out the results as text.
 import unicode { Align }
-import ./forecast { Failure, Forecast }
-import ./line { Line, Threshold }
+import ./forecast { Failure, Forecast, Outlook }
+import ./line { Line, Tank, Threshold }
 import ./plan { Plan }
 import ./schedule { Booking, Move }
 import ./search { Score, Search, Trial, is_over }
@@ -166,8 +166,17 @@ pub fn doses(plan: Plan, trial: Trial) -> Text {
   "Baths to dose today\n" + columns(rows, 3, 4)
 }
 
+fn doses_ahead(bath: Tank, ahead: Outlook) -> Text {
+  summary = match ahead.first_dose {
+    some(due) => "{ahead.dose_count}, the first on day {due.day} at {clock_text(due.dose.time)}"
+    none => "none"
+  }
+
+  safe_line("Doses for {bath.name}: {summary}.")
+}
+
 pub fn outlook(plan: Plan, forecast: Forecast) -> Text {
-  var rows: List<List<Text>> = [["Bath", "Renewals", "First due", "Why"]]
+  var rows: List<List<Text>> = [["Bath", "Renewals", "First due", "Why"]], dose_lines = ""
   for at, tank in plan.line.tanks {
     if not tank.is_bath { continue }
     var row: List<Text> = [tank.name, "{forecast.tanks[at].renewal_count}"]
@@ -181,6 +190,7 @@ pub fn outlook(plan: Plan, forecast: Forecast) -> Text {
     }
 
     rows.push(row)
+    if tank.is_dosed { dose_lines += doses_ahead(tank, forecast.tanks[at]) }
   }
 
   ending = if forecast.first_failure is some(failure) {
@@ -190,7 +200,8 @@ pub fn outlook(plan: Plan, forecast: Forecast) -> Text {
   }
 
   span = forecast.days.with_noun("working day", "working days")
-  "Forecast for {span} like this one (today is day 1)\n{columns(rows, 1, 2)}{safe_line(ending)}"
+  "Forecast for {span} like this one (today is day 1)\n"
+    + "{columns(rows, 1, 2)}{dose_lines}{safe_line(ending)}"
 }
 
 pub fn tanks(plan: Plan, trial: Trial) -> Text {
