@@ -39,6 +39,18 @@ spec fn tells_of(outlook: Outlook, days: [Day], tank: Int) -> Bool {
   }
 }
 
+spec fn doses_of(day: Day, tank: Int) -> [Dose] { day.doses.filter(each => each.tank == tank) }
+
+// Says that an outlook counts all of a tank's doses on these days, and names the first.
+spec fn tells_of_doses(outlook: Outlook, days: [Day], tank: Int) -> Bool {
+  outlook.dose_count == days.sum(day => doses_of(day, tank).size) and match outlook.first_dose {
+    some(due) => 1 <= due.day <= days.size
+      and doses_of(days[due.day - 1], tank).first() == due.dose
+      and every at in 0..due.day - 1 { doses_of(days[at], tank).is_empty() }
+    none => every day in days { doses_of(day, tank).is_empty() }
+  }
+}
+
 // Says that this is the first rack on these days that's over the limit, or none if none is.
 spec fn is_first_failure(found: Failure?, days: [Day], limit: Int) -> Bool {
   match found {
@@ -60,6 +72,7 @@ pub fn look_ahead(plan: Plan, moves: [Move], setting: Setting, days: Int) -> For
   claim result.days == days and days_run().size == max(days, 0)
   claim result.tanks.size == plan.line.tanks.size
   claim every tank, outlook in result.tanks { tells_of(outlook, days_run(), tank) }
+  claim every tank, outlook in result.tanks { tells_of_doses(outlook, days_run(), tank) }
   claim is_first_failure(result.first_failure, days_run(), plan.limit)
 
   inlets = plan.line.inlets(setting)
@@ -68,6 +81,7 @@ pub fn look_ahead(plan: Plan, moves: [Move], setting: Setting, days: Int) -> For
   for done in 0..days {
     invariant days_run().size == done
     invariant every tank, outlook in forecast.tanks { tells_of(outlook, days_run(), tank) }
+    invariant every tank, outlook in forecast.tanks { tells_of_doses(outlook, days_run(), tank) }
     invariant is_first_failure(forecast.first_failure, days_run(), plan.limit)
 
     day = done + 1
@@ -95,9 +109,23 @@ spec fn has_noted(after: Outlook, before: Outlook, day: Int, own: [Renewal]) -> 
     }
 }
 
+// Says the same of its doses.
+spec fn has_noted_doses(after: Outlook, before: Outlook, day: Int, own: [Dose]) -> Bool {
+  after.dose_count == before.dose_count + own.size
+    and if before.first_dose is none and own.size > 0 {
+      after.first_dose is some(due) and due.day == day and due.dose == own[0]
+    } else {
+      after.first_dose == before.first_dose
+    }
+}
+
 fn note_day(edit tanks: [Outlook], day: Int, outcome: Day) {
   claim every tank, outlook in tanks {
     has_noted(outlook, (old tanks)[tank], day, renewals_of(outcome, tank))
+  }
+
+  claim every tank, outlook in tanks {
+    has_noted_doses(outlook, (old tanks)[tank], day, doses_of(outcome, tank))
   }
 
   for renewal in outcome.renewals {

@@ -110,6 +110,10 @@ pub fn Ledger.renew(edit self, tank: Size, fresh: Picograms) {
 
 // Brings a bath up to this much of the substance, if it has less, and returns what that took.
 pub fn Ledger.dose(edit self, tank: Size, fresh: Picograms) -> Picograms {
+  claim @in_tanks[tank] == max(old @in_tanks[tank], fresh) and @added == old @added + result
+  claim only_gained(@in_tanks, old @in_tanks, tank, result)
+  claim self == Ledger { ..old self, in_tanks: @in_tanks, added: @added }
+
   lack = max(fresh - @in_tanks[tank], 0)
   @added += lack
   @in_tanks[tank] += lack

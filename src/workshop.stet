@@ -47,6 +47,17 @@ spec fn is_fit(ledgers: [Ledger], line: Line, tank: Int) -> Bool {
   }
 }
 
+// Says that a bath is one that's dosed, and is past some of its levels, but none that's an `above`.
+spec fn needs_dose(ledgers: [Ledger], line: Line, tank: Int) -> Bool {
+  bath = line.tanks[tank]
+  bath.is_dosed and not is_fit(ledgers, line, tank) and every rule in bath.thresholds {
+    rule.side is :below
+      or (ledgers.get(rule.substance) is some(ledger)
+        and ledger.in_tanks.get(tank) is some(mass)
+        and rule.allows(mass, bath.volume))
+  }
+}
+
 // Says that a tank is fit for the next rack, unless there's one in it now.
 spec fn Workshop.is_ready(self, line: Line, tank: Int) -> Bool {
   @occupants.get(tank) is some(some(_)) or is_fit(@ledgers, line, tank)
@@ -82,6 +93,11 @@ spec fn renewals_made() -> [Renewal] {
   Workshop.renew_if_spent.calls.filter_map(call => call.result else none)
 }
 
+// The doses that have been made so far, in order.
+spec fn doses_made() -> [Dose] {
+  Workshop.dose_if_due.calls.filter_map(call => call.result else none)
+}
+
 // Fresh water runs from the first move until the last. The tanks are left as the day leaves them.
 pub fn Workshop.run_day(edit self, plan: Plan, moves: [Move], inlets: [Inlet]) -> Day {
   proved require keeps_the_rules(plan, moves), plan.line.has_inlets(inlets)
@@ -96,13 +112,19 @@ pub fn Workshop.run_day(edit self, plan: Plan, moves: [Move], inlets: [Inlet]) -
   claim result.renewals == renewals_made()
   claim never uses Ledger.renew except [Workshop.renew_if_spent]
 
+  // The harm: the run goes on with a stronger bath, and nobody is told to dose it.
+  claim result.doses == doses_made()
+  claim never uses Ledger.dose except [Workshop.dose_if_due]
+  claim every dose in result.doses { plan.line.tanks[dose.tank].is_dosed }
+
   @racks = List.filled(plan.racks.size, Progress {})
   @clear_at = List.filled(plan.line.tanks.size, 0)
   @now = moves[0].time
   var renewals = List<Renewal>(), doses = List<Dose>(), lifts = List<Carried>()
   for tank in 0..plan.line.tanks.size {
     invariant every done in 0..tank { is_fit(@ledgers, plan.line, done) }
-    invariant renewals == renewals_made()
+    invariant renewals == renewals_made() and doses == doses_made()
+    invariant every dose in doses { plan.line.tanks.get(dose.tank)?.is_dosed == true }
 
     if @dose_if_due(plan.line, tank, none) is some(dose) { doses.push(dose) }
     if @renew_if_spent(plan.line, tank, none) is some(renewal) { renewals.push(renewal) }
@@ -111,6 +133,7 @@ pub fn Workshop.run_day(edit self, plan: Plan, moves: [Move], inlets: [Inlet]) -
   for move in moves {
     // Only a lift can leave an empty bath spent, and it's dosed or renewed before the next move.
     invariant @has_no_spent_bath(plan.line)
+    invariant every dose in doses { plan.line.tanks.get(dose.tank)?.is_dosed == true }
 
     @run_water(plan.line, inlets, move.time)
     match move.action {
@@ -278,6 +301,9 @@ fn Workshop.lift(edit self, plan: Plan, move: Move) -> Carried {
 // no dose could mend comes before the others, since it's why the bath has to be renewed.
 fn Workshop.crossed(self, line: Line, tank: Size) -> Threshold? {
   claim (result is none) == is_fit(@ledgers, line, tank)
+  claim if line.tanks[tank].is_dosed {
+    (result is some(rule) and rule.side is :below) == needs_dose(@ledgers, line, tank)
+  }
 
   bath = line.tanks[tank]
   past = bath.thresholds.filter(threshold => {
@@ -293,6 +319,28 @@ fn Workshop.crossed(self, line: Line, tank: Size) -> Threshold? {
 
 // A dose takes nothing out, so a bath that has too much of something is left to be renewed.
 fn Workshop.dose_if_due(edit self, line: Line, tank: Size, rack: Size?) -> Dose? {
+  claim (result is not none) == needs_dose(old @ledgers, line, tank)
+  claim if result is none { @ledgers == old @ledgers }
+  claim if result is some(dose) { dose.tank == tank and dose.time == old @now }
+  claim every other in 0..line.tanks.size {
+    if other != tank { is_untouched(@ledgers, old @ledgers, other) }
+  }
+
+  // Each weak substance is brought to just its fresh strength, by the amount that's listed.
+  claim if result is some(dose) {
+    dose.added.size == line.tanks[tank].fresh.size
+      and every substance, fresh in line.tanks[tank].fresh {
+        before = (old @ledgers)[substance]
+        lack = line.tanks[tank].volume * fresh - before.in_tanks[tank]
+        dose.added[substance] == max(lack, 0)
+          and @ledgers[substance].in_tanks[tank] == before.in_tanks[tank] + dose.added[substance]
+          and @ledgers[substance].added == before.added + dose.added[substance]
+      }
+  }
+
+  // The harm: chemicals go into a bath that then has to be poured away.
+  claim if result is not none { is_fit(@ledgers, line, tank) }
+
   bath = line.tanks[tank]
   if not bath.is_dosed { return none }
   crossed = try @crossed(line, tank)
@@ -307,6 +355,8 @@ fn Workshop.dose_if_due(edit self, line: Line, tank: Size, rack: Size?) -> Dose?
 }
 
 fn Workshop.renew_if_spent(edit self, line: Line, tank: Size, rack: Size?) -> Renewal? {
+  // No bath is poured away when it was to be dosed.
+  proved require tank < line.tanks.size and not needs_dose(@ledgers, line, tank)
   claim is_fit(@ledgers, line, tank)
   claim if result is some(renewal) { renewal.tank == tank and renewal.time == old @now }
   claim every other in 0..line.tanks.size {
