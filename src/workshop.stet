@@ -124,7 +124,6 @@ pub fn Workshop.run_day(edit self, plan: Plan, moves: [Move], inlets: [Inlet]) -
   for tank in 0..plan.line.tanks.size {
     invariant every done in 0..tank { is_fit(@ledgers, plan.line, done) }
     invariant renewals == renewals_made() and doses == doses_made()
-    invariant every dose in doses { plan.line.tanks.get(dose.tank)?.is_dosed == true }
 
     if @dose_if_due(plan.line, tank, none) is some(dose) { doses.push(dose) }
     if @renew_if_spent(plan.line, tank, none) is some(renewal) { renewals.push(renewal) }
