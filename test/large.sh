@@ -24,6 +24,12 @@ awk 'BEGIN {
 "$PROGRAM" large --dips > out
 [ "$(grep -c ' ok$' out)" = 2000 ]
 
+# Each bath is dosed after every rack, which is 6,000 times a day.
+awk '{ sub(/below 90/, "below 100"); print } /^renew/ { print "dose when due" }' large > dosed
+"$PROGRAM" dosed --days 2 > out
+[ "$(grep -c ' below 100 g/L after R[0-9]*$' out)" = 6000 ]
+[ "$(awk '/^Doses for/ { count += $4 } END { print count }' out)" = 12000 ]
+
 # None of these settings passes, so they're all run.
 examples=$(dirname "$0")/../examples
 flows=$(awk 'BEGIN { for (n = 1; n <= 100; n++) printf "%.1f ", n / 10 }')
@@ -56,3 +62,8 @@ flows 0 0.000001 1000000 L/min
 END
 "$PROGRAM" extreme --dips > out
 grep -q '^Lowest tested flow' out
+
+# The first dip carries off the whole bath.
+awk '{ print } /renew when/ { print "dose when due" }' extreme > emptied
+"$PROGRAM" emptied --days 1 > out
+grep -qx '60:00:00   huge  salt       5000000000.000  salt below 5000 g/L after A' out
