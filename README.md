@@ -1,7 +1,7 @@
 # Rinse Tank Carryover
 
 Follows the film of liquid on racks of instruments from tank to tank. It finds the lowest tested
-rinse flow that gets every rack clean enough, and says when each bath will need renewing.
+rinse flow that gets every rack clean enough, and says when each bath will need renewing or dosing.
 
     stet build                                             # writes tmp/main
     tmp/main examples/line.txt examples/today.txt
@@ -19,8 +19,9 @@ The report begins:
         4     1475           0     0.144  F4          pass
         8     2949           0     0.085  F4          pass
 
-It goes on with each rack's times and residue, today's renewals, a forecast, the tanks'
-concentrations and a balance of the material. Those are at the passing flow, or else the highest.
+It goes on with each rack's times and residue, today's renewals and any doses, a forecast, the
+tanks' concentrations and a balance of the material. Those are at the passing flow, or else the
+highest.
 
 - `--flow N` tests just that flow, in L/min, in place of the `flows` line, which isn't needed then.
 - `--set RINSE=N` gives that rinse's inlet its own valve, at just that flow. It can be repeated.
@@ -85,6 +86,24 @@ hours or more from one rack's ready time to the next, so run separate days separ
 leaves a shorter gap isn't caught: with racks at 08:00, 16:00 and 01:00, the last is run at the
 start of the day, and the hours of rinsing that follow it can make too low a flow pass.
 
+## Doses
+
+A bath with a `renew when` line may also say `dose when due`. It's then dosed when it would have
+been renewed: each substance that's weaker than its `holds` strength is brought up to that, and the
+others and the volume stay as they are. With that line under the example's acid, the report has:
+
+    Baths to dose today
+    Time      Bath  Substance     Add g  Why
+    09:31:40  acid  nitric     4002.395  nitric below 180 g/L after F4
+
+The grams are of the substance itself, so allow for the strength of your stock. They count under
+"+ Added" in the balance, and the forecast says how many doses each such bath gets, and when it gets
+the first.
+
+A dose takes nothing out. So whenever the bath is past a `renew when … above` level, it's renewed
+and not dosed, and is listed with the renewals. Without such a rule it's never dumped, and what
+racks carry into it builds up from day to day.
+
 ## Valves
 
 Inlets with plain `fresh water` share one valve, and each gets its whole flow. A rinse that says
@@ -115,7 +134,7 @@ passes, the report has every valve at its highest.
 - Racks start clean and dry. Drips fall back into the tank that the rack has just left, which no
   other rack can use until the draining is over. Moving to the next tank takes no time.
 - When a rack leaves, its tank is brought back to its volume, by overflowing or with clean water.
-- You renew each bath at the time that the report gives, before the next rack goes in.
+- You renew or dose each bath at the time that the report gives, before the next rack goes in.
 - Fresh water runs from the day's first dip until its last lift, and is mixed in once a second.
 
 ## What's proved, and what's tested
@@ -151,9 +170,15 @@ Proved, for every plan that's been read, of any run that finishes:
 - No rack goes into a bath that's past any of its renewal levels. A bath is only renewed when it's
   past one, and then holds what a fresh one does. Every renewal is in the day's list. This rests on
   the check of the plan below.
+- A bath that's dosed when due gets a dose just when it's past a `below` level and no `above` one,
+  and isn't renewed then. No other bath gets one. A dose adds to each substance just what it lacks
+  of its fresh strength, to the picogram, and leaves the bath within all of its levels. Every dose
+  is in the day's list, with those amounts. Which level and rack are named as the reason, for a dose
+  or a renewal, is only tested.
 - The forecast runs the number of days that was asked for, all at the reported flow or setting. It
-  counts all of their renewals, and names each bath's first and the first rack that's over the
-  limit. That each day begins with the tanks as the last one left them is only tested.
+  counts all of their renewals and doses, and names each bath's first of each, and the first rack
+  that's over the limit. That each day begins with the tanks as the last one left them is only
+  tested.
 - A flow that's said to pass all the days was run for that many, and kept every rack within the
   limit on each. Every lower tested flow had a rack over it on one of them, and it only says that no
   flow passes if they all had. The same goes for a setting, and those that come before it.
@@ -170,10 +195,11 @@ Checked on every run, which stops if one is false:
 
 Only tested:
 
-- The concentrations, residues and renewal times that those steps add up to. They're compared with
-  worked examples, the textbook rule for a counterflow cascade, and a separate model on generated
-  days. Those days have two baths, three rinses and two substances, with any flow up to 12 L/min
-  at each inlet, tanks that don't start fresh, and up to two renewal rules for a bath.
+- The concentrations, residues, doses and renewal times that those steps add up to. They're compared
+  with worked examples, the textbook rule for a counterflow cascade, and a separate model on
+  generated days. Those days have two baths, three rinses and two substances, with any flow up to 12
+  L/min at each inlet, tanks that don't start fresh, and up to two renewal rules for a bath, which
+  may be dosed.
 - That every flow is tried and forecast from this morning's tanks, with each day's carried on to the
   next, and that each rack gets the earliest start that fits.
 - Reading the plan and `--set`, printing the report, which settings its table shows, when the
