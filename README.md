@@ -139,53 +139,64 @@ passes, the report has every valve at its highest.
 
 ## What's proved, and what's tested
 
-Proved, for every plan that's been read, of any run that finishes:
+The proofs hold for any run that finishes. They're about the plan as it was read, and the numbers
+that the report is made from. Reading and printing are only tested.
+
+### Proved: material and water
 
 - For each substance, what was there at the start or was added equals, to the picogram, what's in
   the tanks, on racks, drained and dumped.
-- A rack's whole film goes into the tank that it's dipped in, and it lifts out its drained film's
-  share of that tank, rounded down to a picogram. An overflow moves its share of one tank to where
-  that tank's pipe leads, and changes nothing else. How much liquid is in a tank, how much of it
-  overflows and when are only tested.
+- A rack's whole film goes into the tank that it's dipped in. It leaves with its drained film's
+  share of that tank, rounded down to a picogram.
 - A film is the measured one at a measured drain time, on the straight line between two of them, and
   the last one after that. A longer drain never leaves more.
-- The flow that's picked is the lowest tested one at which every rack's residue is within the limit,
-  and none is picked only if none passes. A residue is all that's on the rack at the end of that
-  flow's run, and no flow or rack is left out.
-- The setting that's picked keeps every rack within the limit. No combination of the valves' flows
-  with a lower total does, nor one with the same total and a lower worst residue. None is picked
-  only if none passes, and then every valve is at its highest. That the last ties go by the plan's
-  order of inlets is only tested.
-- For each second that the water runs, each inlet lets in a second of its valve's flow in that
-  setting, today and in the forecast. Which valve an inlet is on, when the water starts and stops,
-  and printing those flows are only tested.
-- No plan that has an inlet on its own valve is accepted with more than 10,000 settings. That 10,000
-  are accepted is only tested.
-- No plan with 12 hours or more from one ready time to the next is given a flow. That shorter gaps
-  are accepted is only tested.
-- In the moves that every day is run from, each rack makes all of its recipe's dips, once each, in
-  order, for the recipe's times, and not before it's ready. None goes into a tank until the one
-  before it has been lifted and has finished draining. That the run then keeps to those moves is
-  checked as it goes.
-- No rack goes into a bath that's past any of its renewal levels. A bath is only renewed when it's
-  past one, and then holds what a fresh one does. Every renewal is in the day's list. This rests on
-  the check of the plan below.
-- A bath that's dosed when due gets a dose just when it's past a `below` level and no `above` one,
-  and isn't renewed then. No other bath gets one. A dose adds to each substance just what it lacks
-  of its fresh strength, to the picogram, and leaves the bath within all of its levels. Every dose
-  is in the day's list, with those amounts. Which level and rack are named as the reason, for a dose
-  or a renewal, is only tested.
-- The forecast runs the number of days that was asked for, all at the reported flow or setting. It
-  counts all of their renewals and doses, and names each bath's first of each, and the first rack
-  that's over the limit. That each day begins with the tanks as the last one left them is only
-  tested.
-- A flow that's said to pass all the days was run for that many, and kept every rack within the
-  limit on each. Every lower tested flow had a rack over it on one of them, and it only says that no
-  flow passes if they all had. The same goes for a setting, and those that come before it.
-- Overflows are only accepted if every tank's gets to the drain, and a loop that's reported is real.
-  Reading them from the plan is only tested.
+- An overflow goes only where its tank's pipe leads. Pipes are only accepted if every tank's
+  overflow gets to the drain, and a loop that's reported is real.
+- Each inlet is given its valve's flow in the setting that's being run, today and in the forecast.
+  How much that flow washes out of a tank is only tested, as are how much liquid a tank holds, when
+  it overflows, and when the water starts and stops.
 
-Checked on every run, which stops if one is false:
+### Proved: racks
+
+- In the timetable, each rack makes all of its recipe's dips, once each, in order, for the recipe's
+  times, and not before it's ready. None goes into a tank until the one before it has been lifted
+  and has finished draining. That the run keeps to the timetable is checked as it goes.
+- No plan with 12 hours or more from one ready time to the next is given a flow.
+
+### Proved: renewals and doses
+
+- No rack goes into a bath that's past any of its `renew when` levels. This rests on the check of
+  the plan below.
+- A bath is only renewed when it's past a level, and then holds what a fresh one does.
+- A `dose when due` bath is dosed, and not renewed, just when it's past a `below` level and no
+  `above` one. No other bath is dosed.
+- A dose adds just what each substance lacks of its fresh strength, to the picogram, and leaves the
+  bath within all of its levels.
+- Every renewal is in the day's list, and so is every dose, with its amounts. Which level and rack
+  are named as the reason is only tested.
+
+### Proved: the flow or setting that you're given
+
+- It keeps every rack within the limit today, counting all that's on the rack when it finishes.
+- No lower tested flow does. With own valves, no setting with a lower total does, nor one with the
+  same total and a lower worst residue. Listing an own valve's flows, adding up a setting's total
+  and breaking the last ties by the order of inlets are only tested.
+- You're told that none passes only if none does, and then every valve is at its highest.
+- No plan that has an inlet on its own valve is accepted with more than 10,000 settings.
+
+### Proved: later days
+
+- The forecast runs every one of its days at the reported flow or setting. It counts all of their
+  renewals and doses, and names each bath's first renewal and first dose, and the first rack that's
+  over the limit.
+- A flow or setting that's said to pass all the days kept every rack within the limit on each day
+  of its forecast. Every lower flow, or setting that's ordered before it, had a rack over the limit
+  on some day. You're told that none passes only if they all had.
+- That these forecasts are as many days long as you asked for is only tested.
+
+### Checked on every run
+
+The run stops if one of these is false.
 
 - As the plan is read: a fresh bath is within its levels, and no inlet or overflow runs into a tank
   that has a renewal rule.
@@ -193,17 +204,18 @@ Checked on every run, which stops if one is false:
   the recipe's time. The tank that it goes into is empty, has no rack draining over it, and isn't
   past a renewal level. At the end of the day, every rack has finished.
 
-Only tested:
+### Only tested
 
-- The concentrations, residues, doses and renewal times that those steps add up to. They're compared
+- The concentrations, residues, doses and renewal times that a whole day comes to. They're compared
   with worked examples, the textbook rule for a counterflow cascade, and a separate model on
   generated days. Those days have two baths, three rinses and two substances, with any flow up to 12
   L/min at each inlet, tanks that don't start fresh, and up to two renewal rules for a bath, which
   may be dosed.
 - That every flow is tried and forecast from this morning's tanks, with each day's carried on to the
   next, and that each rack gets the earliest start that fits.
-- Reading the plan and `--set`, printing the report, which settings its table shows, when the
-  warning under the first line appears, and the exit code. The proofs stop at the numbers that the
-  report is made from.
+- Reading the plan and the options, including where each pipe leads and which valve an inlet is on.
+  That a gap of under 12 hours is accepted, and that 10,000 settings are.
+- Printing the report, which settings its table shows, when the warning under the first line
+  appears, and the exit code.
 
 Nothing has been compared with measurements from a real line.
