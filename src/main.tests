@@ -1399,3 +1399,138 @@ test "what builds up in a dosed bath can fail a flow on a later day" with scenar
       """
   })
 }
+
+test "the flow is the same whichever rinse is written first" with scenarios {
+  with_tool(() => {
+    text = """
+      rinse first 20 L
+        fresh water
+        overflows to final
+      rinse final 20 L
+        fresh water
+      bath acid 100 L
+        holds nitric 220000 mg/L
+      load l film 160 mL
+      recipe r
+        dip acid 300 s drain 0 s
+        dip first 30 s drain 0 s
+        dip final 30 s drain 0 s
+      rack A load l recipe r ready 08:00
+      rack B load l recipe r ready 08:00
+      limit 77 mg
+      flows 8 12 16 L/min
+      """
+
+    write_file("plan", text)
+    result = run_command("plan --days 1")
+    expect result.exit_code == 0
+    expect result.stdout == """
+      Lowest tested flow that keeps every rack within 77 mg: 16 L/min at each of 2 inlets.
+
+      Flows tested
+      L/min  Water L  Racks over  Worst mg  Worst rack  Result
+          8      176           1    85.756  B           FAIL
+         12      264           1    77.309  B           FAIL
+         16      352           0    72.040  B           pass
+
+      Residue per rack at 16 L/min
+      Rack  Recipe  Ready     Start     Finish    nitric mg  Total mg  Result
+      A     r       08:00:00  08:00:00  08:06:00     69.792    69.792  ok
+      B     r       08:00:00  08:05:00  08:11:00     72.040    72.040  ok
+
+      No bath needs renewing today.
+
+      Forecast for 1 working day like this one (today is day 1)
+      Bath  Renewals  First due      Why
+      acid         0  no rule given
+      Every rack stays within the limit.
+
+      Tanks at the end of today
+      Tank         nitric
+      first  804.717 mg/L
+      final  450.244 mg/L
+      acid    219.297 g/L
+
+      Where the material went today, in grams
+      Substance   At start  + Added  = In tanks  + On racks  + Drained  + Dumped
+      nitric     22000.000    0.000   21954.756       0.142     45.103     0.000
+
+      """
+
+    lines = text.lines()
+    write_file(
+      "swapped",
+      [lines[3..5], lines[..3], lines[5..]].map(each => each.join("\n")).join("\n"),
+    )
+    swapped = run_command("swapped --days 1")
+    for title in ["Lowest", "Flows", "Residue"] {
+      expect part(swapped, title) == part(result, title)
+    }
+  })
+}
+
+test "inlets take their water from the drain up, but are reported in the plan's order"
+    with scenarios {
+  with_tool(() => {
+    text = """
+      bath acid 50 L
+        holds nitric 200000 mg/L
+      rinse warm 10 L
+        fresh water 6 12 L/min
+        overflows to final
+      rinse cold 10 L
+        fresh water 9 L/min
+        overflows to final
+      rinse final 10 L
+        fresh water 3 8 L/min
+      load l film 100 mL
+      recipe r
+        dip acid 60 s drain 0 s
+        dip warm 20 s drain 0 s
+        dip cold 20 s drain 0 s
+        dip final 20 s drain 0 s
+      rack A load l recipe r ready 08:00
+      rack B load l recipe r ready 08:00
+      rack C load l recipe r ready 08:00
+      limit 60.0 mg
+      """
+
+    write_file("plan", text)
+    result = run_command("plan --days 3")
+    expect result.exit_code == 0
+    expect result.stdout == """
+      Lowest tested setting that keeps every rack within 60 mg: 29 L/min (warm 12, cold 9, final 8).
+
+      Settings in L/min (3 of 4 shown)
+      warm  cold  final  Water L  Racks over  Worst mg  Worst rack  Result
+         6     9      8       92           1    64.492  C           FAIL
+        12     9      3       96           1    64.240  C           FAIL
+        12     9      8      116           0    51.569  C           pass
+
+      Residue per rack at 29 L/min (warm 12, cold 9, final 8)
+      Rack  Recipe  Ready     Start     Finish    nitric mg  Total mg  Result
+      A     r       08:00:00  08:00:00  08:02:00     35.025    35.025  ok
+      B     r       08:00:00  08:01:00  08:03:00     47.653    47.653  ok
+      C     r       08:00:00  08:02:00  08:04:00     51.569    51.569  ok
+
+      No bath needs renewing today.
+
+      Forecast for 3 working days like this one (today is day 1)
+      Bath  Renewals  First due      Why
+      acid         0  no rule given
+      Every rack stays within the limit.
+
+      Tanks at the end of today
+      Tank         nitric
+      acid    198.802 g/L
+      warm   842.235 mg/L
+      cold    15.262 mg/L
+      final  515.687 mg/L
+
+      Where the material went today, in grams
+      Substance   At start  + Added  = In tanks  + On racks  + Drained  + Dumped
+      nitric     10000.000    0.000    9953.852       0.134     46.014     0.000
+
+      """
+  })
+}
