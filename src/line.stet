@@ -54,7 +54,8 @@ pub data Line {
   plumbing: Plumbing,
   valves: List<Valve>,  // in the order of their first inlets
 }
-  where (every tank in tanks { tank.thresholds.is_empty() or tank.valve is none }),
+  where plumbing.pipes.size == tanks.size,
+    (every tank in tanks { tank.thresholds.is_empty() or tank.valve is none }),
     every pipe in plumbing.pipes {
       if pipe is some(tank) { tank < tanks.size and tanks[tank].thresholds.is_empty() }
     }
@@ -70,6 +71,15 @@ pub data Inlet { tank: Size, flow: Flow }
 pub spec fn Line.has_inlets(self, inlets: [Inlet]) -> Bool {
   every inlet in inlets {
     inlet.tank < @tanks.size and @tanks[inlet.tank].valve is not none
+  }
+}
+
+// Says that these inlets begin with the one nearest the drain, and then go by name.
+pub spec fn Line.are_in_turn(self, inlets: [Inlet]) -> Bool {
+  every at in 1..inlets.size {
+    (first, next) = (inlets[at - 1].tank, inlets[at].tank)
+    (near, far) = (@plumbing.routes[first].size, @plumbing.routes[next].size)
+    near < far or (near == far and @tanks[first].name <= @tanks[next].name)
   }
 }
 

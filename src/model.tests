@@ -64,6 +64,10 @@ fn Case.outlet(self, tank: Int) -> Int? {
   }
 }
 
+fn Case.tanks_below(self, tank: Int) -> Int {
+  if @outlet(tank) is some(next) { 1 + @tanks_below(next) } else { 0 }
+}
+
 fn Case.rules_of(self, tank: Int) -> List<Rule> {
   if tank < 2 { @rules[tank].map(rule => rules[tank][rule]) } else { [] }
 }
@@ -99,11 +103,12 @@ fn Case.tank_text(self, tank: Int) -> Text {
   text
 }
 
-fn Case.text(self) -> Text {
+// `order` is the one in which the tanks' sections are written.
+fn Case.text(self, order: [Int] = [0, 1, 2, 3, 4]) -> Text {
   var text = "limit 1 mg; load l0 film 200 mL; film 100 mL after 10 s; load l1 film 70 mL;"
     + "flows {flow_text(@flow)};"
 
-  for tank in 0..5 { text += @tank_text(tank) }
+  for tank in order { text += @tank_text(tank) }
 
   for at, steps in @recipes {
     text += "recipe r{at};"
@@ -231,6 +236,7 @@ fn Model.run_day(edit self, starts: [Int]) {
   @lifted = []
   first = starts.min() else panic("there's a rack")
   last = dips.map(dip => dip.3).max() else panic("there's a dip")
+  rinses = [2, 3, 4].sorted_by(tank => (@case.tanks_below(tank), "t{tank}"))
   for tank in 0..5 { @tend(tank, -1, first) }
   for now in first..=last {
     for (rack, step, _, out) in dips {
@@ -241,7 +247,7 @@ fn Model.run_day(edit self, starts: [Int]) {
       if into == now { @tanks[step.tank].mix_in(@films[rack]) }
     }
 
-    for tank in 2..5 {
+    for tank in rinses {
       if now == last or not @case.rinses[tank - 2].has_inlet { continue }
       amount = F64(@case.rinses[tank - 2].own_flow else @case.flow) / 1e6 / 60.0
       @tanks[tank].mix_in(water(amount))
@@ -300,6 +306,20 @@ fn checked_days(case: Case, count: Int) -> List<Day> {
 }
 
 test "two days in a row match the model" (case: Case) { _ = checked_days(case, 2) }
+
+test "the order of the tanks' sections changes no residue" (case: Case, places: [Size; 5]) {
+  plan = plan_of(case.text([0, 1, 2, 3, 4].sorted_by(tank => places[tank])))
+  moves = timetable.moves(plan, plan.book())
+  var shop = Workshop.new(plan)
+  for checked in checked_days(case, 2) {
+    day = shop.run_day(plan, moves, plan.line.inlets(plan.settings()[0]))
+    for at, name in plan.line.substances {
+      substance = if name == "a" { 0 } else { 1 }
+      expect day.residues.map(residue => residue[at])
+        == checked.residues.map(residue => residue[substance])
+    }
+  }
+}
 
 test "a trickle, which never flushes out what rounding holds back, matches the model" {
   steps: Steps = [0, 0, 1, 0, 3].map(tank => Step { tank, extra_soak: 12, drain: 9 })

@@ -102,7 +102,9 @@ spec fn doses_made() -> [Dose] {
 pub fn Workshop.run_day(edit self, plan: Plan, moves: [Move], inlets: [Inlet]) -> Day {
   proved require keeps_the_rules(plan, moves), plan.line.has_inlets(inlets)
   claim result.residues.size == plan.racks.size
-  claim before Workshop.run_inlets(_, line, used) { line == plan.line and used == inlets }
+  claim before Workshop.run_inlets(_, line, used) {
+    line == plan.line and is_permutation(used, inlets) and line.are_in_turn(used)
+  }
 
   // The harm: a rack is judged by some other residue than the one that it left the line with.
   claim result.residues == residues_unloaded()

@@ -184,3 +184,18 @@ test "a run stops at a move that breaks a rule" {
   expect objection_to([into, out, (14, :immerse, 1, 0)]).contains("drains over the tank")
   expect objection_to([into, out, (15, :immerse, 1, 0)]).contains("finishes its recipe")
 }
+
+test "of two inlets that are as far from the drain, the name with lower code points goes first" {
+  (low, high) = each(("Z", "a"), ("r10", "r9"), ("r", "r1"), ("z", "é"), ("\u{ff5e}", "\u{10000}"))
+  dirty = "rinse {low} 1 L; starts with nitric 1 g/L; fresh water; overflows to last;"
+  clean = "rinse {high} 1 L; fresh water; overflows to last;"
+  (_, day) = run(
+    "{acid} {each(dirty + clean, clean + dirty)} rinse last 1 L; load l film 1 L;"
+      + "recipe r; dip last 1 s drain 0 s; {racks(1)}",
+    "60",
+  )
+
+  // Each litre of water halves what it passes through. The gram is halved in its own rinse, and
+  // then in the last by its own inlet's litre and by the other's.
+  expect day.residues == [[125 * mg]]
+}
