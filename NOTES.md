@@ -18,6 +18,7 @@
 12. What I'm told to add is just what brings each weak substance back to its fresh strength.
 13. Every dose that today's run makes is in today's list.
 14. A plan with no `dose when due` line has nothing about doses in its report, and its baths are only ever renewed.
+15. The order of my bath and rinse sections never changes a rack's residue at a given setting.
 
 ## Other rules that a user would notice
 - The residue limit is on all of a rack's substances together, in the film that it carries off the line.

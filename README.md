@@ -136,6 +136,10 @@ passes, the report has every valve at its highest.
 - When a rack leaves, its tank is brought back to its volume, by overflowing or with clean water.
 - You renew or dose each bath at the time that the report gives, before the next rack goes in.
 - Fresh water runs from the day's first dip until its last lift, and is mixed in once a second.
+  That's only close to a steady flow, and less so with a high flow, a small tank or a short dip. So
+  a residue that's very near the limit could really be on its other side.
+- Each second, the inlet with the fewest tanks between it and the drain takes its water first. Ties
+  go by the code points of the rinses' names, so the order of your sections changes no residue.
 
 ## What's proved, and what's tested
 
@@ -155,6 +159,8 @@ that the report is made from. Reading and printing are only tested.
 - Each inlet is given its valve's flow in the setting that's being run, today and in the forecast.
   How much that flow washes out of a tank is only tested, as are how much liquid a tank holds, when
   it overflows, and when the water starts and stops.
+- The inlets take each second's water from the drain up, and then by name. That nothing else makes
+  a residue depend on the order of the sections is only tested.
 
 ### Proved: racks
 

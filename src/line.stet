@@ -100,6 +100,15 @@ pub fn Line.inlets(self, setting: Setting) -> List<Inlet> {
   inlets
 }
 
+// Returns the inlets in the order that they take each second's water. That changes the residues a
+// little, so it mustn't depend on how the plan is laid out.
+pub fn Line.in_turn(self, inlets: [Inlet]) -> List<Inlet> {
+  proved require @has_inlets(inlets)
+  claim is_permutation(result, inlets) and @has_inlets(result) and @are_in_turn(result)
+
+  inlets.sorted_by(inlet => (@plumbing.routes[inlet.tank].size, @tanks[inlet.tank].name[..]))
+}
+
 // A valve counts once for each inlet that it feeds.
 pub fn Line.total_flow(self, setting: Setting) -> Int {
   claim if setting.size == 1 { result == setting[0] * @inlet_count() }

@@ -131,12 +131,13 @@ pub fn Workshop.run_day(edit self, plan: Plan, moves: [Move], inlets: [Inlet]) -
     if @renew_if_spent(plan.line, tank, none) is some(renewal) { renewals.push(renewal) }
   }
 
+  in_turn = plan.line.in_turn(inlets)
   for move in moves {
     // Only a lift can leave an empty bath spent, and it's dosed or renewed before the next move.
     invariant @has_no_spent_bath(plan.line)
     invariant every dose in doses { plan.line.tanks.get(dose.tank)?.is_dosed == true }
 
-    @run_water(plan.line, inlets, move.time)
+    @run_water(plan.line, in_turn, move.time)
     match move.action {
       :immerse => @immerse(plan, move)
       :lift => {
