@@ -1534,3 +1534,121 @@ test "inlets take their water from the drain up, but are reported in the plan's 
       """
   })
 }
+
+test "an unseen mark after a substance doesn't hide a spent bath" with scenarios {
+  with_tool(() => {
+    text = """
+      bath acid 100 L
+        holds nitric\u{200f} 200000 mg/L
+      bath still 10 L
+        holds nitric 0 mg/L
+        renew when nitric above 1000 mg/L
+      rinse final 20 L
+        fresh water
+      load l film 100 mL
+      recipe r
+        dip acid 60 s drain 0 s
+        dip still 60 s drain 0 s
+        dip final 60 s drain 0 s
+      rack A load l recipe r ready 08:00
+      limit 2 mg
+      flows 1 4 L/min
+      """
+
+    write_file("plan", text)
+    result = run_command("plan --days 2")
+    expect result.exit_code == 0
+    expect result.stdout == """
+      Lowest tested flow that keeps every rack within 2 mg: 1 L/min.
+
+      Flows tested
+      L/min  Water L  Racks over  Worst mg  Worst rack  Result
+          1        3           0     0.938  A           pass
+          4       12           0     0.808  A           pass
+
+      Residue per rack at 1 L/min
+      Rack  Recipe  Ready     Start     Finish    nitric mg  Total mg  Result
+      A     r       08:00:00  08:00:00  08:03:00      0.938     0.938  ok
+
+      Baths to renew today
+      Time      Bath   Why
+      08:02:00  still  nitric above 1 g/L after A
+
+      Forecast for 2 working days like this one (today is day 1)
+      Bath   Renewals  First due          Why
+      acid          0  no rule given
+      still         2  day 1 at 08:02:00  nitric above 1 g/L after A
+      Every rack stays within the limit.
+
+      Tanks at the end of today
+      Tank        nitric
+      acid   199.800 g/L
+      still   0.000 mg/L
+      final   9.374 mg/L
+
+      Where the material went today, in grams
+      Substance   At start  + Added  = In tanks  + On racks  + Drained  + Dumped
+      nitric     20000.000    0.000   19980.187       0.001      0.010    19.802
+
+      """
+  })
+}
+
+test "unseen marks are skipped in names, numbers, blank lines and --set" with scenarios {
+  with_tool(() => {
+    text = """
+      bath acid 100 L
+        holds \u{200b}nit\u{2060}ric 200000 mg/L
+      \u{feff}bath still 10 L
+        holds nitric 0 mg/L
+        renew when nitric above 1000 mg/L
+      rinse final 20 L
+        fresh water
+      load l film 100 mL
+      recipe r
+        dip acid 60 s drain 0 s
+        dip still 60 s drain 0 s
+        \u{200f} dip \u{61c}final 60 s drain 0 s
+      rack A load l recipe r ready 08:00
+      limit \u{200e}2 mg\u{200f}
+      \u{200f}
+      flows 1 4 L/min
+      """
+
+    write_file("plan", text)
+    result = run_command("plan --set \u{200e}final\u{200e}=3 --days 2")
+    expect result.exit_code == 0
+    expect result.stdout == """
+      Lowest tested setting that keeps every rack within 2 mg: 3 L/min (final 3).
+
+      Settings in L/min (1 of 1 shown)
+      final  Water L  Racks over  Worst mg  Worst rack  Result
+          3        9           0     0.849  A           pass
+
+      Residue per rack at 3 L/min (final 3)
+      Rack  Recipe  Ready     Start     Finish    nitric mg  Total mg  Result
+      A     r       08:00:00  08:00:00  08:03:00      0.849     0.849  ok
+
+      Baths to renew today
+      Time      Bath   Why
+      08:02:00  still  nitric above 1 g/L after A
+
+      Forecast for 2 working days like this one (today is day 1)
+      Bath   Renewals  First due          Why
+      acid          0  no rule given
+      still         2  day 1 at 08:02:00  nitric above 1 g/L after A
+      Every rack stays within the limit.
+
+      Tanks at the end of today
+      Tank        nitric
+      acid   199.800 g/L
+      still   0.000 mg/L
+      final   8.487 mg/L
+
+      Where the material went today, in grams
+      Substance   At start  + Added  = In tanks  + On racks  + Drained  + Dumped
+      nitric     20000.000    0.000   19980.170       0.001      0.027    19.802
+
+      """
+  })
+}
