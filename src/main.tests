@@ -1652,3 +1652,40 @@ test "unseen marks are skipped in names, numbers, blank lines and --set" with sc
       """
   })
 }
+
+table Mark      | text: Str {
+  arabic_letter | "\u{61c}"
+  zero_width    | "\u{200b}"
+  left_to_right | "\u{200e}"
+  right_to_left | "\u{200f}"
+  word_joiner   | "\u{2060}"
+  byte_order    | "\u{feff}"
+}
+
+type Place = Int where 0 <= it <= 999
+
+// The text has to be ASCII, so that a mark can go before any of its bytes.
+fn with_marks(take text: Text, marks: [(Place, Mark)]) -> Text {
+  placed = marks.map(((place, mark)) => (place % (text.size + 1), mark))
+  for (at, mark) in placed.sorted_by(each => -each.0) { text.insert(at, mark.text) }
+  text
+}
+
+test "a plan and --set give the same report or refusal, wherever unseen marks are put" (
+  in_plan: List<(Place, Mark)>,
+  in_set: List<(Place, Mark)>,
+  is_refused: Bool,
+) with scenarios {
+  with_tool(() => {
+    text = "{line} # per rinse\n\n{today}\n{if is_refused { "rack A" } else { "" }}".replace(
+      "\n",
+      "\r\n",
+    )
+    write_file("plan", text)
+    plain = run_command("plan --days 2 --set water=7.5")
+    expect plain.exit_code == if is_refused { 2 } else { 0 }
+
+    write_file("plan", with_marks(text, in_plan))
+    expect run_command("plan --days 2 --set {with_marks("water=7.5", in_set)}") == plain
+  })
+}

@@ -65,3 +65,9 @@ test "each line's words are read, whatever is in its comment and however it ends
   expect split(Source { name: "plan", text }).map(each => "{each.place} {each.words.join("|")}")
     == expected
 }
+
+test "an unseen mark doesn't part a CR from its LF, and other unseen characters are kept" {
+  text = "a\r\u{200f}\nb\u{200c}c\u{200d}"
+  expect split(Source { name: "plan", text }).map(each => "{each.place} {each.words.join("|")}")
+    == ["plan:1 a", "plan:2 b\u{200c}c\u{200d}"]
+}
