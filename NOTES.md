@@ -19,6 +19,7 @@
 13. Every dose that today's run makes is in today's list.
 14. A plan with no `dose when due` line has nothing about doses in its report, and its baths are only ever renewed.
 15. The order of my bath and rinse sections never changes a rack's residue at a given setting.
+16. A plan gives the same report with U+061C, U+200B, U+200E, U+200F, U+2060 and U+FEFF as without them.
 
 ## Other rules that a user would notice
 - The residue limit is on all of a rack's substances together, in the film that it carries off the line.

@@ -81,6 +81,10 @@ is refused. For any other, put `holds iron 0 g/L` under a bath. A misspelling in
 isn't caught: it makes a new substance, which counts toward the residue but not toward a renewal
 rule for the right spelling.
 
+Pasted text can bring unseen marks with it. A plan and `--set` are read as if U+061C, U+200B, U+200E,
+U+200F, U+2060 and U+FEFF weren't there. Other names that look alike still differ, such as one with
+an Urdu yeh (U+06CC) and one with an Arabic yeh (U+064A), or with and without a U+200C.
+
 On a night shift, write midnight as 24:00 and 1 a.m. as 25:00. A plan is refused if there are 12
 hours or more from one rack's ready time to the next, so run separate days separately. A slip that
 leaves a shorter gap isn't caught: with racks at 08:00, 16:00 and 01:00, the last is run at the

@@ -130,7 +130,8 @@ fn only_line(section: Section) -> Statement {
 // Reads values such as "final=3". A rinse's name may have an = in it, but a number can't.
 fn read_sets(sets: [Text]) -> Map<Text, Flow> {
   var fixed = Map<Text, Flow>()
-  for given in sets {
+  for typed in sets {
+    given = statements.without_unseen_marks(typed)
     (name, some(number)) = given.cut_last('=')
       else fail Problem { message: "--set {given}: expected a rinse, an = and a flow in L/min" }
 

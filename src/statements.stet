@@ -15,9 +15,25 @@ pub type Statement { place: Text, words: List<Text>, next: Size = 0 }
 // before CR so that it counts once.
 const line_endings: List<Text> = ["\r\n", "\r", "\u{b}", "\u{c}", "\u{85}", "\u{2028}", "\u{2029}"]
 
+// Pasted text brings these with it, and nobody can see that they make two names differ.
+const unseen_marks: List<Text> = [
+  "\u{61c}",
+  "\u{200b}",
+  "\u{200e}",
+  "\u{200f}",
+  "\u{2060}",
+  "\u{feff}",
+]
+
+pub fn without_unseen_marks(typed: Str) -> Text {
+  var text: Text = typed
+  for mark in unseen_marks { text = text.replace(mark, "") }
+  text
+}
+
 // Returns the lines that have any words. A # starts a comment.
 fn split(source: Source) -> List<Statement> {
-  var text: Text = source.text.trim_prefix("\u{feff}")
+  var text = without_unseen_marks(source.text)
   for ending in line_endings { text = text.replace(ending, "\n") }
 
   var statements = List<Statement>()
