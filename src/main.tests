@@ -1689,3 +1689,74 @@ test "a plan and --set give the same report or refusal, wherever unseen marks ar
     expect run_command("plan --days 2 --set {with_marks("water=7.5", in_set)}") == plain
   })
 }
+
+test "Urdu names are printed between left-to-right marks, which take no width" with scenarios {
+  with_tool(() => {
+    text = """
+      bath degrease 20 L
+        holds alkali 50000 mg/L
+      rinse صابن 20 L
+        fresh water 0.5 2 L/min
+      bath حوض2 10 L
+        holds تیزاب 200000 mg/L
+        renew when تیزاب below 197000 mg/L
+        dose when due
+      rinse آخری-ٹینک 20 L
+        fresh water 1 4 8 L/min
+      load l film 100 mL
+      recipe r
+        dip degrease 60 s drain 0 s
+        dip صابن 60 s drain 0 s
+        dip حوض2 120 s drain 0 s
+        dip آخری-ٹینک 60 s drain 0 s
+      rack A load l recipe r ready 08:00
+      rack قینچی load l recipe r ready 08:00
+      limit 140 mg
+      """
+
+    write_file("plan", text)
+    result = run_command("plan --days 2")
+    expect result.exit_code == 0
+    expect result.stdout == """
+      Lowest tested setting that keeps every rack within 140 mg: 4.5 L/min (\u{200e}صابن\u{200e} 0.5, \u{200e}آخری-ٹینک\u{200e} 4).
+      Warning: at that setting, rack \u{200e}قینچی\u{200e} is over the limit on day 2.
+      Lowest tested setting that passes all 2 days: 8.5 L/min (\u{200e}صابن\u{200e} 0.5, \u{200e}آخری-ٹینک\u{200e} 8).
+
+      Settings in L/min (2 of 6 shown)
+      \u{200e}صابن\u{200e}  \u{200e}آخری-ٹینک\u{200e}  Water L  Racks over  Worst mg  Worst rack  Result
+       0.5          1       11           1   177.235  \u{200e}قینچی\u{200e}       FAIL
+       0.5          4       32           0   133.929  \u{200e}قینچی\u{200e}       pass
+
+      Residue per rack at 4.5 L/min (\u{200e}صابن\u{200e} 0.5, \u{200e}آخری-ٹینک\u{200e} 4)
+      Rack   Recipe  Ready     Start     Finish    alkali mg  \u{200e}تیزاب\u{200e} mg  Total mg  Result
+      A      r       08:00:00  08:00:00  08:05:00      0.001    80.767    80.768  ok
+      \u{200e}قینچی\u{200e}  r       08:00:00  08:02:00  08:07:00      0.004   133.926   133.929  ok
+
+      No bath needs renewing today.
+
+      Baths to dose today
+      Time      Bath  Substance   Add g  Why
+      08:06:00  \u{200e}حوض2\u{200e}  \u{200e}تیزاب\u{200e}      39.408  \u{200e}تیزاب\u{200e} below 197 g/L after \u{200e}قینچی\u{200e}
+
+      Forecast for 2 working days like this one (today is day 1)
+      Bath      Renewals  First due      Why
+      degrease         0  no rule given
+      \u{200e}حوض2\u{200e}             0  after day 2
+      Doses for \u{200e}حوض2\u{200e}: 2, the first on day 1 at 08:06:00.
+      Warning: on day 2, rack \u{200e}قینچی\u{200e} is over the limit.
+
+      Tanks at the end of today
+      Tank             alkali        \u{200e}تیزاب\u{200e}
+      degrease     49.501 g/L   0.000 mg/L
+      \u{200e}صابن\u{200e}       437.092 mg/L   0.000 mg/L
+      \u{200e}حوض2\u{200e}         7.043 mg/L  200.000 g/L
+      \u{200e}آخری-ٹینک\u{200e}    0.035 mg/L    1.339 g/L
+
+      Where the material went today, in grams
+      Substance  At start  + Added  = In tanks  + On racks  + Drained  + Dumped
+      alkali     1000.000    0.000     998.838       0.000      1.162     0.000
+      \u{200e}تیزاب\u{200e}      2000.000   39.408    2026.785       0.215     12.408     0.000
+
+      """
+  })
+}
