@@ -1760,3 +1760,74 @@ test "Urdu names are printed between left-to-right marks, which take no width" w
       """
   })
 }
+
+// Each is one column wide.
+table Glyph       | text: Str   | is_right_to_left_letter: Bool {
+  latin           | "x"         | false
+  greek           | "\u{3b1}"   | false
+  armenian        | "\u{587}"   | false
+  devanagari      | "\u{915}"   | false
+  urdu_digit      | "\u{6f4}"   | false
+  urdu_stop       | "\u{6d4}"   | false
+  urdu            | "\u{679}"   | true
+  hebrew          | "\u{5d0}"   | true
+  thaana          | "\u{780}"   | true
+  extended_arabic | "\u{8a0}"   | true
+  hebrew_form     | "\u{fb1d}"  | true
+  arabic_form     | "\u{fefc}"  | true
+  rohingya        | "\u{10d00}" | true
+  adlam           | "\u{1e900}" | true
+}
+
+// Its report has every kind of line that a name can be in. The names to replace are @0@ to @7@.
+const named = """
+  bath @0@ 20 L; holds @1@ 50 g/L; renew when @1@ below 49.6 g/L
+  rinse @2@ 20 L; fresh water 0.5 2 L/min
+  bath @3@ 10 L; holds @4@ 200 g/L; renew when @4@ below 197 g/L; dose when due
+  rinse @5@ 20 L; fresh water 1 4 8 L/min
+  load l film 100 mL
+  recipe @6@
+    dip @0@ 60 s drain 0 s; dip @2@ 60 s drain 0 s; dip @3@ 120 s drain 0 s; dip @5@ 60 s drain 0 s
+  rack A load l recipe @6@ ready 08:00
+  rack @7@ load l recipe @6@ ready 08:00
+  limit 140 mg
+  """
+
+test "just the names with a right-to-left letter are marked, all through the report" (
+  ends: [(Glyph, Glyph); 8],
+) with scenarios {
+  with_tool(() => {
+    var text = named.replace(";", "\n")
+    write_file("plan", text)
+    var expected = run_command("plan --days 2 --dips").stdout
+    for opening in ["Warning: at", "Baths to renew", "Baths to dose", "Doses for", "Warning: on"] {
+      expect expected.contains("\n{opening}")
+    }
+
+    for at, (first, last) in ends {
+      name = "{first.text}{at}{last.text}"
+      mark = if first.is_right_to_left_letter or last.is_right_to_left_letter {
+        "\u{200e}"
+      } else {
+        ""
+      }
+
+      text = text.replace("@{at}@", name)
+      expected = expected.replace("@{at}@", "{mark}{name}{mark}")
+    }
+
+    write_file("plan", text)
+    expect run_command("plan --days 2 --dips").stdout == expected
+  })
+}
+
+test "an Urdu name has no marks in a refusal, and can't garble the report" with scenarios {
+  with_tool(() => {
+    write_file("one", "rack A load trays recipe صابن ready 08:00")
+    expect run_command("line one").stderr == "carryover: one:1: there's no recipe called صابن\n"
+
+    write_file("one", "rack \u{200e}صابن\u{202e} load trays recipe etch ready 08:00")
+    expect run_command("line one").stdout.lines()[1]
+      == "Warning: at that flow, rack \u{200e}صابن\u{fffd}\u{200e} is over the limit on day 2."
+  })
+}
