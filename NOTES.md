@@ -50,4 +50,5 @@
 - A plan is refused if a rack's film after draining is larger than the tank that it came from, if a fresh bath would already be spent, or if it names a substance that no tank holds or starts with.
 - A line, and so a comment, ends at any kind of line break: LF, CR LF, a lone CR, or one of Unicode's others.
 - In the report, a name's control characters and direction overrides are shown as �.
+- Urdu digits and punctuation aren't letters, so by themselves they get a name no U+200E marks.
 - Times are whole seconds, a dip lasts at least 1 s, and a dip or a drain at most 24 h. Measurements go up to 1,000,000 L, L/min or g, and 5,000 g/L. One that's too fine to keep exactly is refused, and not rounded.

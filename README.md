@@ -37,6 +37,9 @@ limit, two more lines follow it. With a limit of 0.15 mg, the example begins:
 
 If none will do, the third line says so. The rest of the report is still at the first line's flow.
 
+A name that has an Urdu or other right-to-left letter is printed with an unseen U+200E on each side,
+so that the columns stay in order on a display that supports such text. Refusals have no such marks.
+
 It exits with 0 if a flow or a setting passes today, 1 if none does, 2 if the plan can't be used,
 and 3 if the report couldn't be written. A closed pipe ends it quietly, with 141.
 

@@ -10,17 +10,39 @@ import ./units {
 }
 import ./valves { Setting }
 
+// Unicode keeps these blocks for scripts that are written from right to left.
+fn is_right_to_left_letter(each: Char) -> Bool {
+  unicode.is_letter(each)
+    and Int(each) is 0x590..=0x8ff | 0xfb1d..=0xfdff | 0xfe70..=0xfeff | 0x10800..=0x10fff
+      | 0x1e800..=0x1efff
+}
+
+// format_table drops U+200E, so this stands in for it until the text is laid out. It has no width
+// either, and no name has one, since a plan is read without its unseen marks.
+const mark_stand_in = "\u{2060}"
+
+// A right-to-left name goes between left-to-right marks, or a display would swap it with the names
+// and numbers beside it. The result has to go through `laid_out`.
+fn name_text(name: Str) -> Text {
+  if not name.chars.any(each => is_right_to_left_letter(each)) { return name }
+  "{mark_stand_in}{name}{mark_stand_in}"
+}
+
+fn laid_out(rows: [List<Text>], alignments: [Align]) -> Text {
+  unicode.format_table(rows, alignments).replace(mark_stand_in, "\u{200e}")
+}
+
 // Lines up rows in columns. Those from `first_number` up to `end_of_numbers` hold numbers.
 fn columns(rows: [List<Text>], first_number: Int, end_of_numbers: Int) -> Text {
   alignments = List<Align>.filled_by(rows[0].size, column => {
     if first_number <= column < end_of_numbers { :right } else { :left }
   })
 
-  unicode.format_table(rows, alignments)
+  laid_out(rows, alignments)
 }
 
 // Prints the names in a line as a table does, with no escapes or marks that turn the text around.
-fn safe_line(text: Text) -> Text { unicode.format_table([[text]], []) }
+fn safe_line(text: Text) -> Text { laid_out([[text]], []) }
 
 fn flow_text(flow: Flow) -> Text { "{millionths_text(flow)} L/min" }
 
@@ -31,8 +53,8 @@ fn setting_noun(line: Line) -> Str {
 
 fn setting_text(line: Line, setting: Setting) -> Text {
   if not line.has_own_valves() { return flow_text(setting[0]) }
-  inlets =
-    line.inlets(setting).map(inlet => "{line.tanks[inlet.tank].name} {millionths_text(inlet.flow)}")
+  inlets = line.inlets(setting)
+    .map(inlet => "{name_text(line.tanks[inlet.tank].name)} {millionths_text(inlet.flow)}")
   "{flow_text(line.total_flow(setting))} ({inlets.join(", ")})"
 }
 
@@ -55,7 +77,7 @@ pub fn verdict(plan: Plan, found: Search) -> Text {
 // Goes under the verdict, if its setting passes today but fails in the forecast.
 pub fn later_days(plan: Plan, failure: Failure, days: Int, lasting: Setting?) -> Text {
   noun = setting_noun(plan.line)
-  rack = plan.racks[failure.rack].name
+  rack = name_text(plan.racks[failure.rack].name)
   warning = "Warning: at that {noun}, rack {rack} is over the limit on day {failure.day}."
   advice = match lasting.map(setting => setting_text(plan.line, setting)) {
     some(text) => "Lowest tested {noun} that passes all {days} days: {text}."
@@ -75,7 +97,7 @@ pub fn scores(plan: Plan, moves: [Move], found: Search) -> Text {
   reported = found.reported.setting
   wanted = valves.steps_down(plan.choices(), reported) + [reported]
   shown = found.scores.filter(score => wanted.has(score.setting)).sorted_by(score => score.rank())
-  names = plan.line.inlets(reported).map(inlet => plan.line.tanks[inlet.tank].name)
+  names = plan.line.inlets(reported).map(inlet => name_text(plan.line.tanks[inlet.tank].name))
   "Settings in L/min ({shown.size} of {plan.settings().size} shown)\n"
     + score_table(plan, moves, shown, names, setting => {
       plan.line.inlets(setting).map(inlet => inlet.flow)
@@ -101,7 +123,7 @@ fn score_table(
         "{litres}",
         "{score.racks_over}",
         milligrams_text(score.worst),
-        plan.racks[score.worst_rack].name,
+        name_text(plan.racks[score.worst_rack].name),
         if score.racks_over == 0 { "pass" } else { "FAIL" },
       ]
     )
@@ -112,13 +134,13 @@ fn score_table(
 
 pub fn racks(plan: Plan, booked: [Booking], trial: Trial) -> Text {
   var heading: List<Text> = ["Rack", "Recipe", "Ready", "Start", "Finish"]
-  heading += plan.line.substances.map(name => "{name} mg")
+  heading += plan.line.substances.map(name => "{name_text(name)} mg")
   heading += ["Total mg", "Result"]
 
   var rows: List<List<Text>> = [heading]
   for at, rack in plan.racks {
     (recipe, start, residue) = (plan.recipes[rack.recipe], booked[at].start, trial.day.residues[at])
-    var row: List<Text> = [rack.name, recipe.name]
+    var row: List<Text> = [name_text(rack.name), name_text(recipe.name)]
     row += [rack.ready, start, start + recipe.duration()].map(time => clock_text(time))
     row += residue.map(mass => milligrams_text(mass))
     row.push(milligrams_text(residue.sum()))
@@ -131,8 +153,13 @@ pub fn racks(plan: Plan, booked: [Booking], trial: Trial) -> Text {
 }
 
 fn reason(plan: Plan, crossed: Threshold, spent_by: Size?) -> Text {
-  name = plan.line.substances[crossed.substance]
-  when = if spent_by is some(rack) { "after {plan.racks[rack].name}" } else { "at the start" }
+  name = name_text(plan.line.substances[crossed.substance])
+  when = if spent_by is some(rack) {
+    "after {name_text(plan.racks[rack].name)}"
+  } else {
+    "at the start"
+  }
+
   "{name} {crossed.side} {millionths_text(crossed.level)} g/L {when}"
 }
 
@@ -141,7 +168,7 @@ pub fn renewals(plan: Plan, trial: Trial) -> Text {
   var rows: List<List<Text>> = [["Time", "Bath", "Why"]]
   for renewal in trial.day.renewals {
     why = reason(plan, renewal.crossed, renewal.rack)
-    rows.push([clock_text(renewal.time), plan.line.tanks[renewal.tank].name, why])
+    rows.push([clock_text(renewal.time), name_text(plan.line.tanks[renewal.tank].name), why])
   }
 
   "Baths to renew today\n" + columns(rows, 0, 0)
@@ -155,8 +182,8 @@ pub fn doses(plan: Plan, trial: Trial) -> Text {
       if mass == 0 { continue }
       rows.push([
         clock_text(dose.time),
-        plan.line.tanks[dose.tank].name,
-        plan.line.substances[substance],
+        name_text(plan.line.tanks[dose.tank].name),
+        name_text(plan.line.substances[substance]),
         grams_text(mass),
         reason(plan, dose.crossed, dose.rack),
       ])
@@ -172,14 +199,14 @@ fn doses_ahead(bath: Tank, ahead: Outlook) -> Text {
     none => "none"
   }
 
-  safe_line("Doses for {bath.name}: {summary}.")
+  safe_line("Doses for {name_text(bath.name)}: {summary}.")
 }
 
 pub fn outlook(plan: Plan, forecast: Forecast) -> Text {
   var rows: List<List<Text>> = [["Bath", "Renewals", "First due", "Why"]], dose_lines = ""
   for at, tank in plan.line.tanks {
     if not tank.is_bath { continue }
-    var row: List<Text> = [tank.name, "{forecast.tanks[at].renewal_count}"]
+    var row: List<Text> = [name_text(tank.name), "{forecast.tanks[at].renewal_count}"]
     if forecast.tanks[at].first is some(due) {
       why = reason(plan, due.renewal.crossed, due.renewal.rack)
       row += ["day {due.day} at {clock_text(due.renewal.time)}", why]
@@ -194,7 +221,8 @@ pub fn outlook(plan: Plan, forecast: Forecast) -> Text {
   }
 
   ending = if forecast.first_failure is some(failure) {
-    "Warning: on day {failure.day}, rack {plan.racks[failure.rack].name} is over the limit."
+    rack = name_text(plan.racks[failure.rack].name)
+    "Warning: on day {failure.day}, rack {rack} is over the limit."
   } else {
     "Every rack stays within the limit."
   }
@@ -206,11 +234,11 @@ pub fn outlook(plan: Plan, forecast: Forecast) -> Text {
 
 pub fn tanks(plan: Plan, trial: Trial) -> Text {
   var heading: List<Text> = ["Tank"]
-  heading += plan.line.substances
+  heading += plan.line.substances.map(name => name_text(name))
 
   var rows: List<List<Text>> = [heading]
   for at, tank in plan.line.tanks {
-    var row: List<Text> = [tank.name]
+    var row: List<Text> = [name_text(tank.name)]
     row += trial.ledgers.map(ledger => concentration_text(ledger.in_tanks[at], tank.volume))
     rows.push(row)
   }
@@ -232,7 +260,7 @@ pub fn balance(plan: Plan, trial: Trial) -> Text {
       ledger.drained,
       ledger.dumped,
     ]
-    var row: List<Text> = [plan.line.substances[at]]
+    var row: List<Text> = [name_text(plan.line.substances[at])]
     row += masses.map(mass => grams_text(mass))
     rows.push(row)
   }
@@ -242,14 +270,14 @@ pub fn balance(plan: Plan, trial: Trial) -> Text {
 
 pub fn dips(plan: Plan, booked: [Booking], trial: Trial) -> Text {
   var heading: List<Text> = ["Rack", "Tank", "In", "Out", "Film mL"]
-  heading += plan.line.substances
+  heading += plan.line.substances.map(name => name_text(name))
 
   var rows: List<List<Text>> = [heading]
   for lift in trial.day.lifts.sorted_by(each => each.move.rack) {
     dip = plan.dip(lift.move)
     var row: List<Text> = [
-      plan.racks[lift.move.rack].name,
-      plan.line.tanks[dip.tank].name,
+      name_text(plan.racks[lift.move.rack].name),
+      name_text(plan.line.tanks[dip.tank].name),
       clock_text(booked[lift.move.rack].start + dip.enter),
       clock_text(lift.move.time),
       units.millilitres_text(lift.film),
