@@ -1,4 +1,5 @@
-import ./helpers { plan_of }
+import ./helpers { Staged, plan_of, residues_at }
+import ./valves
 
 // Each rack takes a hundredth of the acid, and the still rinse keeps nearly all of it.
 fn forecast_for(days: Int) -> Forecast {
@@ -22,4 +23,35 @@ test "a bath that lasts for six racks is due on the third day, and every third d
 test "a rinse that fouls from day to day is noticed" {
   expect forecast_for(1).first_failure is none
   expect forecast_for(10).first_failure == Failure { day: 2, rack: 0 }
+}
+
+// The limit is put on some day's worst residue at some setting, or a picogram under it.
+test "both searches give what running every setting does" (
+  staged: Staged,
+  chosen: Size,
+  is_today: Bool,
+  is_under: Bool,
+) {
+  drawn = staged.plan()
+  all = drawn.settings()
+    .map(setting => {
+      worst = residues_at(drawn, setting, 3).map(day => {
+        day.map(residue => i128(residue.sum())).max() else panic("it has a rack")
+      })
+
+      (drawn.line.total_flow(setting), worst[0], setting, max(worst[0], max(worst[1], worst[2])))
+    })
+    .sorted()
+
+  near = all[chosen % all.size]
+  limit = max((if is_today { near.1 } else { near.3 }) - if is_under { 1 } else { 0 }, 0)
+  plan = Plan { ..drawn, limit }
+  moves = timetable.moves(plan, plan.book())
+
+  found = search.find_setting(plan, moves)
+  first = all.first_where(each => each.1 <= limit)
+  expect found.has_passed == (first is not none)
+  expect found.reported.setting == (first.map(each => each.2) else valves.highest(plan.choices()))
+  expect lowest_lasting_setting(plan, moves, 3)
+    == all.first_where(each => each.3 <= limit).map(each => each.2)
 }

@@ -143,3 +143,46 @@ phosphoric    160000.000    0.000  156359.128       0.000   3640.872     0.000
 sulphuric     100000.000    0.000   97724.455       0.000   2275.545     0.000
 nitric         44000.000    0.000   43964.808       0.001     35.191     0.000
 END
+
+# With no dragout, nitric is over the limit today.
+sed '/dragout/d; s/^limit .*/limit 0.04 mg/' line > today
+expect_report 1 today <<'END'
+No tested setting keeps every rack within 0.04 mg.
+
+Settings in L/min (5 of 10000 shown)
+degrease-2  pickle-2  polish-2  acid-2  Water L  Racks over  Worst mg  Worst rack  Result
+         9        10        10      10    20423          58     0.048  R8          FAIL
+        10         9        10      10    20423          58     0.048  R8          FAIL
+        10        10         9      10    20423          58     0.048  R8          FAIL
+        10        10        10       9    20423          58     0.056  R9          FAIL
+        10        10        10      10    20947          58     0.048  R8          FAIL
+
+Residue per rack at 40 L/min (degrease-2 10, pickle-2 10, polish-2 10, acid-2 10)
+END
+
+# Just one flow will do for nitric, and it's so high that nearly every setting comes first.
+sed '/overflows to acid-1/{n;s/10 L/40 L/;}' today > last_today
+expect_report 0 last_today <<'END'
+Lowest tested setting that keeps every rack within 0.04 mg: 43 L/min (degrease-2 1, pickle-2 1, polish-2 1, acid-2 40).
+END
+
+sed '/overflows to acid-1/{n;s/10 L/40 L/;}' line > last
+expect_report 0 last <<'END'
+Lowest tested setting that keeps every rack within 0.03 mg: 6 L/min (degrease-2 1, pickle-2 1, polish-2 1, acid-2 3).
+Warning: at that setting, rack R31 is over the limit on day 2.
+Lowest tested setting that passes all 30 days: 43 L/min (degrease-2 1, pickle-2 1, polish-2 1, acid-2 40).
+END
+
+# A second valve can affect nitric, by way of a renewal.
+awk '{ print } /nitric below/ { print "renew when phosphoric above 5 mg/L" }' line > watched
+
+# A recipe that no rack uses would carry nitric to every valve.
+{ cat line; printf 'recipe back\ndip acid 1 s drain 0 s\ndip degrease 1 s drain 0 s\n'; } > unused
+
+for plan in watched unused; do
+  expect_report 0 $plan <<'END'
+Lowest tested setting that keeps every rack within 0.03 mg: 6 L/min (degrease-2 1, pickle-2 1, polish-2 1, acid-2 3).
+Warning: at that setting, rack R31 is over the limit on day 2.
+No tested setting passes all 30 days.
+END
+done
