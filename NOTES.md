@@ -20,6 +20,7 @@
 14. A plan with no `dose when due` line has nothing about doses in its report, and its baths are only ever renewed.
 15. The order of my bath and rinse sections never changes a rack's residue at a given setting.
 16. A plan gives the same report with U+061C, U+200B, U+200E, U+200F, U+2060 and U+FEFF as without them.
+17. The setting that I'm given is the first that passes, today or for all the days, and I'm told that none passes only if none does.
 
 ## Other rules that a user would notice
 - The residue limit is on all of a rack's substances together, in the film that it carries off the line.
@@ -28,7 +29,7 @@
 - A rinse has one `fresh water` line, so all of its own valve's flows go on that line.
 - The limit of 10,000 settings is counted after `--set` and `--flow`, and without repeats. A plan with no inlet on its own valve may list any number of flows.
 - With `--set`, the flows that its rinse lists are still checked, though they aren't tested. The rinse's name is all that comes before the last `=`.
-- In "2 of 25 shown", the 25 counts every setting, though those with a higher total than the chosen one needn't be run.
+- In "2 of 25 shown", the 25 counts every setting, though those with a higher total than the chosen one needn't be run, nor those that one substance rules out.
 - A spent bath is renewed or dosed as soon as the rack that spent it is lifted, and that takes no time.
 - When a `dose when due` bath has to be renewed, "Why" names the first `above` level that it's past, even if it's weak as well.
 - A dose has a row for every substance that it adds any of, even if that rounds to 0.000 g.

@@ -134,6 +134,25 @@ flow at the first inlet where they differ. You're given the first that passes. W
 The table has the reported setting, and what comes of turning each valve down a step. If none
 passes, the report has every valve at its highest.
 
+### How long a search takes
+
+More water isn't always cleaner, so no setting is judged by a higher or a lower one. But if one
+substance alone is over the limit, every setting that differs only in valves that can't affect that
+substance is ruled out without being run. A valve can affect a substance if its water runs through a
+tank that the substance can get to, on the way to a rack's last dip. It also can if it affects what
+such a bath has a `renew when` rule for, even a rule that never comes due.
+
+With 60 racks and four valves of ten flows each, a substance that fails and that one or two valves
+can affect settles the search in a second or two. These searches can still be slow, and print nothing
+until they end:
+
+- The failing substance can be affected by most of the valves. With three of those four it takes
+  about 20 s, and with all four, minutes. The first bath's chemical is usually carried to them all.
+- Many settings fail only on several substances together, and on none alone.
+- `--days` is large, or the shared valve is the only one and has thousands of flows.
+
+To shorten one, list fewer flows, fix a valve with `--set`, or forecast fewer days.
+
 ## What it assumes
 
 - A film mixes fully into a tank as soon as the rack goes in, so poor agitation or liquid that's
@@ -190,6 +209,11 @@ that the report is made from. Reading and printing are only tested.
 
 ### Proved: the flow or setting that you're given
 
+A setting is "ruled out" if one substance was over the limit when it was run by itself, with just
+the inlets and rules that can affect it. That such a setting would have failed is only tested, so
+what's said of other settings here and under "later days" is proved only of those that aren't ruled
+out. Today's flows are never ruled out if no inlet has its own valve.
+
 - It keeps every rack within the limit today, counting all that's on the rack when it finishes.
 - No lower tested flow does. With own valves, no setting with a lower total does, nor one with the
   same total and a lower worst residue. Listing an own valve's flows, adding up a setting's total
@@ -224,6 +248,9 @@ The run stops if one of these is false.
   generated days. Those days have two baths, three rinses and two substances, with any flow up to 12
   L/min at each inlet, tanks that don't start fresh, and up to two renewal rules for a bath, which
   may be dosed.
+- That a setting which is ruled out would have failed. On generated lines with three baths and four
+  rinses, each substance's residues by itself are compared with the whole line's at every setting,
+  and both searches with running every setting. How long a search takes is only tested too.
 - That every flow is tried and forecast from this morning's tanks, with each day's carried on to the
   next, and that each rack gets the earliest start that fits.
 - Reading the plan and the options, including where each pipe leads and which valve an inlet is on.

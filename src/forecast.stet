@@ -2,6 +2,7 @@
 // days, so today's run alone would seldom say when to renew it.
 import ./plan { Plan }
 import ./schedule { Move }
+import ./screen { Screen, fails_alone }
 import ./search { Score, every_rack_meets, is_over, passes }
 import ./timetable { keeps_the_rules }
 import ./valves { Setting }
@@ -141,15 +142,15 @@ fn note_day(edit tanks: [Outlook], day: Int, outcome: Day) {
   }
 }
 
-// Runs the days that look_ahead does, but stops at the first that fails.
-fn passes_all_days(plan: Plan, moves: [Move], setting: Setting, days: Int) -> Bool {
+// Runs the days that look_ahead does, but stops at the first that fails, and returns it.
+fn failing_day(plan: Plan, moves: [Move], setting: Setting, days: Int) -> Int? {
   proved require keeps_the_rules(plan, moves)
   claim before Workshop.run_day(_, _, _, tried) { tried == plan.line.inlets(setting) }
-  claim result == every day in days_run() { every_rack_meets(plan.limit, day) }
+  claim (result is none) == every day in days_run() { every_rack_meets(plan.limit, day) }
   claim days_run().size <= max(days, 0)
 
   // The harm: a rack goes out dirty on one of the days that the setting was said to pass.
-  claim if result {
+  claim if result is none {
     every at in 0..days {
       every rack in 0..plan.racks.size { days_run()[at].residues[rack].sum() <= plan.limit }
     }
@@ -163,24 +164,27 @@ fn passes_all_days(plan: Plan, moves: [Move], setting: Setting, days: Int) -> Bo
       day.residues.size == plan.racks.size and every_rack_meets(plan.limit, day)
     }
 
-    if not passes(plan.limit, shop.run_day(plan, moves, inlets)) { return false }
+    if not passes(plan.limit, shop.run_day(plan, moves, inlets)) { return done + 1 }
   }
 
-  true
+  none
 }
 
-// Each setting is tried in turn, since a higher one can fail where a lower one passes.
+// Each setting is tried in turn, since a higher one can fail where a lower one passes. One that
+// fails on a substance alone needn't be run, and that it would have failed is only tested.
 pub fn lowest_lasting_setting(plan: Plan, moves: [Move], days: Int) -> Setting? {
   proved require keeps_the_rules(plan, moves)
   claim match result {
     some(setting) => plan.settings().has(setting)
-      and passes_all_days(plan, moves, setting, days)
+      and failing_day(plan, moves, setting, days) is none
       and every other in plan.settings() {
         if plan.line.total_flow(other) < plan.line.total_flow(setting) {
-          not passes_all_days(plan, moves, other, days)
+          fails_alone(plan, moves, other, days) or failing_day(plan, moves, other, days) is not none
         }
       }
-    none => every setting in plan.settings() { not passes_all_days(plan, moves, setting, days) }
+    none => every setting in plan.settings() {
+      fails_alone(plan, moves, setting, days) or failing_day(plan, moves, setting, days) is not none
+    }
   }
 
   // Of those that pass, none comes before it.
@@ -188,37 +192,43 @@ pub fn lowest_lasting_setting(plan: Plan, moves: [Move], days: Int) -> Setting? 
     every other in plan.settings() {
       if search.score_of(plan, moves, other) returns today {
         if today.comes_before(search.score_of(plan, moves, setting)) {
-          not passes_all_days(plan, moves, other, days)
+          fails_alone(plan, moves, other, days) or failing_day(plan, moves, other, days) is not none
         }
       }
     }
   }
 
-  var best: Score? = none
+  var best: Score? = none, sieve = Screen.new(plan, moves, days)
   settings = plan.settings()
   for at, setting in settings {
+    invariant sieve.is_for(plan, moves, days)
     invariant if best is some(found) {
       found == search.score_of(plan, moves, found.setting)
         and found.total == plan.line.total_flow(found.setting)
         and settings.has(found.setting)
-        and passes_all_days(plan, moves, found.setting, days)
+        and failing_day(plan, moves, found.setting, days) is none
     }
 
     invariant every other in settings[..at] {
       (best is some(found) and plan.line.total_flow(other) >= found.total)
-        or not passes_all_days(plan, moves, other, days)
+        or fails_alone(plan, moves, other, days)
+        or failing_day(plan, moves, other, days) is not none
     }
 
     invariant every other in settings[..at] {
       if search.score_of(plan, moves, other) returns today {
         (best is some(found) and not today.comes_before(found))
-          or not passes_all_days(plan, moves, other, days)
+          or fails_alone(plan, moves, other, days)
+          or failing_day(plan, moves, other, days) is not none
       }
     }
 
     if search.uses_more_water(plan, setting, best) { continue }
+    if sieve.rules_out(setting) { continue }
     if best is not none and not search.score_of(plan, moves, setting).beats(best) { continue }
-    if passes_all_days(plan, moves, setting, days) {
+    failed_on = failing_day(plan, moves, setting, days)
+    sieve.note_run(failed_on else days)
+    if failed_on is none {
       today = search.score_of(plan, moves, setting)
       proof search.order_is_transitive(today, best else today)
       best = today
@@ -235,7 +245,8 @@ pub proof fn no_lower_flow_lasts(plan: Plan, moves: [Move], days: Int, other: Se
   claim if lowest_lasting_setting(plan, moves, days) returns found {
     if search.score_of(plan, moves, other) returns _ {
       (found is some(named) and named[0] <= other[0])
-        or not passes_all_days(plan, moves, other, days)
+        or fails_alone(plan, moves, other, days)
+        or failing_day(plan, moves, other, days) is not none
     }
   }
 

@@ -5,6 +5,7 @@ import ./line { Line, Tank, Threshold }
 import ./plan { Plan }
 import ./schedule { Booking, Move }
 import ./search { Score, Search, Trial, is_over }
+import ./timetable { keeps_the_rules }
 import ./units {
   Flow, clock_text, concentration_text, grams_text, milligrams_text, millionths_text,
 }
@@ -90,13 +91,16 @@ pub fn later_days(plan: Plan, failure: Failure, days: Int, lasting: Setting?) ->
 // Shows every flow. Settings may run to thousands, so it shows just the one that's reported, and
 // what comes of turning each valve down a step.
 pub fn scores(plan: Plan, moves: [Move], found: Search) -> Text {
+  proved require keeps_the_rules(plan, moves)
+
   if not plan.line.has_own_valves() {
     return "Flows tested\n" + score_table(plan, moves, found.scores, ["L/min"], setting => setting)
   }
 
   reported = found.reported.setting
   wanted = valves.steps_down(plan.choices(), reported) + [reported]
-  shown = found.scores.filter(score => wanted.has(score.setting)).sorted_by(score => score.rank())
+  shown =
+    wanted.map(setting => found.score_at(plan, moves, setting)).sorted_by(score => score.rank())
   names = plan.line.inlets(reported).map(inlet => name_text(plan.line.tanks[inlet.tank].name))
   "Settings in L/min ({shown.size} of {plan.settings().size} shown)\n"
     + score_table(plan, moves, shown, names, setting => {

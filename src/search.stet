@@ -2,6 +2,7 @@
 import ./ledger { Ledger, Picograms }
 import ./plan { Plan }
 import ./schedule { Move }
+import ./screen { Screen, fails_alone }
 import ./timetable { keeps_the_rules }
 import ./valves { Setting }
 import ./workshop { Day, Workshop }
@@ -92,13 +93,18 @@ pub fn uses_more_water(plan: Plan, setting: Setting, best: Score?) -> Bool {
   best is some(other) and plan.line.total_flow(setting) > other.total
 }
 
-// Every setting is tried up to the lowest total that passes, since more water isn't always cleaner:
-// it can wash a dirty rinse into a later one. With no inlet on its own valve the rest are too,
-// since the report lists every flow.
+// Says that a setting needn't be run. That it would have failed is only tested.
+spec fn is_screened(plan: Plan, moves: [Move], setting: Setting) -> Bool {
+  plan.line.has_own_valves() and fails_alone(plan, moves, setting, 1)
+}
+
+// Every setting is run or ruled out up to the lowest total that passes, since more water isn't
+// always cleaner: it can wash a dirty rinse into a later one. With no inlet on its own valve
+// they're all run, since the report lists every flow.
 pub fn find_setting(plan: Plan, moves: [Move]) -> Search {
   proved require keeps_the_rules(plan, moves)
 
-  // No setting that the report could show is left out, and each is judged on its own day.
+  // No setting that could be the first to pass is left out, and each is judged on its own day.
   claim if not plan.line.has_own_valves() {
     result.scores.map(score => score.setting) == plan.settings()
   }
@@ -106,7 +112,7 @@ pub fn find_setting(plan: Plan, moves: [Move]) -> Search {
   claim every other in plan.settings() {
     if not result.has_passed
         or plan.line.total_flow(other) <= plan.line.total_flow(result.reported.setting) {
-      any score in result.scores { score.setting == other }
+      is_screened(plan, moves, other) or any score in result.scores { score.setting == other }
     }
   }
 
@@ -118,7 +124,8 @@ pub fn find_setting(plan: Plan, moves: [Move]) -> Search {
   claim every other in plan.settings() {
     if not result.has_passed
         or plan.line.total_flow(other) < plan.line.total_flow(result.reported.setting) {
-      not every_rack_meets(plan.limit, run_trial(plan, moves, other).day)
+      is_screened(plan, moves, other)
+        or not every_rack_meets(plan.limit, run_trial(plan, moves, other).day)
     }
   }
 
@@ -138,8 +145,10 @@ pub fn find_setting(plan: Plan, moves: [Move]) -> Search {
 
   highest = valves.highest(plan.choices())
   var scores = List<Score>(), best: Score? = none, kept: Trial? = none
+  var sieve = Screen.new(plan, moves, 1)
   settings = plan.settings()
   for at, setting in settings {
+    invariant sieve.is_for(plan, moves, 1)
     invariant if best is some(found) {
       found == score_of(plan, moves, found.setting)
         and found.racks_over == 0
@@ -150,7 +159,15 @@ pub fn find_setting(plan: Plan, moves: [Move]) -> Search {
 
     invariant if best is none and kept is some(last) { last.setting == highest }
     invariant every other in settings[..at] {
-      uses_more_water(plan, other, best) or any score in scores { score.setting == other }
+      uses_more_water(plan, other, best)
+        or is_screened(plan, moves, other)
+        or any score in scores { score.setting == other }
+    }
+
+    invariant every other in settings[..at] {
+      (best is some(found) and plan.line.total_flow(other) >= found.total)
+        or is_screened(plan, moves, other)
+        or not every_rack_meets(plan.limit, run_trial(plan, moves, other).day)
     }
 
     invariant every score in scores {
@@ -158,8 +175,13 @@ pub fn find_setting(plan: Plan, moves: [Move]) -> Search {
         and (score.racks_over != 0 or not score.beats(best))
     }
 
-    if plan.line.has_own_valves() and uses_more_water(plan, setting, best) { continue }
+    if plan.line.has_own_valves() {
+      if uses_more_water(plan, setting, best) { continue }
+      if setting != highest and sieve.rules_out(setting) { continue }
+    }
+
     trial = run_trial(plan, moves, setting)
+    sieve.note_run(1)
     score = trial.score(plan)
     if score.racks_over == 0 and score.beats(best) {
       proof order_is_transitive(score, best else score)
@@ -172,8 +194,18 @@ pub fn find_setting(plan: Plan, moves: [Move]) -> Search {
     scores.push(score)
   }
 
-  reported = kept else panic("if none passes, every setting is tried")
+  reported = kept else panic("if none passes, the highest setting is tried")
   Search { scores, reported, has_passed: best is not none }
+}
+
+// Runs the setting now, if the search didn't need to.
+pub fn Search.score_at(self, plan: Plan, moves: [Move], setting: Setting) -> Score {
+  proved require keeps_the_rules(plan, moves)
+  claim if every score in @scores { score == score_of(plan, moves, score.setting) } {
+    result == score_of(plan, moves, setting)
+  }
+
+  @scores.first_where(score => score.setting == setting) else score_of(plan, moves, setting)
 }
 
 // This holds even with no inlets, where every total is 0.

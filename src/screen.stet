@@ -1,0 +1,107 @@
+// Rules out settings without running them. If one substance alone is over the limit, then so is the
+// whole residue, at every setting that differs only in valves that can't affect that substance.
+import ./isolate { Isolated }
+import ./line { Inlet }
+import ./plan { Plan }
+import ./schedule { Move }
+import ./timetable { keeps_the_rules }
+import ./valves { Setting }
+import ./workshop { Workshop }
+
+// Returns the first day on which a rack has more than the limit of this one substance.
+fn first_day_over(plan: Plan, moves: [Move], alone: Isolated, inlets: [Inlet], days: Int) -> Int? {
+  proved require keeps_the_rules(plan, moves), alone.line.has_inlets(inlets)
+
+  smaller = Plan { ..plan, line: alone.line }
+  var shop = Workshop.new(smaller)
+  for done in 0..days {
+    day = shop.run_day(smaller, moves, inlets)
+    if day.residues.any(residue => residue[alone.substance] > plan.limit) { return done + 1 }
+  }
+
+  none
+}
+
+// Says that some substance, when it's run by itself, is over the limit on one of these days.
+pub spec fn fails_alone(plan: Plan, moves: [Move], setting: Setting, days: Int) -> Bool {
+  keeps_the_rules(plan, moves) and any alone in isolate.each_substance(plan) {
+    first_day_over(plan, moves, alone, alone.line.inlets(setting), days) is not none
+  }
+}
+
+// `credit` is how much more work may be spent on it, in days of one substance.
+data Suspect { alone: Isolated, days_over: Map<List<Inlet>, Int?> = Map(), credit: Int = 0 }
+
+// Running a substance alone may rule out nothing. So it only gets as much work as the whole runs
+// have spent on it, plus what it has saved so far, and a search that was quick stays so.
+pub type Screen {
+  plan: read Plan,
+  moves: [Move],
+  days: Int,
+  suspects: List<Suspect>,
+  last_run: Int = 0,  // how many days the latest whole run lasted
+}
+  claim keeps_the_rules(@plan, @moves)
+  claim every suspect in @suspects {
+    isolate.each_substance(@plan).has(suspect.alone)
+      and every inlets, day_over in suspect.days_over {
+        suspect.alone.line.has_inlets(inlets)
+          and day_over == first_day_over(@plan, @moves, suspect.alone, inlets, @days)
+      }
+  }
+
+pub spec fn Screen.is_for(self, plan: Plan, moves: [Move], days: Int) -> Bool {
+  identical(@plan, plan) and @moves == moves and @days == days
+}
+
+// Returns how many of the plan's settings a line can tell apart.
+fn distinct_settings(plan: Plan, alone: Isolated) -> Int {
+  var count = 1
+  for valve, flows in plan.choices() {
+    if alone.line.tanks.any(tank => tank.valve == valve) { count *= flows.size }
+  }
+
+  count
+}
+
+pub fn Screen.new(plan: Plan, moves: [Move], days: Int) -> Screen {
+  proved require keeps_the_rules(plan, moves)
+  claim result.is_for(plan, moves, days)
+
+  all = plan.settings().size
+  suspects = isolate.each_substance(plan)
+    .filter(alone => distinct_settings(plan, alone) < all)
+    .sorted_by(alone => distinct_settings(plan, alone))
+    .map(alone => Suspect { alone })
+  Screen { plan, moves, days, suspects }
+}
+
+// Call this after each whole run, with the number of days that it lasted.
+pub fn Screen.note_run(edit self, days_run: Int) {
+  @last_run = days_run
+  for edit suspect in @suspects { suspect.credit += days_run }
+}
+
+// If this is false, the setting may still fail.
+pub fn Screen.rules_out(edit self, setting: Setting) -> Bool {
+  claim if result { fails_alone(@plan, @moves, setting, @days) }
+
+  for edit suspect in @suspects {
+    inlets = suspect.alone.line.inlets(setting)
+    if not suspect.days_over.has(inlets) {
+      cost_of_day = suspect.alone.line.substances.size
+      if suspect.credit < @days * cost_of_day { continue }
+      day_over = first_day_over(@plan, @moves, suspect.alone, inlets, @days)
+      suspect.credit -= (day_over else @days) * cost_of_day
+      suspect.days_over[inlets] = day_over
+    }
+
+    if suspect.days_over[inlets] is not none {
+      // The run that this saves would have been about as long as the last.
+      suspect.credit += @last_run * @plan.line.substances.size
+      return true
+    }
+  }
+
+  false
+}
