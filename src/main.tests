@@ -1831,3 +1831,59 @@ test "an Urdu name has no marks in a refusal, and can't garble the report" with 
       == "Warning: at that flow, rack \u{200e}صابن\u{fffd}\u{200e} is over the limit on day 2."
   })
 }
+
+test "3,650 days are forecast, and more are refused" with scenarios {
+  with_tool(() => {
+    text = """
+      bath acid 10 L
+        holds nitric 200000 mg/L
+        renew when nitric below 150000 mg/L
+      rinse final 20 L
+        fresh water
+      load l film 100 mL
+      recipe r
+        dip acid 60 s drain 0 s
+        dip final 60 s drain 0 s
+      rack A load l recipe r ready 08:00
+      limit 100 mg
+      flows 20 L/min
+      """
+
+    write_file("plan", text)
+    result = run_command("plan --days 3650")
+    expect result.exit_code == 0
+    expect result.stdout == """
+      Lowest tested flow that keeps every rack within 100 mg: 20 L/min.
+
+      Flows tested
+      L/min  Water L  Racks over  Worst mg  Worst rack  Result
+         20       40           0    37.089  A           pass
+
+      Residue per rack at 20 L/min
+      Rack  Recipe  Ready     Start     Finish    nitric mg  Total mg  Result
+      A     r       08:00:00  08:00:00  08:02:00     37.089    37.089  ok
+
+      No bath needs renewing today.
+
+      Forecast for 3,650 working days like this one (today is day 1)
+      Bath  Renewals  First due           Why
+      acid       125  day 29 at 08:01:00  nitric below 150 g/L after A
+      Every rack stays within the limit.
+
+      Tanks at the end of today
+      Tank         nitric
+      acid    198.000 g/L
+      final  370.889 mg/L
+
+      Where the material went today, in grams
+      Substance  At start  + Added  = In tanks  + On racks  + Drained  + Dumped
+      nitric     2000.000    0.000    1987.418       0.037     12.545     0.000
+
+      """
+
+    for days in ["3651", "99999999999", "99999999999999999999999"] {
+      refused = run_command("plan --days {days}")
+      expect refused.exit_code == 2 and refused.stdout == "" and refused.stderr.contains("--days")
+    }
+  })
+}
