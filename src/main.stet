@@ -45,6 +45,10 @@ fn main() -> u8 {
     last search.find_setting returned found and setting == found.reported.setting
   }
 
+  // The harm: a slip in --days starts a run that never seems to end.
+  claim before forecast.look_ahead(_, _, _, days) { days <= 3650 }
+  claim before forecast.lowest_lasting_setting(_, _, days) { days <= 3650 }
+
   options = cli.read<Options>("carryover") catch e { return cli.report(e) }
   today = read_plan(options) catch e {
     return match e {
