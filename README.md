@@ -25,7 +25,7 @@ highest.
 
 - `--flow N` tests just that flow, in L/min, in place of the `flows` line, which isn't needed then.
 - `--set RINSE=N` gives that rinse's inlet its own valve, at just that flow. It can be repeated.
-- `--days N` forecasts that many working days like today, in place of 30.
+- `--days N` forecasts that many working days like today, in place of 30. The most is 3,650.
 - `--dips` lists every dip, with the film that the rack carries out of it.
 
 The flow in the first line is judged on today's racks alone. If its forecast has a rack over the
@@ -229,7 +229,7 @@ out. Today's flows are never ruled out if no inlet has its own valve.
 - A flow or setting that's said to pass all the days kept every rack within the limit on each day
   of its forecast. Every lower flow, or setting that's ordered before it, had a rack over the limit
   on some day. You're told that none passes only if they all had.
-- That these forecasts are as many days long as you asked for is only tested.
+- No forecast is longer than 3,650 days. That they're as long as you asked for is only tested.
 
 ### Checked on every run
 

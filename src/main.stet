@@ -23,7 +23,7 @@ data Options {
 
 type Files = List<cli.File> where it.size > 0
 type LitresAMinute = Decimal(6) where 0 <= it <= 1_000_000
-type Days = Int where it >= 1
+type Days = Int where 1 <= it <= 3650
 
 Options is cli.Cli { files as "FILE", set as "--set RINSE=FLOW" }
 
