@@ -1,7 +1,7 @@
 # Notes
 
 ## Open questions about the spec
-- What should happen to a `dose when due` bath that's past an `above` level? The ticket has it dosed whenever it's due, but a dose takes nothing out, so the next rack would go into a spent bath, against rule 7. For now it's renewed that time, and not dosed.
+None.
 
 ## Rules that must always hold
 1. No dissolved material appears or vanishes: all that was put in is in a tank, on a rack, down the drain or in a dumped bath.
@@ -21,6 +21,7 @@
 15. The order of my bath and rinse sections never changes a rack's residue at a given setting.
 16. A plan gives the same report with U+061C, U+200B, U+200E, U+200F, U+2060 and U+FEFF as without them.
 17. The setting that I'm given is the first that passes, today or for all the days, and I'm told that none passes only if none does.
+18. A `dose when due` bath that's past an `above` level is renewed, and not dosed.
 
 ## Other rules that a user would notice
 - The residue limit is on all of a rack's substances together, in the film that it carries off the line.
