@@ -5,9 +5,11 @@ import ./timetable
 import ./valves { Setting }
 import ./workshop { Workshop }
 
-// Reads a plan in which a semicolon stands for a line break.
+// In the tests' plans, a semicolon stands for a line break.
+pub fn with_line_breaks(text: Str) -> Text { text.replace(";", "\n") }
+
 pub fn plan_of(text: Str) -> Plan {
-  plan.read([Source { name: "plan", text: text.replace(";", "\n") }])
+  plan.read([Source { name: "plan", text: with_line_breaks(text) }])
 }
 
 type Three = Int where 0 <= it <= 2

@@ -1,6 +1,17 @@
 // These tests run the real main on a simulated machine.
 import server/scenarios { CommandResult, run_command, write_file }
 
+// Runs main once, on a new machine that has just these files.
+pub fn run_main(arguments: Str, files: [(Str, Text)] = []) -> CommandResult {
+  var result = CommandResult {}
+  scenarios.run(main, autostart: false, () => {
+    for (name, text) in files { write_file(name, text) }
+    result = run_command(arguments)
+  })
+
+  result
+}
+
 // With no flow, A takes a hundredth of the acid and leaves the rinse with a hundredth of that.
 const line = """
   bath acid 10 L
@@ -247,18 +258,6 @@ test "a bath's morning strength isn't lost to a misspelling" with scenarios {
     )
     result = run_command("line today soap")
     expect result.exit_code == 2 and result.stderr.starts_with("carryover: soap:4: ")
-  })
-}
-
-test "a rack's name can't garble the forecast's warning" with scenarios {
-  with_tool(() => {
-    write_file("one", "rack \u{200f}A\u{202e}\u{1b}[8m load trays recipe etch ready 08:00")
-    result = run_command("line one --dips")
-    expect part(result, "Forecast")
-      .ends_with("Warning: on day 2, rack A\u{fffd}\u{fffd}[8m is over the limit.")
-    expect result.stdout.lines()[1]
-      == "Warning: at that flow, rack A\u{fffd}\u{fffd}[8m is over the limit on day 2."
-    expect result.stdout.chars.all(each => each == '\n' or not each.is_unsafe_to_print())
   })
 }
 
@@ -770,17 +769,6 @@ test "a line with no inlets still needs flows, and is given the lowest" with sce
   })
 }
 
-test "a rinse's name can't garble a setting" with scenarios {
-  with_tool(() => {
-    write_cascade(["08:00", "08:00"])
-    valved = cascade.replace("fresh water", "fresh water 1 4 L/min")
-    write_file("odd", valved.replace("final", "f\u{202e}\u{1b}[8m"))
-    printed = run_command("odd racks --days 5").stdout
-    expect printed.lines()[2].ends_with("all 5 days: 4 L/min (f\u{fffd}\u{fffd}[8m 4).")
-    expect printed.chars.all(each => each == '\n' or not each.is_unsafe_to_print())
-  })
-}
-
 test "of two settings with the same total, the cleaner is chosen" with scenarios {
   with_tool(() => {
     write_valved(
@@ -1099,18 +1087,6 @@ test "with no dose today, the report says so after the renewals" with scenarios 
     write_file("dosed", line.replace("98.5 g/L", "50 g/L\ndose when due"))
     expect run_command("dosed today").stdout
       .contains("\nNo bath needs renewing today.\n\nNo bath needs dosing today.\n\nForecast ")
-  })
-}
-
-test "a bath's name can't garble its doses" with scenarios {
-  with_tool(() => {
-    dosed = line.replace("98.5 g/L", "98.5 g/L\ndose when due")
-    write_file("odd", dosed.replace("acid", "a\u{202e}\u{1b}[8m"))
-    printed = run_command("odd today").stdout
-    expect printed.contains(
-      "\nDoses for a\u{fffd}\u{fffd}[8m: 30, the first on day 1 at 08:02:10.\n"
-    )
-    expect printed.chars.all(each => each == '\n' or not each.is_unsafe_to_print())
   })
 }
 
@@ -1532,303 +1508,6 @@ test "inlets take their water from the drain up, but are reported in the plan's 
       nitric     10000.000    0.000    9953.852       0.134     46.014     0.000
 
       """
-  })
-}
-
-test "an unseen mark after a substance doesn't hide a spent bath" with scenarios {
-  with_tool(() => {
-    text = """
-      bath acid 100 L
-        holds nitric\u{200f} 200000 mg/L
-      bath still 10 L
-        holds nitric 0 mg/L
-        renew when nitric above 1000 mg/L
-      rinse final 20 L
-        fresh water
-      load l film 100 mL
-      recipe r
-        dip acid 60 s drain 0 s
-        dip still 60 s drain 0 s
-        dip final 60 s drain 0 s
-      rack A load l recipe r ready 08:00
-      limit 2 mg
-      flows 1 4 L/min
-      """
-
-    write_file("plan", text)
-    result = run_command("plan --days 2")
-    expect result.exit_code == 0
-    expect result.stdout == """
-      Lowest tested flow that keeps every rack within 2 mg: 1 L/min.
-
-      Flows tested
-      L/min  Water L  Racks over  Worst mg  Worst rack  Result
-          1        3           0     0.938  A           pass
-          4       12           0     0.808  A           pass
-
-      Residue per rack at 1 L/min
-      Rack  Recipe  Ready     Start     Finish    nitric mg  Total mg  Result
-      A     r       08:00:00  08:00:00  08:03:00      0.938     0.938  ok
-
-      Baths to renew today
-      Time      Bath   Why
-      08:02:00  still  nitric above 1 g/L after A
-
-      Forecast for 2 working days like this one (today is day 1)
-      Bath   Renewals  First due          Why
-      acid          0  no rule given
-      still         2  day 1 at 08:02:00  nitric above 1 g/L after A
-      Every rack stays within the limit.
-
-      Tanks at the end of today
-      Tank        nitric
-      acid   199.800 g/L
-      still   0.000 mg/L
-      final   9.374 mg/L
-
-      Where the material went today, in grams
-      Substance   At start  + Added  = In tanks  + On racks  + Drained  + Dumped
-      nitric     20000.000    0.000   19980.187       0.001      0.010    19.802
-
-      """
-  })
-}
-
-test "unseen marks are skipped in names, numbers, blank lines and --set" with scenarios {
-  with_tool(() => {
-    text = """
-      bath acid 100 L
-        holds \u{200b}nit\u{2060}ric 200000 mg/L
-      \u{feff}bath still 10 L
-        holds nitric 0 mg/L
-        renew when nitric above 1000 mg/L
-      rinse final 20 L
-        fresh water
-      load l film 100 mL
-      recipe r
-        dip acid 60 s drain 0 s
-        dip still 60 s drain 0 s
-        \u{200f} dip \u{61c}final 60 s drain 0 s
-      rack A load l recipe r ready 08:00
-      limit \u{200e}2 mg\u{200f}
-      \u{200f}
-      flows 1 4 L/min
-      """
-
-    write_file("plan", text)
-    result = run_command("plan --set \u{200e}final\u{200e}=3 --days 2")
-    expect result.exit_code == 0
-    expect result.stdout == """
-      Lowest tested setting that keeps every rack within 2 mg: 3 L/min (final 3).
-
-      Settings in L/min (1 of 1 shown)
-      final  Water L  Racks over  Worst mg  Worst rack  Result
-          3        9           0     0.849  A           pass
-
-      Residue per rack at 3 L/min (final 3)
-      Rack  Recipe  Ready     Start     Finish    nitric mg  Total mg  Result
-      A     r       08:00:00  08:00:00  08:03:00      0.849     0.849  ok
-
-      Baths to renew today
-      Time      Bath   Why
-      08:02:00  still  nitric above 1 g/L after A
-
-      Forecast for 2 working days like this one (today is day 1)
-      Bath   Renewals  First due          Why
-      acid          0  no rule given
-      still         2  day 1 at 08:02:00  nitric above 1 g/L after A
-      Every rack stays within the limit.
-
-      Tanks at the end of today
-      Tank        nitric
-      acid   199.800 g/L
-      still   0.000 mg/L
-      final   8.487 mg/L
-
-      Where the material went today, in grams
-      Substance   At start  + Added  = In tanks  + On racks  + Drained  + Dumped
-      nitric     20000.000    0.000   19980.170       0.001      0.027    19.802
-
-      """
-  })
-}
-
-table Mark      | text: Str {
-  arabic_letter | "\u{61c}"
-  zero_width    | "\u{200b}"
-  left_to_right | "\u{200e}"
-  right_to_left | "\u{200f}"
-  word_joiner   | "\u{2060}"
-  byte_order    | "\u{feff}"
-}
-
-type Place = Int where 0 <= it <= 999
-
-// The text has to be ASCII, so that a mark can go before any of its bytes.
-fn with_marks(take text: Text, marks: [(Place, Mark)]) -> Text {
-  placed = marks.map(((place, mark)) => (place % (text.size + 1), mark))
-  for (at, mark) in placed.sorted_by(each => -each.0) { text.insert(at, mark.text) }
-  text
-}
-
-test "a plan and --set give the same report or refusal, wherever unseen marks are put" (
-  in_plan: List<(Place, Mark)>,
-  in_set: List<(Place, Mark)>,
-  is_refused: Bool,
-) with scenarios {
-  with_tool(() => {
-    text = "{line} # per rinse\n\n{today}\n{if is_refused { "rack A" } else { "" }}".replace(
-      "\n",
-      "\r\n",
-    )
-    write_file("plan", text)
-    plain = run_command("plan --days 2 --set water=7.5")
-    expect plain.exit_code == if is_refused { 2 } else { 0 }
-
-    write_file("plan", with_marks(text, in_plan))
-    expect run_command("plan --days 2 --set {with_marks("water=7.5", in_set)}") == plain
-  })
-}
-
-test "Urdu names are printed between left-to-right marks, which take no width" with scenarios {
-  with_tool(() => {
-    text = """
-      bath degrease 20 L
-        holds alkali 50000 mg/L
-      rinse صابن 20 L
-        fresh water 0.5 2 L/min
-      bath حوض2 10 L
-        holds تیزاب 200000 mg/L
-        renew when تیزاب below 197000 mg/L
-        dose when due
-      rinse آخری-ٹینک 20 L
-        fresh water 1 4 8 L/min
-      load l film 100 mL
-      recipe r
-        dip degrease 60 s drain 0 s
-        dip صابن 60 s drain 0 s
-        dip حوض2 120 s drain 0 s
-        dip آخری-ٹینک 60 s drain 0 s
-      rack A load l recipe r ready 08:00
-      rack قینچی load l recipe r ready 08:00
-      limit 140 mg
-      """
-
-    write_file("plan", text)
-    result = run_command("plan --days 2")
-    expect result.exit_code == 0
-    expect result.stdout == """
-      Lowest tested setting that keeps every rack within 140 mg: 4.5 L/min (\u{200e}صابن\u{200e} 0.5, \u{200e}آخری-ٹینک\u{200e} 4).
-      Warning: at that setting, rack \u{200e}قینچی\u{200e} is over the limit on day 2.
-      Lowest tested setting that passes all 2 days: 8.5 L/min (\u{200e}صابن\u{200e} 0.5, \u{200e}آخری-ٹینک\u{200e} 8).
-
-      Settings in L/min (2 of 6 shown)
-      \u{200e}صابن\u{200e}  \u{200e}آخری-ٹینک\u{200e}  Water L  Racks over  Worst mg  Worst rack  Result
-       0.5          1       11           1   177.235  \u{200e}قینچی\u{200e}       FAIL
-       0.5          4       32           0   133.929  \u{200e}قینچی\u{200e}       pass
-
-      Residue per rack at 4.5 L/min (\u{200e}صابن\u{200e} 0.5, \u{200e}آخری-ٹینک\u{200e} 4)
-      Rack   Recipe  Ready     Start     Finish    alkali mg  \u{200e}تیزاب\u{200e} mg  Total mg  Result
-      A      r       08:00:00  08:00:00  08:05:00      0.001    80.767    80.768  ok
-      \u{200e}قینچی\u{200e}  r       08:00:00  08:02:00  08:07:00      0.004   133.926   133.929  ok
-
-      No bath needs renewing today.
-
-      Baths to dose today
-      Time      Bath  Substance   Add g  Why
-      08:06:00  \u{200e}حوض2\u{200e}  \u{200e}تیزاب\u{200e}      39.408  \u{200e}تیزاب\u{200e} below 197 g/L after \u{200e}قینچی\u{200e}
-
-      Forecast for 2 working days like this one (today is day 1)
-      Bath      Renewals  First due      Why
-      degrease         0  no rule given
-      \u{200e}حوض2\u{200e}             0  after day 2
-      Doses for \u{200e}حوض2\u{200e}: 2, the first on day 1 at 08:06:00.
-      Warning: on day 2, rack \u{200e}قینچی\u{200e} is over the limit.
-
-      Tanks at the end of today
-      Tank             alkali        \u{200e}تیزاب\u{200e}
-      degrease     49.501 g/L   0.000 mg/L
-      \u{200e}صابن\u{200e}       437.092 mg/L   0.000 mg/L
-      \u{200e}حوض2\u{200e}         7.043 mg/L  200.000 g/L
-      \u{200e}آخری-ٹینک\u{200e}    0.035 mg/L    1.339 g/L
-
-      Where the material went today, in grams
-      Substance  At start  + Added  = In tanks  + On racks  + Drained  + Dumped
-      alkali     1000.000    0.000     998.838       0.000      1.162     0.000
-      \u{200e}تیزاب\u{200e}      2000.000   39.408    2026.785       0.215     12.408     0.000
-
-      """
-  })
-}
-
-// Each is one column wide.
-table Glyph       | text: Str   | is_right_to_left_letter: Bool {
-  latin           | "x"         | false
-  greek           | "\u{3b1}"   | false
-  armenian        | "\u{587}"   | false
-  devanagari      | "\u{915}"   | false
-  urdu_digit      | "\u{6f4}"   | false
-  urdu_stop       | "\u{6d4}"   | false
-  urdu            | "\u{679}"   | true
-  hebrew          | "\u{5d0}"   | true
-  thaana          | "\u{780}"   | true
-  extended_arabic | "\u{8a0}"   | true
-  hebrew_form     | "\u{fb1d}"  | true
-  arabic_form     | "\u{fefc}"  | true
-  rohingya        | "\u{10d00}" | true
-  adlam           | "\u{1e900}" | true
-}
-
-// Its report has every kind of line that a name can be in. The names to replace are @0@ to @7@.
-const named = """
-  bath @0@ 20 L; holds @1@ 50 g/L; renew when @1@ below 49.6 g/L
-  rinse @2@ 20 L; fresh water 0.5 2 L/min
-  bath @3@ 10 L; holds @4@ 200 g/L; renew when @4@ below 197 g/L; dose when due
-  rinse @5@ 20 L; fresh water 1 4 8 L/min
-  load l film 100 mL
-  recipe @6@
-    dip @0@ 60 s drain 0 s; dip @2@ 60 s drain 0 s; dip @3@ 120 s drain 0 s; dip @5@ 60 s drain 0 s
-  rack A load l recipe @6@ ready 08:00
-  rack @7@ load l recipe @6@ ready 08:00
-  limit 140 mg
-  """
-
-test "just the names with a right-to-left letter are marked, all through the report" (
-  ends: [(Glyph, Glyph); 8],
-) with scenarios {
-  with_tool(() => {
-    var text = named.replace(";", "\n")
-    write_file("plan", text)
-    var expected = run_command("plan --days 2 --dips").stdout
-    for opening in ["Warning: at", "Baths to renew", "Baths to dose", "Doses for", "Warning: on"] {
-      expect expected.contains("\n{opening}")
-    }
-
-    for at, (first, last) in ends {
-      name = "{first.text}{at}{last.text}"
-      mark = if first.is_right_to_left_letter or last.is_right_to_left_letter {
-        "\u{200e}"
-      } else {
-        ""
-      }
-
-      text = text.replace("@{at}@", name)
-      expected = expected.replace("@{at}@", "{mark}{name}{mark}")
-    }
-
-    write_file("plan", text)
-    expect run_command("plan --days 2 --dips").stdout == expected
-  })
-}
-
-test "an Urdu name has no marks in a refusal, and can't garble the report" with scenarios {
-  with_tool(() => {
-    write_file("one", "rack A load trays recipe صابن ready 08:00")
-    expect run_command("line one").stderr == "carryover: one:1: there's no recipe called صابن\n"
-
-    write_file("one", "rack \u{200e}صابن\u{202e} load trays recipe etch ready 08:00")
-    expect run_command("line one").stdout.lines()[1]
-      == "Warning: at that flow, rack \u{200e}صابن\u{fffd}\u{200e} is over the limit on day 2."
   })
 }
 

@@ -1,4 +1,4 @@
-import ./helpers { plan_of }
+import ./helpers { plan_of, with_line_breaks }
 
 const start = "bath acid 10 L; holds nitric 1 g/L; load trays film 90 mL; recipe etch;"
   + "dip acid 1 min drain 5 s;"
@@ -24,7 +24,7 @@ test "racks are put in the order that they're ready, and flows from the lowest" 
 
 test "a plan can be spread over files in any order, but a section can't" {
   [line, today, stray] = [start, rack + tests, "dip acid 1 s drain 0 s"].map(text => {
-    Source { name: "file", text: text.replace(";", "\n") }
+    Source { name: "file", text: with_line_breaks(text) }
   }) else panic("there are three")
 
   expect read([today, line]).racks.size == 1

@@ -1,8 +1,8 @@
+import ./helpers { with_line_breaks }
 import ./statements { Source }
 
-// A semicolon stands for a line break.
 fn line_of(text: Str) -> Line {
-  read_line(statements.sections([Source { name: "plan", text: text.replace(";", "\n") }]), Map())
+  read_line(statements.sections([Source { name: "plan", text: with_line_breaks(text) }]), Map())
 }
 
 fn complaint(text: Str) -> Text {
