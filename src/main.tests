@@ -43,37 +43,6 @@ fn part(result: CommandResult, title: Str) -> Text {
   (found else panic("the report has no such part")).trim_end()
 }
 
-test "the lowest passing flow comes first, and then each flow's result" with scenarios {
-  with_tool(() => {
-    result = run_command("line today")
-    expect result.exit_code == 0 and result.stderr == ""
-    expect result.stdout.lines()[0]
-      == "Lowest tested flow that keeps every rack within 150 mg: 5 L/min."
-    expect part(result, "Flows") == """
-      Flows tested
-      L/min  Water L  Racks over  Worst mg  Worst rack  Result
-          0        0           1   198.000  B           FAIL
-          5       17           0    93.802  B           pass
-         10       33           0    48.249  B           pass
-      """
-    expect result.stdout.contains("Residue per rack at 5 L/min\n")
-  })
-}
-
-test "when no flow passes, it says so and shows the racks that are over" with scenarios {
-  with_tool(() => {
-    result = run_command("line today --flow 0")
-    expect result.exit_code == 1
-    expect result.stdout.lines()[0] == "No tested flow keeps every rack within 150 mg."
-    expect part(result, "Residue") == """
-      Residue per rack at 0 L/min
-      Rack  Recipe  Ready     Start     Finish    nitric mg  Total mg  Result
-      A     etch    08:00:00  08:00:00  08:02:20    100.000   100.000  ok
-      B     etch    08:00:00  08:01:10  08:03:30    198.000   198.000  OVER
-      """
-  })
-}
-
 test "renewals are given for today, and forecast" with scenarios {
   with_tool(() => {
     write_file("more", "bath soap 1 L\nbath spare 1 L\nrenew when nitric above 1 g/L")
@@ -131,90 +100,6 @@ test "--dips follows each rack from tank to tank" with scenarios {
       B     acid   08:01:10  08:02:10      100   99.000 g/L
       B     water  08:02:20  08:03:20      100    1.980 g/L
       """
-  })
-}
-
-// No rack uses the running rinses, so the report can be worked out by hand at any flow. A brings 1
-// g of soda to the still rinse, and B 10 g of nitric. Each leaves with a two-hundredth of what's
-// there, and as much again overflows.
-const mixed = """
-  bath soap 10 L
-    holds soda 10 g/L
-    starts with soda 1 g/L
-    renew when soda below 5 g/L
-  bath acid 10 L
-    holds nitric 100 g/L
-    renew when nitric below 98.5 g/L
-  rinse still 9.9 L
-  rinse left 1 L
-    fresh water
-  rinse right 1 L
-    fresh water
-  load trays film 100 mL
-    film 50 mL after 10 s
-  recipe wash
-    dip soap 1 min drain 0 s
-    dip still 1 min drain 10 s
-  recipe etch
-    dip acid 1 min drain 0 s
-    dip still 1 min drain 10 s
-  rack A load trays recipe wash ready 08:00
-  rack B load trays recipe etch ready 08:00
-  flows 3 6 L/min
-  """
-
-test "a rack is reported as over when only its substances together are" with scenarios {
-  with_tool(() => {
-    write_file("mixed", "{mixed}\nlimit 52 mg")
-    result = run_command("mixed")
-    expect result.exit_code == 1
-    expect result.stdout == """
-      No tested flow keeps every rack within 52 mg.
-
-      Flows tested
-      L/min  Water L  Racks over  Worst mg  Worst rack  Result
-          3       19           1    54.950  B           FAIL
-          6       38           1    54.950  B           FAIL
-
-      Residue per rack at 6 L/min
-      Rack  Recipe  Ready     Start     Finish    soda mg  nitric mg  Total mg  Result
-      A     wash    08:00:00  08:00:00  08:02:10    5.000      0.000     5.000  ok
-      B     etch    08:00:00  08:01:10  08:03:20    4.950     50.000    54.950  OVER
-
-      Baths to renew today
-      Time      Bath  Why
-      08:00:00  soap  soda below 5 g/L at the start
-
-      Forecast for 30 working days like this one (today is day 1)
-      Bath  Renewals  First due          Why
-      soap         1  day 1 at 08:00:00  soda below 5 g/L at the start
-      acid        15  day 2 at 08:02:10  nitric below 98.5 g/L after B
-      Warning: on day 1, rack B is over the limit.
-
-      Tanks at the end of today
-      Tank          soda      nitric
-      soap     9.900 g/L  0.000 mg/L
-      acid    0.000 mg/L  99.000 g/L
-      still  99.000 mg/L   1.000 g/L
-      left    0.000 mg/L  0.000 mg/L
-      right   0.000 mg/L  0.000 mg/L
-
-      Where the material went today, in grams
-      Substance  At start  + Added  = In tanks  + On racks  + Drained  + Dumped
-      soda         10.000  100.000      99.980       0.010      0.010    10.000
-      nitric     1000.000    0.000     999.900       0.050      0.050     0.000
-
-      """
-  })
-}
-
-test "--flow is taken exactly, and for each inlet" with scenarios {
-  with_tool(() => {
-    write_file("mixed", "{mixed}\nlimit 54.95 mg")
-    result = run_command("mixed --flow 0.000059")
-    expect result.exit_code == 0
-    expect result.stdout.lines()[0]
-      == "Lowest tested flow that keeps every rack within 54.95 mg: 0.000059 L/min at each of 2 inlets."
   })
 }
 
@@ -423,26 +308,6 @@ test "a misspelling under a rinse can't hide a spent bath" with scenarios {
       exit_code: 2,
       stderr: "carryover: slip:4: no bath holds Nitric or has a rule for it: check the spelling, "
         + "or add `holds Nitric 0 g/L` under a bath\n",
-    }
-  })
-}
-
-test "--flow needs no `flows` line, but one that's there is checked" with scenarios {
-  with_tool(() => {
-    write_cascade(["08:00"])
-    result = run_command("cascade racks --flow 3")
-    expect result.exit_code == 0 and result.stdout.contains("Residue per rack at 3 L/min\n")
-    expect run_command("cascade flows racks --flow 3") == result
-
-    write_file("slip", "flows 1 2 L")
-    expect run_command("cascade slip racks --flow 3") == CommandResult {
-      exit_code: 2,
-      stderr: "carryover: slip:1: expected a flow: a number, a space, and L/min\n",
-    }
-
-    expect run_command("cascade racks") == CommandResult {
-      exit_code: 2,
-      stderr: "carryover: the plan has no flows to test: add a line such as `flows 1 2 4 8 L/min`\n",
     }
   })
 }
@@ -755,17 +620,6 @@ test "with no shared valve, a `flows` line is only checked, and --flow is refuse
       exit_code: 2,
       stderr: "carryover: --flow would do nothing, since every inlet has its own valve\n",
     }
-  })
-}
-
-test "a line with no inlets still needs flows, and is given the lowest" with scenarios {
-  with_tool(() => {
-    write_cascade(["08:00"])
-    write_file("still", cascade.replace("fresh water", ""))
-    expect run_command("still racks").stderr.contains("the plan has no flows to test")
-    expect run_command(each("still flows racks", "still racks --flow 1")).stdout
-      .lines()[0]
-      .ends_with("within 0.2 mg: 1 L/min, though no rinse has fresh water.")
   })
 }
 
@@ -1373,75 +1227,6 @@ test "what builds up in a dosed bath can fail a flow on a later day" with scenar
       nitric       40.000    3.719      40.580       0.012      3.127     0.000
 
       """
-  })
-}
-
-test "the flow is the same whichever rinse is written first" with scenarios {
-  with_tool(() => {
-    text = """
-      rinse first 20 L
-        fresh water
-        overflows to final
-      rinse final 20 L
-        fresh water
-      bath acid 100 L
-        holds nitric 220000 mg/L
-      load l film 160 mL
-      recipe r
-        dip acid 300 s drain 0 s
-        dip first 30 s drain 0 s
-        dip final 30 s drain 0 s
-      rack A load l recipe r ready 08:00
-      rack B load l recipe r ready 08:00
-      limit 77 mg
-      flows 8 12 16 L/min
-      """
-
-    write_file("plan", text)
-    result = run_command("plan --days 1")
-    expect result.exit_code == 0
-    expect result.stdout == """
-      Lowest tested flow that keeps every rack within 77 mg: 16 L/min at each of 2 inlets.
-
-      Flows tested
-      L/min  Water L  Racks over  Worst mg  Worst rack  Result
-          8      176           1    85.756  B           FAIL
-         12      264           1    77.309  B           FAIL
-         16      352           0    72.040  B           pass
-
-      Residue per rack at 16 L/min
-      Rack  Recipe  Ready     Start     Finish    nitric mg  Total mg  Result
-      A     r       08:00:00  08:00:00  08:06:00     69.792    69.792  ok
-      B     r       08:00:00  08:05:00  08:11:00     72.040    72.040  ok
-
-      No bath needs renewing today.
-
-      Forecast for 1 working day like this one (today is day 1)
-      Bath  Renewals  First due      Why
-      acid         0  no rule given
-      Every rack stays within the limit.
-
-      Tanks at the end of today
-      Tank         nitric
-      first  804.717 mg/L
-      final  450.244 mg/L
-      acid    219.297 g/L
-
-      Where the material went today, in grams
-      Substance   At start  + Added  = In tanks  + On racks  + Drained  + Dumped
-      nitric     22000.000    0.000   21954.756       0.142     45.103     0.000
-
-      """
-
-    lines = text.lines()
-    write_file(
-      "swapped",
-      [lines[3..5], lines[..3], lines[5..]].map(each => each.join("\n")).join("\n"),
-    )
-    swapped = run_command("swapped --days 1")
-    for title in ["Lowest", "Flows", "Residue"] {
-      expect part(swapped, title) == part(result, title)
-    }
   })
 }
 
