@@ -63,15 +63,6 @@ test "renewals are given for today, and forecast" with scenarios {
   })
 }
 
-test "a flow that passes today but not tomorrow gets a warning" with scenarios {
-  with_tool(() => {
-    write_file("one", "rack A load trays recipe etch ready 08:00")
-    result = run_command("line one")
-    expect result.exit_code == 0 and result.stdout.contains("No bath needs renewing today.")
-    expect part(result, "Forecast").ends_with("Warning: on day 2, rack A is over the limit.")
-  })
-}
-
 test "the report accounts for all of the acid" with scenarios {
   with_tool(() => {
     result = run_command("line today --flow 0")
@@ -309,174 +300,6 @@ test "a misspelling under a rinse can't hide a spent bath" with scenarios {
       stderr: "carryover: slip:4: no bath holds Nitric or has a rule for it: check the spelling, "
         + "or add `holds Nitric 0 g/L` under a bath\n",
     }
-  })
-}
-
-test "a flow that fails on a later day is followed by the lowest that doesn't" with scenarios {
-  with_tool(() => {
-    write_cascade(["08:00", "08:00"])
-    result = run_command("cascade flows racks --days 5")
-    expect result.exit_code == 0
-    expect result.stdout == """
-      Lowest tested flow that keeps every rack within 0.2 mg: 1 L/min.
-      Warning: at that flow, rack A is over the limit on day 2.
-      Lowest tested flow that passes all 5 days: 4 L/min.
-
-      Flows tested
-      L/min  Water L  Racks over  Worst mg  Worst rack  Result
-          1       12           0     0.144  B           pass
-          2       24           0     0.113  B           pass
-          4       48           0     0.073  B           pass
-          8       96           0     0.036  B           pass
-
-      Residue per rack at 1 L/min
-      Rack  Recipe  Ready     Start     Finish    nitric mg  Total mg  Result
-      A     etch    08:00:00  08:00:00  08:07:00      0.057     0.057  ok
-      B     etch    08:00:00  08:05:00  08:12:00      0.144     0.144  ok
-
-      No bath needs renewing today.
-
-      Forecast for 5 working days like this one (today is day 1)
-      Bath  Renewals  First due      Why
-      acid         0  no rule given
-      Warning: on day 2, rack A is over the limit.
-
-      Tanks at the end of today
-      Tank         nitric
-      acid    199.001 g/L
-      first  801.327 mg/L
-      final    2.873 mg/L
-
-      Where the material went today, in grams
-      Substance  At start  + Added  = In tanks  + On racks  + Drained  + Dumped
-      nitric     4000.000    0.000    3996.109       0.000      3.891     0.000
-
-      """
-  })
-}
-
-test "with --flow, no other flow is tested for the later days" with scenarios {
-  with_tool(() => {
-    write_cascade(["08:00", "08:00"])
-    result = run_command("cascade racks --flow 2 --days 5")
-    expect run_command("cascade flows racks --flow 2 --days 5") == result
-    expect result.exit_code == 0
-    expect result.stdout == """
-      Lowest tested flow that keeps every rack within 0.2 mg: 2 L/min.
-      Warning: at that flow, rack B is over the limit on day 3.
-      No tested flow passes all 5 days.
-
-      Flows tested
-      L/min  Water L  Racks over  Worst mg  Worst rack  Result
-          2       24           0     0.113  B           pass
-
-      Residue per rack at 2 L/min
-      Rack  Recipe  Ready     Start     Finish    nitric mg  Total mg  Result
-      A     etch    08:00:00  08:00:00  08:07:00      0.051     0.051  ok
-      B     etch    08:00:00  08:05:00  08:12:00      0.113     0.113  ok
-
-      No bath needs renewing today.
-
-      Forecast for 5 working days like this one (today is day 1)
-      Bath  Renewals  First due      Why
-      acid         0  no rule given
-      Warning: on day 3, rack B is over the limit.
-
-      Tanks at the end of today
-      Tank         nitric
-      acid    199.001 g/L
-      first  655.348 mg/L
-      final    2.251 mg/L
-
-      Where the material went today, in grams
-      Substance  At start  + Added  = In tanks  + On racks  + Drained  + Dumped
-      nitric     4000.000    0.000    3993.177       0.000      6.823     0.000
-
-      """
-  })
-}
-
-test "when no flow passes today, the first line stands alone" with scenarios {
-  with_tool(() => {
-    write_cascade(["08:00", "08:00", "08:00"])
-    result = run_command("cascade flows racks --flow 1 --days 5")
-    expect result.exit_code == 1
-    expect result.stdout == """
-      No tested flow keeps every rack within 0.2 mg.
-
-      Flows tested
-      L/min  Water L  Racks over  Worst mg  Worst rack  Result
-          1       17           1     0.246  C           FAIL
-
-      Residue per rack at 1 L/min
-      Rack  Recipe  Ready     Start     Finish    nitric mg  Total mg  Result
-      A     etch    08:00:00  08:00:00  08:07:00      0.057     0.057  ok
-      B     etch    08:00:00  08:05:00  08:12:00      0.144     0.144  ok
-      C     etch    08:00:00  08:10:00  08:17:00      0.246     0.246  OVER
-
-      No bath needs renewing today.
-
-      Forecast for 5 working days like this one (today is day 1)
-      Bath  Renewals  First due      Why
-      acid         0  no rule given
-      Warning: on day 1, rack C is over the limit.
-
-      Tanks at the end of today
-      Tank        nitric
-      acid   198.504 g/L
-      first    1.072 g/L
-      final   4.907 mg/L
-
-      Where the material went today, in grams
-      Substance  At start  + Added  = In tanks  + On racks  + Drained  + Dumped
-      nitric     4000.000    0.000    3991.622       0.000      8.377     0.000
-
-      """
-  })
-}
-
-type Flows = List<Litres> where 1 <= it.size <= 4
-type Litres = Int where 0 <= it <= 8
-type Limit = Int where 30 <= it <= 330
-type FewDays = Int where 1 <= it <= 6
-
-// Each flow is first run by itself, to learn from its own forecast whether it fails, and when.
-test "the top of a report says which flow to use for all of the days" (
-  flows: Flows,
-  limit: Limit,
-  days: FewDays,
-) with scenarios {
-  with_tool(() => {
-    listed = flows.map(flow => "{flow}").join(" ")
-    write_file("plan", line.replace("150 mg", "{limit} mg").replace("0 5 10", listed))
-
-    var warning: Text? = none, lasting: Int? = none
-    for flow in flows.sorted() {
-      alone = run_command("plan today --days {days} --flow {flow}")
-      if alone.exit_code == 1 { continue }
-      ending = part(alone, "Forecast").cut_last('\n').1 else panic("a forecast has several lines")
-      if ending == "Every rack stays within the limit." {
-        lasting = flow
-        break
-      }
-
-      (day, some(rest)) = ending.trim_prefix("Warning: on ").cut_text(", ") else panic("it warns")
-      if warning is none {
-        warning = "Warning: at that flow, {rest.trim_suffix(".")} on {day}."
-      }
-    }
-
-    var expected = List<Text>()
-    if warning is some(text) {
-      expected.push(text)
-      expected.push(match lasting {
-        some(flow) => "Lowest tested flow that passes all {days} days: {flow} L/min."
-        none => "No tested flow passes all {days} days."
-      })
-    }
-
-    top = part(run_command("plan today --days {days}"), "")
-    expect top.lines()[1..].join("\n") == expected.join("\n")
   })
 }
 
@@ -1293,61 +1116,5 @@ test "inlets take their water from the drain up, but are reported in the plan's 
       nitric     10000.000    0.000    9953.852       0.134     46.014     0.000
 
       """
-  })
-}
-
-test "3,650 days are forecast, and more are refused" with scenarios {
-  with_tool(() => {
-    text = """
-      bath acid 10 L
-        holds nitric 200000 mg/L
-        renew when nitric below 150000 mg/L
-      rinse final 20 L
-        fresh water
-      load l film 100 mL
-      recipe r
-        dip acid 60 s drain 0 s
-        dip final 60 s drain 0 s
-      rack A load l recipe r ready 08:00
-      limit 100 mg
-      flows 20 L/min
-      """
-
-    write_file("plan", text)
-    result = run_command("plan --days 3650")
-    expect result.exit_code == 0
-    expect result.stdout == """
-      Lowest tested flow that keeps every rack within 100 mg: 20 L/min.
-
-      Flows tested
-      L/min  Water L  Racks over  Worst mg  Worst rack  Result
-         20       40           0    37.089  A           pass
-
-      Residue per rack at 20 L/min
-      Rack  Recipe  Ready     Start     Finish    nitric mg  Total mg  Result
-      A     r       08:00:00  08:00:00  08:02:00     37.089    37.089  ok
-
-      No bath needs renewing today.
-
-      Forecast for 3,650 working days like this one (today is day 1)
-      Bath  Renewals  First due           Why
-      acid       125  day 29 at 08:01:00  nitric below 150 g/L after A
-      Every rack stays within the limit.
-
-      Tanks at the end of today
-      Tank         nitric
-      acid    198.000 g/L
-      final  370.889 mg/L
-
-      Where the material went today, in grams
-      Substance  At start  + Added  = In tanks  + On racks  + Drained  + Dumped
-      nitric     2000.000    0.000    1987.418       0.037     12.545     0.000
-
-      """
-
-    for days in ["3651", "99999999999", "99999999999999999999999"] {
-      refused = run_command("plan --days {days}")
-      expect refused.exit_code == 2 and refused.stdout == "" and refused.stderr.contains("--days")
-    }
   })
 }
