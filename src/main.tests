@@ -303,374 +303,6 @@ test "a misspelling under a rinse can't hide a spent bath" with scenarios {
   })
 }
 
-// Writes the file `plan`, with a soap bath, the rinse `wash` and an acid bath. `wash` has the lines
-// under that rinse, and `rest` the other rinses and the limit. A semicolon stands for a line break.
-fn write_valved(wash: Str, rest: Str) {
-  text = """
-    bath soap 20 L; holds alkali 50000 mg/L
-    rinse wash 20 L; {wash}
-    bath acid 20 L; holds nitric 200000 mg/L; renew when alkali above 2.5 mg/L
-    {rest}
-    load tray film 50 mL
-    recipe etch
-      dip soap 120 s drain 0 s
-      dip wash 60 s drain 0 s
-      dip acid 300 s drain 0 s
-      dip first 60 s drain 0 s
-      dip final 60 s drain 0 s
-    rack A load tray recipe etch ready 08:00
-    rack B load tray recipe etch ready 08:00
-    rack C load tray recipe etch ready 08:00
-    """
-
-  write_file("plan", text.replace(";", "\n"))
-}
-
-test "each inlet is given its own flow, for today and for all of the days" with scenarios {
-  with_tool(() => {
-    write_valved(
-      "fresh water 0.5 2 L/min",
-      "rinse first 20 L; rinse final 20 L; fresh water 8 1 2 4 2 L/min; overflows to first;"
-        + "limit 0.2 mg",
-    )
-    result = run_command("plan --days 3")
-    expect result.exit_code == 0
-    expect result.stdout == """
-      Lowest tested setting that keeps every rack within 0.2 mg: 2.5 L/min (wash 0.5, final 2).
-      Warning: at that setting, rack C is over the limit on day 2.
-      Lowest tested setting that passes all 3 days: 4.5 L/min (wash 0.5, final 4).
-
-      Settings in L/min (2 of 8 shown)
-      wash  final  Water L  Racks over  Worst mg  Worst rack  Result
-       0.5      1       30           1     0.245  C           FAIL
-       0.5      2       50           0     0.168  C           pass
-
-      Residue per rack at 2.5 L/min (wash 0.5, final 2)
-      Rack  Recipe  Ready     Start     Finish    alkali mg  nitric mg  Total mg  Result
-      A     etch    08:00:00  08:00:00  08:10:00      0.001      0.051     0.051  ok
-      B     etch    08:00:00  08:05:00  08:15:00      0.001      0.113     0.113  ok
-      C     etch    08:00:00  08:10:00  08:20:00      0.001      0.168     0.168  ok
-
-      No bath needs renewing today.
-
-      Forecast for 3 working days like this one (today is day 1)
-      Bath  Renewals  First due          Why
-      soap         0  no rule given
-      acid         3  day 2 at 08:08:00  alkali above 0.0025 g/L after A
-      Warning: on day 2, rack C is over the limit.
-
-      Tanks at the end of today
-      Tank         alkali        nitric
-      soap     49.626 g/L    0.000 mg/L
-      wash   270.376 mg/L    0.000 mg/L
-      acid     1.673 mg/L   198.507 g/L
-      first    0.005 mg/L  802.117 mg/L
-      final    0.000 mg/L    3.359 mg/L
-
-      Where the material went today, in grams
-      Substance  At start  + Added  = In tanks  + On racks  + Drained  + Dumped
-      alkali     1000.000    0.000     997.960       0.000      2.040     0.000
-      nitric     4000.000    0.000    3986.259       0.000     13.741     0.000
-
-      """
-  })
-}
-
-test "a valve that two inlets share counts twice, and is turned down at both" with scenarios {
-  with_tool(() => {
-    write_valved(
-      "fresh water",
-      "rinse first 20 L; fresh water 0 1 L/min; rinse final 20 L; fresh water;"
-        + "limit 0.19 mg; flows 0.5 1 2 4 L/min",
-    )
-    result = run_command("plan --days 1")
-    expect result.exit_code == 0
-    expect result.stdout == """
-      Lowest tested setting that keeps every rack within 0.19 mg: 9 L/min (wash 4, first 1, final 4).
-
-      Settings in L/min (3 of 8 shown)
-      wash  first  final  Water L  Racks over  Worst mg  Worst rack  Result
-         2      1      2      100           1     0.204  C           FAIL
-         4      0      4      160           1     0.196  C           FAIL
-         4      1      4      180           0     0.153  C           pass
-
-      Residue per rack at 9 L/min (wash 4, first 1, final 4)
-      Rack  Recipe  Ready     Start     Finish    alkali mg  nitric mg  Total mg  Result
-      A     etch    08:00:00  08:00:00  08:10:00      0.001      0.049     0.049  ok
-      B     etch    08:00:00  08:05:00  08:15:00      0.001      0.104     0.104  ok
-      C     etch    08:00:00  08:10:00  08:20:00      0.001      0.153     0.153  ok
-
-      No bath needs renewing today.
-
-      Forecast for 1 working day like this one (today is day 1)
-      Bath  Renewals  First due      Why
-      soap         0  no rule given
-      acid         0  after day 1
-      Every rack stays within the limit.
-
-      Tanks at the end of today
-      Tank        alkali       nitric
-      soap    49.626 g/L   0.000 mg/L
-      wash   37.807 mg/L   0.000 mg/L
-      acid    0.982 mg/L  198.507 g/L
-      first   0.004 mg/L    1.069 g/L
-      final   0.000 mg/L   3.058 mg/L
-
-      Where the material went today, in grams
-      Substance  At start  + Added  = In tanks  + On racks  + Drained  + Dumped
-      alkali     1000.000    0.000     993.295       0.000      6.705     0.000
-      nitric     4000.000    0.000    3991.587       0.000      8.413     0.000
-
-      """
-  })
-}
-
-test "with no shared valve, a `flows` line is only checked, and --flow is refused" with scenarios {
-  with_tool(() => {
-    write_cascade(["08:00"])
-    write_file("fixed", cascade.replace("fresh water", "fresh water 3 L/min"))
-    result = run_command("fixed racks")
-    expect result.exit_code == 0 and result.stdout.contains("at 3 L/min (final 3)\n")
-    expect run_command("fixed flows racks") == result
-
-    write_file("slip", "flows 1 2 L")
-    expect run_command("fixed slip racks") == CommandResult {
-      exit_code: 2,
-      stderr: "carryover: slip:1: expected a flow: a number, a space, and L/min\n",
-    }
-
-    expect run_command("fixed flows racks --flow 3") == CommandResult {
-      exit_code: 2,
-      stderr: "carryover: --flow would do nothing, since every inlet has its own valve\n",
-    }
-  })
-}
-
-test "of two settings with the same total, the cleaner is chosen" with scenarios {
-  with_tool(() => {
-    write_valved(
-      "",
-      "rinse first 5 L; fresh water 0 1 L/min; rinse final 20 L; fresh water 1 2 L/min;"
-        + "limit 1.1 mg",
-    )
-    result = run_command("plan --days 2")
-    expect result.exit_code == 0
-    expect result.stdout == """
-      Lowest tested setting that keeps every rack within 1.1 mg: 2 L/min (first 1, final 1).
-
-      Settings in L/min (2 of 4 shown)
-      first  final  Water L  Racks over  Worst mg  Worst rack  Result
-          0      1       20           1     1.198  C           FAIL
-          1      1       40           0     0.607  C           pass
-
-      Residue per rack at 2 L/min (first 1, final 1)
-      Rack  Recipe  Ready     Start     Finish    alkali mg  nitric mg  Total mg  Result
-      A     etch    08:00:00  08:00:00  08:10:00      0.001      0.193     0.193  ok
-      B     etch    08:00:00  08:05:00  08:15:00      0.001      0.412     0.412  ok
-      C     etch    08:00:00  08:10:00  08:20:00      0.001      0.607     0.607  ok
-
-      No bath needs renewing today.
-
-      Forecast for 2 working days like this one (today is day 1)
-      Bath  Renewals  First due          Why
-      soap         0  no rule given
-      acid         2  day 2 at 08:08:00  alkali above 0.0025 g/L after A
-      Every rack stays within the limit.
-
-      Tanks at the end of today
-      Tank         alkali       nitric
-      soap     49.626 g/L   0.000 mg/L
-      wash   372.199 mg/L   0.000 mg/L
-      acid     1.856 mg/L  198.507 g/L
-      first    0.015 mg/L    1.982 g/L
-      final    0.000 mg/L  12.138 mg/L
-
-      Where the material went today, in grams
-      Substance  At start  + Added  = In tanks  + On racks  + Drained  + Dumped
-      alkali     1000.000    0.000    1000.000       0.000      0.000     0.000
-      nitric     4000.000    0.000    3980.304       0.001     19.694     0.000
-
-      """
-  })
-}
-
-test "of two that are just as clean, the one that's lower at the first inlet is" with scenarios {
-  with_tool(() => {
-    feeder = "5 L; fresh water 0 2 L/min; overflows to final"
-    write_valved(
-      "",
-      "rinse first 20 L; rinse final 20 L; overflows to first;"
-        + "rinse warm {feeder}; rinse cold {feeder}; limit 0.2 mg",
-    )
-    result = run_command("plan --days 1")
-    expect result.exit_code == 0
-    expect result.stdout == """
-      Lowest tested setting that keeps every rack within 0.2 mg: 2 L/min (warm 0, cold 2).
-
-      Settings in L/min (2 of 4 shown)
-      warm  cold  Water L  Racks over  Worst mg  Worst rack  Result
-         0     0        0           1     0.371  C           FAIL
-         0     2       40           0     0.168  C           pass
-
-      Residue per rack at 2 L/min (warm 0, cold 2)
-      Rack  Recipe  Ready     Start     Finish    alkali mg  nitric mg  Total mg  Result
-      A     etch    08:00:00  08:00:00  08:10:00      0.001      0.051     0.051  ok
-      B     etch    08:00:00  08:05:00  08:15:00      0.001      0.113     0.113  ok
-      C     etch    08:00:00  08:10:00  08:20:00      0.001      0.168     0.168  ok
-
-      No bath needs renewing today.
-
-      Forecast for 1 working day like this one (today is day 1)
-      Bath  Renewals  First due      Why
-      soap         0  no rule given
-      acid         0  after day 1
-      Every rack stays within the limit.
-
-      Tanks at the end of today
-      Tank         alkali        nitric
-      soap     49.626 g/L    0.000 mg/L
-      wash   372.199 mg/L    0.000 mg/L
-      acid     1.856 mg/L   198.507 g/L
-      first    0.005 mg/L  802.117 mg/L
-      final    0.000 mg/L    3.359 mg/L
-      warm     0.000 mg/L    0.000 mg/L
-      cold     0.000 mg/L    0.000 mg/L
-
-      Where the material went today, in grams
-      Substance  At start  + Added  = In tanks  + On racks  + Drained  + Dumped
-      alkali     1000.000    0.000    1000.000       0.000      0.000     0.000
-      nitric     4000.000    0.000    3986.259       0.000     13.741     0.000
-
-      """
-  })
-}
-
-test "more than 10,000 settings are refused" with scenarios {
-  with_tool(() => {
-    many = List.filled_by(21, at => "{at + 1}").join(" ")
-    write_valved(
-      "fresh water {many} 22 L/min",
-      "rinse first 20 L; fresh water {many} 22 L/min;"
-        + "rinse final 20 L; fresh water; overflows to first; limit 0.2 mg; flows {many} L/min",
-    )
-    expect run_command("plan") == CommandResult {
-      exit_code: 2,
-      stderr: "carryover: the valves have more than 10,000 settings: list fewer flows\n",
-    }
-
-    expect run_command("plan --flow 4").stdout.contains("(1 of 484 shown)")
-    expect run_command("plan --set wash=1").stdout.contains("(2 of 462 shown)")
-  })
-}
-
-test "when no setting passes, every valve is reported at its highest" with scenarios {
-  with_tool(() => {
-    write_valved(
-      "fresh water",
-      "rinse first 20 L; fresh water 0 1 L/min; rinse final 20 L; fresh water;"
-        + "limit 0.2 mg; flows 1 2 4 L/min",
-    )
-    result = run_command("plan --set wash=0.25 --flow 1 --days 1")
-    expect result.exit_code == 1
-    expect result.stdout == """
-      No tested setting keeps every rack within 0.2 mg.
-
-      Settings in L/min (2 of 2 shown)
-      wash  first  final  Water L  Racks over  Worst mg  Worst rack  Result
-      0.25      0      1       25           1     0.304  C           FAIL
-      0.25      1      1       45           1     0.245  C           FAIL
-
-      Residue per rack at 2.25 L/min (wash 0.25, first 1, final 1)
-      Rack  Recipe  Ready     Start     Finish    alkali mg  nitric mg  Total mg  Result
-      A     etch    08:00:00  08:00:00  08:10:00      0.001      0.057     0.057  ok
-      B     etch    08:00:00  08:05:00  08:15:00      0.001      0.144     0.144  ok
-      C     etch    08:00:00  08:10:00  08:20:00      0.001      0.245     0.245  OVER
-
-      No bath needs renewing today.
-
-      Forecast for 1 working day like this one (today is day 1)
-      Bath  Renewals  First due      Why
-      soap         0  no rule given
-      acid         0  after day 1
-      Warning: on day 1, rack C is over the limit.
-
-      Tanks at the end of today
-      Tank         alkali       nitric
-      soap     49.626 g/L   0.000 mg/L
-      wash   316.812 mg/L   0.000 mg/L
-      acid     1.760 mg/L  198.507 g/L
-      first    0.006 mg/L    1.069 g/L
-      final    0.000 mg/L   4.892 mg/L
-
-      Where the material went today, in grams
-      Substance  At start  + Added  = In tanks  + On racks  + Drained  + Dumped
-      alkali     1000.000    0.000     998.890       0.000      1.110     0.000
-      nitric     4000.000    0.000    3991.624       0.000      8.376     0.000
-
-      """
-  })
-}
-
-const shared_final = "rinse first 20 L; rinse final 20 L; fresh water; overflows to first;"
-  + "limit 0.2 mg; flows 1 2 L/min"
-
-test "--set acts as if each rinse that it names had just that flow" with scenarios {
-  with_tool(() => {
-    write_valved("fresh water 0.5 2 L/min", shared_final)
-    result = run_command("plan --dips --set final=2 --set wash=3")
-    expect result.exit_code == 0
-    expect part(result, "") == """
-      Lowest tested setting that keeps every rack within 0.2 mg: 5 L/min (wash 3, final 2).
-      Warning: at that setting, rack C is over the limit on day 2.
-      No tested setting passes all 30 days.
-      """
-
-    write_valved("fresh water 3 L/min", shared_final.replace("water", "water 2 L/min"))
-    expect run_command("plan --dips") == result
-  })
-}
-
-test "mistakes with --set" with scenarios {
-  with_tool(() => {
-    write_valved("fresh water 0.5 2 L/min", shared_final)
-    for (arguments, message) in [
-      ("wash=1 --set first=2", "--set first: that isn't a rinse with fresh water"),
-      ("acid=1", "--set acid: that isn't a rinse with fresh water"),
-      ("Final=1", "--set Final: that isn't a rinse with fresh water"),
-      ("wash=1 --set final=1 --set wash=1", "--set wash: that rinse is set twice"),
-      ("final=fast", "--set final: expected a number with up to 6 decimals, but found fast"),
-      ("final=-1", "--set final: a flow has to be from 0 to 1000000 L/min"),
-      ("final", "--set final: expected a rinse, an = and a flow in L/min"),
-      ("final=2 --flow 4", "--flow would do nothing, since every inlet has its own valve"),
-    ] {
-      expect run_command("plan --set {arguments}")
-        == CommandResult { exit_code: 2, stderr: "carryover: {message}\n" }
-    }
-
-    write_valved("fresh water 0.5 2 L", shared_final)
-    expect run_command("plan --set wash=1").stderr.starts_with("carryover: plan:4: expected a flow")
-  })
-}
-
-test "--set takes the numbers that --flow does, even for a rinse with = in its name"
-    with scenarios {
-  with_tool(() => {
-    write_cascade(["08:00"])
-    write_file("odd", cascade.replace("final", "a=b"))
-    numbers = "0 -0 +1 .5 1. 1e2 0.000001 0.0000001 1.0000000 1000000 1000000.000001 1,5 1e99 "
-    for number in numbers.split(' ') {
-      by_flow = run_command("odd racks --days 1 --flow={number}")
-      by_set = run_command("odd racks --days 1 --set a=b={number}")
-      expect by_set.exit_code == by_flow.exit_code
-      if by_flow.exit_code == 2 {
-        expect by_set.stderr.starts_with("carryover: --set a=b: ")
-      } else {
-        expect part(by_set, "Tanks") == part(by_flow, "Tanks")
-      }
-    }
-  })
-}
-
 // Writes the file `plan`, with these tanks and a recipe that dips in `acid` and then in `final`.
 // Racks R1, R2 and so on are ready at these times. A semicolon stands for a line break.
 fn write_dosed(tanks: Str, times: [Str], rest: Str) {
@@ -1048,72 +680,6 @@ test "what builds up in a dosed bath can fail a flow on a later day" with scenar
       Substance  At start  + Added  = In tanks  + On racks  + Drained  + Dumped
       alkali      250.000    0.000     249.445       0.002      0.553     0.000
       nitric       40.000    3.719      40.580       0.012      3.127     0.000
-
-      """
-  })
-}
-
-test "inlets take their water from the drain up, but are reported in the plan's order"
-    with scenarios {
-  with_tool(() => {
-    text = """
-      bath acid 50 L
-        holds nitric 200000 mg/L
-      rinse warm 10 L
-        fresh water 6 12 L/min
-        overflows to final
-      rinse cold 10 L
-        fresh water 9 L/min
-        overflows to final
-      rinse final 10 L
-        fresh water 3 8 L/min
-      load l film 100 mL
-      recipe r
-        dip acid 60 s drain 0 s
-        dip warm 20 s drain 0 s
-        dip cold 20 s drain 0 s
-        dip final 20 s drain 0 s
-      rack A load l recipe r ready 08:00
-      rack B load l recipe r ready 08:00
-      rack C load l recipe r ready 08:00
-      limit 60.0 mg
-      """
-
-    write_file("plan", text)
-    result = run_command("plan --days 3")
-    expect result.exit_code == 0
-    expect result.stdout == """
-      Lowest tested setting that keeps every rack within 60 mg: 29 L/min (warm 12, cold 9, final 8).
-
-      Settings in L/min (3 of 4 shown)
-      warm  cold  final  Water L  Racks over  Worst mg  Worst rack  Result
-         6     9      8       92           1    64.492  C           FAIL
-        12     9      3       96           1    64.240  C           FAIL
-        12     9      8      116           0    51.569  C           pass
-
-      Residue per rack at 29 L/min (warm 12, cold 9, final 8)
-      Rack  Recipe  Ready     Start     Finish    nitric mg  Total mg  Result
-      A     r       08:00:00  08:00:00  08:02:00     35.025    35.025  ok
-      B     r       08:00:00  08:01:00  08:03:00     47.653    47.653  ok
-      C     r       08:00:00  08:02:00  08:04:00     51.569    51.569  ok
-
-      No bath needs renewing today.
-
-      Forecast for 3 working days like this one (today is day 1)
-      Bath  Renewals  First due      Why
-      acid         0  no rule given
-      Every rack stays within the limit.
-
-      Tanks at the end of today
-      Tank         nitric
-      acid    198.802 g/L
-      warm   842.235 mg/L
-      cold    15.262 mg/L
-      final  515.687 mg/L
-
-      Where the material went today, in grams
-      Substance   At start  + Added  = In tanks  + On racks  + Drained  + Dumped
-      nitric     10000.000    0.000    9953.852       0.134     46.014     0.000
 
       """
   })

@@ -1,6 +1,6 @@
 // The forecast, and the flow that passes all of its days.
 import server/scenarios
-import ./samples { cascade, cascade_flows, one_rack, one_rinse, racks_at, two_racks }
+import ./samples { cascade, cascade_flows, one_rack, one_rinse, three_racks, two_racks }
 import ./tool { run_plan, saved_report, section, verdict }
 
 test "a flow that passes today but not tomorrow gets a warning" with scenarios {
@@ -27,8 +27,7 @@ test "with --flow, no other flow is tested for the later days" with scenarios {
 }
 
 test "when no flow passes today, the first line stands alone" with scenarios {
-  racks = racks_at(["08:00", "08:00", "08:00"])
-  result = run_plan(cascade + cascade_flows + racks, "--flow 1 --days 5")
+  result = run_plan(cascade + cascade_flows + three_racks, "--flow 1 --days 5")
   expect verdict(result) == "No tested flow keeps every rack within 0.2 mg."
   expect result.exit_code == 1 and result.stdout == saved_report("no_flow_passes_today.txt")
 }

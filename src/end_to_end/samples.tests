@@ -49,3 +49,4 @@ pub fn racks_at(times: [Str]) -> Text {
 
 pub const one_rack = racks_at(["08:00"])
 pub const two_racks = racks_at(["08:00", "08:00"])
+pub const three_racks = racks_at(["08:00", "08:00", "08:00"])
