@@ -111,3 +111,38 @@ test "the flow is the same whichever rinse is written first" with scenarios {
   for title in ["Flows", "Residue"] { expect section(swapped, title) == section(result, title) }
   expect result.exit_code == 0 and result.stdout == saved_report("either_rinse_first.txt")
 }
+
+test "a residue exactly at the limit passes, and a bath exactly at its level is kept"
+    with scenarios {
+  plan = """
+    bath acid 10 L; holds nitric 100000 mg/L; renew when nitric below 98.01 g/L
+    rinse water 9.9 L; fresh water
+    load l film 100 mL
+    recipe r; dip acid 60 s drain 0 s; dip water 60 s drain 0 s
+    rack A load l recipe r ready 08:00
+    rack B load l recipe r ready 08:00
+    limit 198 mg; flows 0 5 L/min
+    """
+
+  result = run_plan(plan, "--days 2")
+  expect section(result, "Residue").ends_with(" 198.000  ok")
+  expect section(result, "Tanks").contains("\nacid   98.010 g/L\n")
+  expect result.exit_code == 0 and result.stdout == saved_report("exactly_at_the_limit.txt")
+}
+
+test "a flow can fail between two that pass" with scenarios {
+  plan = """
+    rinse dirty 10 L; starts with salt 1000 mg/L; fresh water; overflows to clean
+    rinse clean 10 L
+    bath spare 1 L; holds salt 0 mg/L
+    load l film 100 mL
+    recipe r; dip clean 60 s drain 0 s
+    rack A load l recipe r ready 08:00
+    limit 5 mg; flows 0.1 10 60 L/min
+    """
+
+  result = run_plan(plan, "--days 1")
+  rows = section(result, "Flows").lines()[2..]
+  expect rows.map(row => row.last_bytes(4)) == ["pass", "FAIL", "pass"]
+  expect result.exit_code == 0 and result.stdout == saved_report("middle_flow_fails.txt")
+}

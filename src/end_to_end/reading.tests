@@ -22,6 +22,48 @@ test "a plan that can't be used gets no report" with scenarios {
   }
 }
 
+test "a loop is refused, and a rinse that only leads into it isn't named" with scenarios {
+  plan = """
+    bath acid 10 L; holds nitric 200000 mg/L
+    rinse feed 20 L; fresh water; overflows to first
+    rinse first 20 L; overflows to final
+    rinse final 20 L; overflows to first
+    load l film 100 mL
+    recipe r; dip acid 60 s drain 0 s; dip final 60 s drain 0 s
+    rack A load l recipe r ready 08:00
+    limit 1 mg; flows 1 L/min
+    """
+
+  expect run_plan(plan) == refusal("plan:6: the overflows run in a loop: first -> final -> first")
+}
+
+test "a plan can be in two files, with other units and line breaks" with scenarios {
+  today = "# a rush order\rrack B load l recipe r ready 8:05\r"
+    + "# the first rack\rrack A load l recipe r ready 08:00\r"
+  line = """
+    limit 0.001 g
+    flows 4 1 4 L/min
+    recipe r
+      dip acid 0.25 h drain 10 s
+      dip first 1.5 min drain 10 s
+      dip final 90 s drain 10 s
+    load l film 0.1 L
+    bath acid 10000 mL
+      holds nitric 200 g/L
+      starts with nitric 170 g/L # titrated
+      renew when nitric below 180 g/L
+    rinse first 20 L
+      overflows to drain
+    rinse final 20 L
+      fresh water
+      overflows to first
+
+    """
+
+  result = run_files([("today", today), ("line", line.replace("\n", "\r\n"))], "--days 1")
+  expect result.exit_code == 0 and result.stdout == saved_report("two_files.txt")
+}
+
 test "racks below a comment count when the lines end in a lone CR" with scenarios {
   rush = "# a rush order\rrack B load trays recipe etch ready 08:00\r"
   expect verdict(run_files([("line", one_rinse), ("morning", one_rack), ("rush", rush)]))

@@ -97,6 +97,32 @@ test "when no setting passes, every valve is reported at its highest" with scena
   expect result.exit_code == 1 and result.stdout == saved_report("no_setting_passes.txt")
 }
 
+// With less water in `wash`, the weak acid is renewed for its alkali, so racks carry more nitric.
+test "an early valve can decide the nitric residue, by way of a renewal" with scenarios {
+  plan = """
+    bath soap 20 L; holds alkali 50000 mg/L
+    rinse wash 5 L; fresh water 0 1 2 8 L/min
+    bath acid 5 L; holds nitric 200000 mg/L; starts with nitric 120000 mg/L
+      renew when alkali above 25 mg/L
+    rinse final 10 L; fresh water 2 4 6 L/min
+    load l film 100 mL
+    recipe r
+      dip soap 60 s drain 0 s
+      dip wash 60 s drain 0 s
+      dip acid 60 s drain 0 s
+      dip final 60 s drain 0 s
+    rack A load l recipe r ready 08:00
+    rack B load l recipe r ready 08:00
+    rack C load l recipe r ready 08:00
+    rack D load l recipe r ready 08:00
+    limit 140 mg
+    """
+
+  result = run_plan(plan, "--days 1")
+  expect verdict(result).ends_with(": 14 L/min (wash 8, final 6).")
+  expect result.exit_code == 0 and result.stdout == saved_report("early_valve.txt")
+}
+
 test "inlets take their water from the drain up, but are reported in the plan's order"
     with scenarios {
   plan = """
