@@ -1,4 +1,5 @@
-import ./helpers { Staged, plan_of, residues_at }
+import ./helpers { Staged, moves_of, plan_of, residues_at }
+import ./ledger { Picograms }
 import ./valves
 
 // Each rack takes a hundredth of the acid, and the still rinse keeps nearly all of it.
@@ -10,7 +11,7 @@ fn forecast_for(days: Int) -> Forecast {
       + "limit 250 mg; flows 0 L/min"
   )
 
-  look_ahead(plan, timetable.moves(plan, plan.book()), [0], days)
+  look_ahead(plan, moves_of(plan), [0], days)
 }
 
 test "a bath that lasts for six racks is due on the third day, and every third day after" {
@@ -25,6 +26,24 @@ test "a rinse that fouls from day to day is noticed" {
   expect forecast_for(10).first_failure == Failure { day: 2, rack: 0 }
 }
 
+// A setting, with its worst residue today and over three days.
+data Candidate { setting: Setting, worst_today: i128, worst_of_all: i128 }
+
+// Runs every setting, and returns them in the order that they're preferred in.
+fn candidates(plan: Plan) -> List<Candidate> {
+  var all = List<Candidate>()
+  for setting in plan.settings() {
+    days = residues_at(plan, setting, 3)
+    all.push(Candidate { setting, worst_today: worst_of(days[..1]), worst_of_all: worst_of(days) })
+  }
+
+  all.sorted_by(each => (plan.line.total_flow(each.setting), each.worst_today, each.setting))
+}
+
+fn worst_of(days: [List<List<Picograms>>]) -> i128 {
+  days.flat_map(day => day.map(residue => i128(residue.sum()))).max() else panic("it has a rack")
+}
+
 // The limit is put on some day's worst residue at some setting, or a picogram under it.
 test "both searches give what running every setting does" (
   staged: Staged,
@@ -33,25 +52,16 @@ test "both searches give what running every setting does" (
   is_under: Bool,
 ) {
   drawn = staged.plan()
-  all = drawn.settings()
-    .map(setting => {
-      worst = residues_at(drawn, setting, 3).map(day => {
-        day.map(residue => i128(residue.sum())).max() else panic("it has a rack")
-      })
-
-      (drawn.line.total_flow(setting), worst[0], setting, max(worst[0], max(worst[1], worst[2])))
-    })
-    .sorted()
-
+  all = candidates(drawn)
   near = all[chosen % all.size]
-  limit = max((if is_today { near.1 } else { near.3 }) - if is_under { 1 } else { 0 }, 0)
-  plan = Plan { ..drawn, limit }
-  moves = timetable.moves(plan, plan.book())
+  worst = if is_today { near.worst_today } else { near.worst_of_all }
+  plan = Plan { ..drawn, limit: max(worst - if is_under { 1 } else { 0 }, 0) }
+  moves = moves_of(plan)
 
   found = search.find_setting(plan, moves)
-  first = all.first_where(each => each.1 <= limit)
+  first = all.first_where(each => each.worst_today <= plan.limit)?.setting
   expect found.has_passed == (first is not none)
-  expect found.reported.setting == (first.map(each => each.2) else valves.highest(plan.choices()))
+  expect found.reported.setting == (first else valves.highest(plan.choices()))
   expect lowest_lasting_setting(plan, moves, 3)
-    == all.first_where(each => each.3 <= limit).map(each => each.2)
+    == all.first_where(each => each.worst_of_all <= plan.limit)?.setting
 }

@@ -1,5 +1,6 @@
 import ./ledger { Picograms }
 import ./plan { Plan }
+import ./schedule { Move }
 import ./statements { Source }
 import ./timetable
 import ./valves { Setting }
@@ -11,6 +12,8 @@ pub fn with_line_breaks(text: Str) -> Text { text.replace(";", "\n") }
 pub fn plan_of(text: Str) -> Plan {
   plan.read([Source { name: "plan", text: with_line_breaks(text) }])
 }
+
+pub fn moves_of(plan: Plan) -> List<Move> { timetable.moves(plan, plan.book()) }
 
 type Three = Int where 0 <= it <= 2
 type Four = Int where 0 <= it <= 3
@@ -72,7 +75,7 @@ pub fn Staged.plan(self) -> Plan {
 
 // Returns each day's residues on the whole line, by rack and then by substance.
 pub fn residues_at(plan: Plan, setting: Setting, days: Int) -> List<List<List<Picograms>>> {
-  moves = timetable.moves(plan, plan.book())
+  moves = moves_of(plan)
   var shop = Workshop.new(plan), residues = List<List<List<Picograms>>>()
   for _ in 0..days {
     residues.push(shop.run_day(plan, moves, plan.line.inlets(setting)).residues)

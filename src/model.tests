@@ -2,7 +2,7 @@
 // keeps whole masses, and looks at every rack each second. It takes the start times from the
 // program, since schedule.tests checks those.
 import ./forecast { DoseDue, Due, Failure, Outlook }
-import ./helpers { plan_of }
+import ./helpers { moves_of, plan_of }
 import ./line { Side }
 import ./plan { Plan }
 import ./report
@@ -309,7 +309,7 @@ test "two days in a row match the model" (case: Case) { _ = checked_days(case, 2
 
 test "the order of the tanks' sections changes no residue" (case: Case, places: [Size; 5]) {
   plan = plan_of(case.text([0, 1, 2, 3, 4].sorted_by(tank => places[tank])))
-  moves = timetable.moves(plan, plan.book())
+  moves = moves_of(plan)
   var shop = Workshop.new(plan)
   for checked in checked_days(case, 2) {
     day = shop.run_day(plan, moves, plan.line.inlets(plan.settings()[0]))
@@ -346,8 +346,7 @@ test "a forecast tells of the days that the model has checked" (
   days = checked_days(case, 1 + later_days)
   residues = days.flat_map(day => day.residues.map(residue => residue.sum()))
   plan = Plan { ..plan_of(case.text()), limit: max(residues[chosen % residues.size] - under, 0) }
-  found =
-    forecast.look_ahead(plan, timetable.moves(plan, plan.book()), plan.settings()[0], days.size)
+  found = forecast.look_ahead(plan, moves_of(plan), plan.settings()[0], days.size)
 
   var dues = List<Due>(), doses = List<DoseDue>(), failures = List<Failure>()
   for at, day in days {
@@ -379,14 +378,14 @@ fn Case.with_one_valve(take self) -> Case {
 test "each flow is tried on this morning's tanks" (drawn: Case, other: Rate) {
   case = drawn.with_one_valve()
   plan = Plan { ..plan_of(case.text()), flows: [other, case.flow] }
-  found = search.find_setting(plan, timetable.moves(plan, plan.book()))
+  found = search.find_setting(plan, moves_of(plan))
   expect found.scores.map(score => score.setting[0]) == plan.flows.sorted()
   for score in found.scores {
     day = checked_days(Case { ..case, flow: score.setting[0] }, 1)[0]
     residues = day.residues.map(residue => residue.sum())
     expect score.worst == residues.max() and score.worst_rack == residues.find(score.worst)
     expect score.racks_over == residues.count(residue => residue > plan.limit)
-    expect search.run_trial(plan, timetable.moves(plan, plan.book()), score.setting).day == day
+    expect search.run_trial(plan, moves_of(plan), score.setting).day == day
     if score.setting == found.reported.setting { expect found.reported.day == day }
   }
 }
@@ -409,7 +408,7 @@ test "the flow that lasts is the lowest whose days, as the model has them, all p
 
   plan = Plan { ..plan_of(case.text()), flows, limit: max(worst[chosen] - under, 0) }
   passing = [0, 1].filter(at => worst[at] <= plan.limit).map(at => flows[at])
-  expect forecast.lowest_lasting_setting(plan, timetable.moves(plan, plan.book()), 1 + later_days)
+  expect forecast.lowest_lasting_setting(plan, moves_of(plan), 1 + later_days)
       .map(setting => setting[0])
     == passing.min()
 }
@@ -503,7 +502,7 @@ test "the settings that are reported are the first that pass, as the model has t
   all = candidates(case, feeds, common, 2)
   limit = max(all[chosen.0 % all.size].worst(chosen.1) - under, 0)
   plan = Plan { ..plan_of(case.text_with(feeds, common)), limit }
-  moves = timetable.moves(plan, plan.book())
+  moves = moves_of(plan)
   found = search.find_setting(plan, moves)
 
   today = all.first_where(each => each.worst(0) <= limit)

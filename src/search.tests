@@ -1,8 +1,8 @@
-import ./helpers { plan_of }
+import ./helpers { moves_of, plan_of }
 import ./units
 
 fn lowest(plan: Plan) -> units.Flow? {
-  search = find_setting(plan, timetable.moves(plan, plan.book()))
+  search = find_setting(plan, moves_of(plan))
   if search.has_passed { search.reported.setting[0] } else { none }
 }
 
@@ -37,7 +37,7 @@ test "a low flow can pass where a higher one fails" {
       + "rack A load l recipe r ready 08:00; limit 5 mg; flows 0.1 10 500 L/min"
   )
 
-  search = find_setting(plan, timetable.moves(plan, plan.book()))
+  search = find_setting(plan, moves_of(plan))
   expect search.scores.map(score => score.racks_over == 0) == [true, false, true]
   expect search.has_passed and search.reported.setting == [100_000]
 }

@@ -1,13 +1,13 @@
 import runtime
 import sim
 import tasks
-import ./helpers { plan_of }
+import ./helpers { moves_of, plan_of }
 
 // Runs a day at one flow, in L/min.
 fn run(text: Str, flow: Str) -> (Workshop, Day) {
   plan = plan_of("{text}; limit 1 mg; flows {flow} L/min")
   var workshop = Workshop.new(plan)
-  day = workshop.run_day(plan, timetable.moves(plan, plan.book()), plan.line.inlets(plan.flows))
+  day = workshop.run_day(plan, moves_of(plan), plan.line.inlets(plan.flows))
   (workshop, day)
 }
 
