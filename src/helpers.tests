@@ -15,14 +15,26 @@ pub fn plan_of(text: Str) -> Plan {
 
 pub fn moves_of(plan: Plan) -> List<Move> { timetable.moves(plan, plan.book()) }
 
-type Three = Int where 0 <= it <= 2
+// A rinse's fresh water: from its own valve, from the shared one, or none. Each kind of drawn plan
+// has its own way to give a valve's flows.
+pub type Feed<Flows> = own(Flows) | plain | still
+
+// Returns the line that goes under the rinse. `flows_text` writes the flows, with their unit.
+pub fn Feed.plan_line(self, flows_text: fn(Flows) -> Text) -> Text {
+  match self {
+    :own(flows) => "fresh water {flows_text(flows)};"
+    :plain => "fresh water;"
+    :still => ""
+  }
+}
+
+pub type Three = Int where 0 <= it <= 2
 type Four = Int where 0 <= it <= 3
 type Seven = Int where 0 <= it <= 6
 
 // A rule is for the bath's own substance getting weak, or for another being carried in.
 data Bath { watches: Three?, level: Three, is_dosed: Bool }
-type Feed = own(Three) | plain | still
-data Rinse { feed: Feed, outlet: Four, starts_with: Three? }
+data Rinse { feed: Feed<Three>, outlet: Four, starts_with: Three? }
 type Detour = List<Seven> where it.size <= 2
 type Stages = List<(Three, Detour)> where 1 <= it.size <= 3
 type Racks = List<Bool> where 1 <= it.size <= 4
@@ -47,12 +59,8 @@ pub fn Staged.plan(self) -> Plan {
   }
 
   for at, rinse in @rinses {
-    text += "rinse t{3 + at} 1 L;" + match rinse.feed {
-      :own(flows) => "fresh water {["0 3", "1 2 9", "4"][flows]} L/min;"
-      :plain => "fresh water;"
-      :still => ""
-    }
-
+    text += "rinse t{3 + at} 1 L;"
+    text += rinse.feed.plan_line(flows => "{["0 3", "1 2 9", "4"][flows]} L/min")
     if rinse.outlet > at { text += "overflows to t{3 + rinse.outlet};" }
     if rinse.starts_with is some(substance) { text += "starts with s{substance} 5 g/L;" }
   }

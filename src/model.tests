@@ -2,7 +2,7 @@
 // keeps whole masses, and looks at every rack each second. It takes the start times from the
 // program, since schedule.tests checks those.
 import ./forecast { DoseDue, Due, Failure, Outlook }
-import ./helpers { moves_of, plan_of }
+import ./helpers { Feed, Three, moves_of, plan_of }
 import ./line { Side }
 import ./plan { Plan }
 import ./report
@@ -12,12 +12,9 @@ import ./units { Flow }
 import ./workshop { Day, Workshop }
 
 type Two = Int where 0 <= it <= 1
-type Three = Int where 0 <= it <= 2
 type Five = Int where 0 <= it <= 4
 type Brief = Int where 0 <= it <= 12
 
-// Tanks 0 and 1 are baths, and the others are rinses.
-data Pipework { has_inlet: Bool, outlet: Three, own_flow: Rate? = none }
 data Step { tank: Five, extra_soak: Brief, drain: Brief }
 type Steps = List<Step> where 1 <= it.size <= 7
 data Arrival { load: Two, recipe: Two, minute: Three }
@@ -26,8 +23,10 @@ type Rate = Int where 0 <= it <= 12_000_000  // microlitres a minute
 type Strength = Int where 0 <= it <= 120     // grams a litre
 type Chosen = List<Two> where it.size <= 2   // which of a bath's two rules it has, in order
 
+// Tanks 0 and 1 are baths, and the others are rinses. Each valve has just one flow.
 data Case {
-  rinses: [Pipework; 3],
+  feeds: [Feed<Rate>; 3],
+  outlets: [Three; 3],
   recipes: [Steps; 2],
   racks: Arrivals,
   flow: Rate,
@@ -52,15 +51,20 @@ const rules = [
 
 const substances = ["a", "b"]
 
+const all_tanks = [0, 1, 2, 3, 4]
 const litres = [4.0, 3.0, 2.0, 5.0, 1.0]
 const fresh = [[100.0, 0.0], [0.0, 40.0], [0.0, 0.0], [0.0, 0.0], [0.0, 0.0]]
 
 // A rinse can only overflow into an earlier one, so that there's no loop.
 fn Case.outlet(self, tank: Int) -> Int? {
-  if tank >= 2 and 2 + @rinses[tank - 2].outlet < tank {
-    2 + @rinses[tank - 2].outlet
-  } else {
-    none
+  if tank >= 2 and 2 + @outlets[tank - 2] < tank { 2 + @outlets[tank - 2] } else { none }
+}
+
+fn Case.flow_into(self, rinse: Int) -> Rate? {
+  match @feeds[rinse - 2] {
+    :own(flow) => flow
+    :plain => @flow
+    :still => none
   }
 }
 
@@ -76,6 +80,7 @@ fn Case.is_dosed(self, tank: Int) -> Bool { not @rules_of(tank).is_empty() and @
 
 fn flow_text(flow: Int) -> Text { "{flow / 1_000_000}.{(flow % 1_000_000).zero_pad(6)} L/min" }
 
+// Returns all of a tank's section but its `fresh water` line.
 fn Case.tank_text(self, tank: Int) -> Text {
   var text = match tank {
     0 => "bath t0 4 L; holds a 100 g/L;"
@@ -94,21 +99,30 @@ fn Case.tank_text(self, tank: Int) -> Text {
   }
 
   if @is_dosed(tank) { text += "dose when due;" }
-
-  if tank >= 2 and @rinses[tank - 2].has_inlet {
-    text += "fresh water {@rinses[tank - 2].own_flow.map(flow => flow_text(flow)) else ""};"
-  }
-
   if @outlet(tank) is some(next) { text += "overflows to t{next};" }
   text
 }
 
 // `order` is the one in which the tanks' sections are written.
-fn Case.text(self, order: [Int] = [0, 1, 2, 3, 4]) -> Text {
-  var text = "limit 1 mg; load l0 film 200 mL; film 100 mL after 10 s; load l1 film 70 mL;"
-    + "flows {flow_text(@flow)};"
+fn Case.text(self, order: [Int] = all_tanks) -> Text {
+  @text_with(@feeds, @flow, flow => flow_text(flow), order)
+}
 
-  for tank in order { text += @tank_text(tank) }
+// Returns the case's plan with these valves in place of its own. `common` is for the shared one.
+fn Case.text_with<Flows>(
+  self,
+  feeds: [Feed<Flows>],
+  common: Flows,
+  flows_text: fn(Flows) -> Text,
+  order: [Int] = all_tanks,
+) -> Text {
+  var text = "limit 1 mg; load l0 film 200 mL; film 100 mL after 10 s; load l1 film 70 mL;"
+    + "flows {flows_text(common)};"
+
+  for tank in order {
+    text += @tank_text(tank)
+    if tank >= 2 { text += feeds[tank - 2].plan_line(flows_text) }
+  }
 
   for at, steps in @recipes {
     text += "recipe r{at};"
@@ -248,8 +262,9 @@ fn Model.run_day(edit self, starts: [Int]) {
     }
 
     for tank in rinses {
-      if now == last or not @case.rinses[tank - 2].has_inlet { continue }
-      amount = F64(@case.rinses[tank - 2].own_flow else @case.flow) / 1e6 / 60.0
+      if now == last { continue }
+      flow = @case.flow_into(tank) else continue
+      amount = F64(flow) / 1e6 / 60.0
       @tanks[tank].mix_in(water(amount))
       @overflow(tank, amount)
     }
@@ -308,7 +323,7 @@ fn checked_days(case: Case, count: Int) -> List<Day> {
 test "two days in a row match the model" (case: Case) { _ = checked_days(case, 2) }
 
 test "the order of the tanks' sections changes no residue" (case: Case, places: [Size; 5]) {
-  plan = plan_of(case.text([0, 1, 2, 3, 4].sorted_by(tank => places[tank])))
+  plan = plan_of(case.text(all_tanks.sorted_by(tank => places[tank])))
   moves = moves_of(plan)
   var shop = Workshop.new(plan)
   for checked in checked_days(case, 2) {
@@ -324,7 +339,8 @@ test "the order of the tanks' sections changes no residue" (case: Case, places: 
 test "a trickle, which never flushes out what rounding holds back, matches the model" {
   steps: Steps = [0, 0, 1, 0, 3].map(tank => Step { tank, extra_soak: 12, drain: 9 })
   case = Case {
-    rinses: [Pipework { has_inlet: true, outlet: 0 }; 3],
+    feeds: [:plain; 3],
+    outlets: [0; 3],
     recipes: [steps, steps],
     racks: List.filled(7, Arrival { load: 0, recipe: 0, minute: 0 }),
     flow: 1,
@@ -371,7 +387,10 @@ test "a forecast tells of the days that the model has checked" (
 }
 
 fn Case.with_one_valve(take self) -> Case {
-  for edit rinse in @rinses { rinse.own_flow = none }
+  for edit feed in @feeds {
+    if feed is :own(_) { feed = :plain }
+  }
+
   self
 }
 
@@ -415,9 +434,10 @@ test "the flow that lasts is the lowest whose days, as the model has them, all p
 
 // Flows are whole litres a minute, so that many settings have the same total.
 type Listed = List<Three> where 1 <= it.size <= 3
-type Feed = own(Listed) | plain | still
 
-// A setting as the ticket has it: each inlet's tank and flow, with the residues of each day.
+fn listed_text(listed: Listed) -> Text { "{listed.map(flow => "{flow}").join(" ")} L/min" }
+
+// A setting as the report gives it: each inlet's tank and flow, with the residues of each day.
 data Candidate { inlets: List<(Int, Int)>, residues: List<List<i128>> }
 
 fn Candidate.total(self) -> Int { @inlets.sum(inlet => inlet.1) }
@@ -437,17 +457,14 @@ fn Candidate.text(self) -> Text {
 
 // Gives each inlet a valve that's fixed at its flow.
 fn Case.fixed_at(take self, inlets: [(Int, Int)]) -> Case {
-  for edit rinse in @rinses { rinse.has_inlet = false }
-  for (tank, flow) in inlets {
-    @rinses[tank - 2].has_inlet = true
-    @rinses[tank - 2].own_flow = flow * 1_000_000
-  }
-
+  @feeds = [:still; 3]
+  for (tank, flow) in inlets { @feeds[tank - 2] = :own(flow * 1_000_000) }
   self
 }
 
-// Tries every flow at every rinse, and returns those that the valves allow, in the ticket's order.
-fn candidates(case: Case, feeds: [Feed], common: Listed, days: Int) -> List<Candidate> {
+// Tries every flow at every rinse, and returns those that the valves allow. They're ordered by
+// their total, then by today's worst residue, and then by the first inlet where they differ.
+fn candidates(case: Case, feeds: [Feed<Listed>], common: Listed, days: Int) -> List<Candidate> {
   var found = List<Candidate>()
   for code in 0..27 {
     flows = [code / 9, code / 3 % 3, code % 3]
@@ -469,39 +486,21 @@ fn candidates(case: Case, feeds: [Feed], common: Listed, days: Int) -> List<Cand
   found.sorted_by(each => (each.total(), each.worst(0), each.inlets))
 }
 
-fn Case.text_with(self, feeds: [Feed], common: Listed) -> Text {
-  var text = Case { ..@fixed_at([]), flow: common[0] * 1_000_000 }.text()
-  for flow in common { text += "flows {flow} L/min;" }
-  for at, feed in feeds {
-    head = "rinse t{at + 2} {litres[at + 2]} L;"
-    text = text.replace(
-      head,
-      head + match feed {
-        :own(listed) => "fresh water {listed.map(flow => "{flow}").join(" ")} L/min;"
-        :plain => "fresh water;"
-        :still => ""
-      },
-    )
-  }
-
-  text
-}
-
 // The limit is put on some day's worst residue at some setting, or a picogram under it.
 test "the settings that are reported are the first that pass, as the model has their days" (
   case: Case,
   own: Listed,
   own_at: Three,
-  others: [Feed; 2],
+  others: [Feed<Listed>; 2],
   common: Listed,
   chosen: (Size, Two),
   under: Two,
 ) {
-  var feeds: List<Feed> = [others[0], others[1]]
+  var feeds: List<Feed<Listed>> = [others[0], others[1]]
   feeds.insert(own_at, :own(own))
   all = candidates(case, feeds, common, 2)
   limit = max(all[chosen.0 % all.size].worst(chosen.1) - under, 0)
-  plan = Plan { ..plan_of(case.text_with(feeds, common)), limit }
+  plan = Plan { ..plan_of(case.text_with(feeds, common, listed_text)), limit }
   moves = moves_of(plan)
   found = search.find_setting(plan, moves)
 
