@@ -1,7 +1,7 @@
 #!/bin/sh
 # Runs a far larger day than a workshop's, the most settings that are allowed, and a plan with every
 # measurement at its limit.
-set -eu
+. "$(dirname "$0")/helpers.sh"
 
 # There are 10 baths, each with a cascade of three rinses, and 2,000 racks that are ready at once.
 awk 'BEGIN {
@@ -21,22 +21,19 @@ awk 'BEGIN {
   for (n = 0; n < 2000; n++) printf "rack R%d load l recipe r%d ready 06:00\n", n, n * n % 11 % 10
   print "load l film 100 mL\nlimit 5 mg\nflows 0.5 1 2 4 8 16 L/min"
 }' > large
-"$PROGRAM" large --dips > out
+expect_exit 0 large --dips
 [ "$(grep -c ' ok$' out)" = 2000 ]
 
 # Each bath is dosed after every rack, which is 6,000 times a day.
 awk '{ sub(/below 90/, "below 100"); print } /^renew/ { print "dose when due" }' large > dosed
-"$PROGRAM" dosed --days 2 > out
+expect_exit 0 dosed --days 2
 [ "$(grep -c ' below 100 g/L after R[0-9]*$' out)" = 6000 ]
 [ "$(awk '/^Doses for/ { count += $4 } END { print count }' out)" = 12000 ]
 
-# None of these settings passes, so they're all run.
-examples=$(dirname "$0")/../examples
+# None of these 10,000 settings passes, so the search has to run or skip every one.
 flows=$(awk 'BEGIN { for (n = 1; n <= 100; n++) printf "%.1f ", n / 10 }')
 sed "s|fresh water|& $flows L/min|; s/^limit .*/limit 0.01 mg/" "$examples/line.txt" > many
-code=0
-"$PROGRAM" many "$examples/today.txt" > out || code=$?
-[ "$code" = 1 ]
+expect_exit 1 many "$examples/today.txt"
 grep -q '^Settings in L/min (3 of 10000 shown)$' out
 
 cat > extreme <<'END'
@@ -60,10 +57,10 @@ rack B load all recipe slow ready 47:59
 limit 1000000 g
 flows 0 0.000001 1000000 L/min
 END
-"$PROGRAM" extreme --dips > out
+expect_exit 0 extreme --dips
 grep -q '^Lowest tested flow' out
 
 # The first dip carries off the whole bath.
 awk '{ print } /renew when/ { print "dose when due" }' extreme > emptied
-"$PROGRAM" emptied --days 1 > out
+expect_exit 0 emptied --days 1
 grep -qx '60:00:00   huge  salt       5000000000.000  salt below 5000 g/L after A' out

@@ -1,23 +1,6 @@
 #!/bin/sh
-# Tests the output and exit codes of the built program, $PROGRAM. It runs in an empty folder.
-set -eu
-examples=$(dirname "$0")/../examples
-
-# Runs the program, saves what it prints in the files out and err, and checks its exit code.
-expect_exit() {
-  expected_code=$1
-  shift
-  code=0
-  "$PROGRAM" "$@" > out 2> err || code=$?
-  if [ "$code" != "$expected_code" ]; then
-    echo "$*: expected exit code $expected_code, but got $code: $(cat err)"
-    exit 1
-  fi
-}
-
-expect_text() {
-  grep -qF -- "$2" "$1" || { echo "expected '$2' in $1, but got: $(cat "$1")"; exit 1; }
-}
+# Tests the output and exit codes of the built program.
+. "$(dirname "$0")/helpers.sh"
 
 expect_exit 0 "$examples/line.txt" "$examples/today.txt"
 expect_text out 'Lowest tested flow'
@@ -30,7 +13,7 @@ expect_text out 'Lowest tested flow that passes all 30 days: 8 L/min.'
 
 sed 's|fresh water|& 0.5 1 2 4 8 L/min|' strict > valved
 expect_exit 0 valved "$examples/today.txt"
-cat > expected <<'END'
+expect_top <<'END'
 Lowest tested setting that keeps every rack within 0.15 mg: 4.5 L/min (soap-rinse 0.5, final 4).
 Warning: at that setting, rack F4 is over the limit on day 2.
 Lowest tested setting that passes all 30 days: 8.5 L/min (soap-rinse 0.5, final 8).
@@ -42,7 +25,6 @@ soap-rinse  final  Water L  Racks over  Worst mg  Worst rack  Result
 
 Residue per rack at 4.5 L/min (soap-rinse 0.5, final 4)
 END
-head -n 10 out | diff expected -
 
 awk '{ print } /nitric below/ { print "dose when due" }' "$examples/line.txt" > dosed
 expect_exit 0 dosed "$examples/today.txt"
