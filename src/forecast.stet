@@ -2,9 +2,8 @@
 // days, so today's run alone would seldom say when to renew it.
 import ./plan { Plan }
 import ./schedule { Move }
-import ./screen { Screen, fails_alone }
-import ./search { Score, every_rack_meets, is_over, passes }
 import ./timetable { keeps_the_rules }
+import ./trials { every_rack_meets, is_over, passes }
 import ./valves { Setting }
 import ./workshop { Day, Dose, Renewal, Workshop }
 
@@ -143,7 +142,7 @@ fn note_day(edit tanks: [Outlook], day: Int, outcome: Day) {
 }
 
 // Runs the days that look_ahead does, but stops at the first that fails, and returns it.
-fn failing_day(plan: Plan, moves: [Move], setting: Setting, days: Int) -> Int? {
+pub fn failing_day(plan: Plan, moves: [Move], setting: Setting, days: Int) -> Int? {
   proved require keeps_the_rules(plan, moves)
   claim before Workshop.run_day(_, _, _, tried) { tried == plan.line.inlets(setting) }
   claim (result is none) == every day in days_run() { every_rack_meets(plan.limit, day) }
@@ -168,91 +167,4 @@ fn failing_day(plan: Plan, moves: [Move], setting: Setting, days: Int) -> Int? {
   }
 
   none
-}
-
-// Each setting is tried in turn, since a higher one can fail where a lower one passes. One that
-// fails on a substance alone needn't be run, and that it would have failed is only tested.
-pub fn lowest_lasting_setting(plan: Plan, moves: [Move], days: Int) -> Setting? {
-  proved require keeps_the_rules(plan, moves)
-  claim match result {
-    some(setting) => plan.settings().has(setting)
-      and failing_day(plan, moves, setting, days) is none
-      and every other in plan.settings() {
-        if plan.line.total_flow(other) < plan.line.total_flow(setting) {
-          fails_alone(plan, moves, other, days) or failing_day(plan, moves, other, days) is not none
-        }
-      }
-    none => every setting in plan.settings() {
-      fails_alone(plan, moves, setting, days) or failing_day(plan, moves, setting, days) is not none
-    }
-  }
-
-  // Of those that pass, none comes before it.
-  claim if result is some(setting) {
-    every other in plan.settings() {
-      if search.score_of(plan, moves, other) returns today {
-        if today.comes_before(search.score_of(plan, moves, setting)) {
-          fails_alone(plan, moves, other, days) or failing_day(plan, moves, other, days) is not none
-        }
-      }
-    }
-  }
-
-  var best: Score? = none, sieve = Screen.new(plan, moves, days)
-  settings = plan.settings()
-  for at, setting in settings {
-    invariant sieve.is_for(plan, moves, days)
-    invariant if best is some(found) {
-      found == search.score_of(plan, moves, found.setting)
-        and found.total == plan.line.total_flow(found.setting)
-        and settings.has(found.setting)
-        and failing_day(plan, moves, found.setting, days) is none
-    }
-
-    invariant every other in settings[..at] {
-      (best is some(found) and plan.line.total_flow(other) >= found.total)
-        or fails_alone(plan, moves, other, days)
-        or failing_day(plan, moves, other, days) is not none
-    }
-
-    invariant every other in settings[..at] {
-      if search.score_of(plan, moves, other) returns today {
-        (best is some(found) and not today.comes_before(found))
-          or fails_alone(plan, moves, other, days)
-          or failing_day(plan, moves, other, days) is not none
-      }
-    }
-
-    if search.uses_more_water(plan, setting, best) { continue }
-    if sieve.rules_out(setting) { continue }
-    if best is not none and not search.score_of(plan, moves, setting).beats(best) { continue }
-    failed_on = failing_day(plan, moves, setting, days)
-    sieve.note_run(failed_on else days)
-    if failed_on is none {
-      today = search.score_of(plan, moves, setting)
-      proof search.order_is_transitive(today, best else today)
-      best = today
-    }
-  }
-
-  best?.setting
-}
-
-// With no inlet on its own valve, the flow that's named is the lowest that passes all the days.
-pub proof fn no_lower_flow_lasts(plan: Plan, moves: [Move], days: Int, other: Setting) {
-  require keeps_the_rules(plan, moves), plan.line.valves == [:common]
-  require plan.settings().has(other)
-  claim if lowest_lasting_setting(plan, moves, days) returns found {
-    if search.score_of(plan, moves, other) returns _ {
-      (found is some(named) and named[0] <= other[0])
-        or fails_alone(plan, moves, other, days)
-        or failing_day(plan, moves, other, days) is not none
-    }
-  }
-
-  if lowest_lasting_setting(plan, moves, days) returns found {
-    if found is some(named) and other[0] < named[0] {
-      search.lower_flow_comes_first(plan, moves, other, named)
-    }
-  }
 }

@@ -47,7 +47,7 @@ fn main() -> u8 {
 
   // The harm: a slip in --days starts a run that never seems to end.
   claim before forecast.look_ahead(_, _, _, days) { days <= 3650 }
-  claim before forecast.lowest_lasting_setting(_, _, days) { days <= 3650 }
+  claim before search.lowest_lasting_setting(_, _, days) { days <= 3650 }
 
   options = cli.read<Options>("carryover") catch e { return cli.report(e) }
   today = read_plan(options) catch e {
@@ -64,7 +64,7 @@ fn main() -> u8 {
   ahead = forecast.look_ahead(today, moves, shown.setting, options.days)
   var verdict = report.verdict(today, found)
   if found.has_passed and ahead.first_failure is some(failure) {
-    lasting = forecast.lowest_lasting_setting(today, moves, options.days)
+    lasting = search.lowest_lasting_setting(today, moves, options.days)
     verdict += report.later_days(today, failure, options.days, lasting)
   }
 

@@ -8,6 +8,7 @@ import ./plan { Plan }
 import ./report
 import ./search
 import ./timetable
+import ./trials
 import ./units { Flow }
 import ./workshop { Day, Workshop }
 
@@ -404,7 +405,7 @@ test "each flow is tried on this morning's tanks" (drawn: Case, other: Rate) {
     residues = day.residues.map(residue => residue.sum())
     expect score.worst == residues.max() and score.worst_rack == residues.find(score.worst)
     expect score.racks_over == residues.count(residue => residue > plan.limit)
-    expect search.run_trial(plan, moves_of(plan), score.setting).day == day
+    expect trials.run_trial(plan, moves_of(plan), score.setting).day == day
     if score.setting == found.reported.setting { expect found.reported.day == day }
   }
 }
@@ -427,7 +428,7 @@ test "the flow that lasts is the lowest whose days, as the model has them, all p
 
   plan = Plan { ..plan_of(case.text()), flows, limit: max(worst[chosen] - under, 0) }
   passing = [0, 1].filter(at => worst[at] <= plan.limit).map(at => flows[at])
-  expect forecast.lowest_lasting_setting(plan, moves_of(plan), 1 + later_days)
+  expect search.lowest_lasting_setting(plan, moves_of(plan), 1 + later_days)
       .map(setting => setting[0])
     == passing.min()
 }
@@ -526,7 +527,7 @@ test "the settings that are reported are the first that pass, as the model has t
   expect printed.lines()[2..].map(row => row.words().list()[..shown.inlets.size].join(" "))
     == rows.map(row => row.inlets.map(inlet => "{inlet.1}").join(" "))
 
-  lasting = forecast.lowest_lasting_setting(plan, moves, 2)
+  lasting = search.lowest_lasting_setting(plan, moves, 2)
   expect report.later_days(plan, Failure { day: 2, rack: 0 }, 2, lasting).lines()[1]
     == match all.first_where(each => max(each.worst(0), each.worst(1)) <= limit) {
       some(first) => "Lowest tested setting that passes all 2 days: {first.text()}."

@@ -4,8 +4,9 @@ import ./forecast { Failure, Forecast, Outlook }
 import ./line { Line, Tank, Threshold }
 import ./plan { Plan }
 import ./schedule { Booking, Move }
-import ./search { Score, Search, Trial, is_over }
+import ./search { Search }
 import ./timetable { keeps_the_rules }
+import ./trials { Score, Trial, is_over }
 import ./units {
   Flow, clock_text, concentration_text, grams_text, milligrams_text, millionths_text,
 }

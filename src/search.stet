@@ -1,95 +1,19 @@
-// Tries the day at each setting, and picks the lowest that passes.
-import ./ledger { Ledger, Picograms }
+// Finds the first setting that passes, either today or on all the days of a forecast.
+import ./forecast { failing_day }
 import ./plan { Plan }
 import ./schedule { Move }
 import ./screen { Screen, fails_alone }
 import ./timetable { keeps_the_rules }
+import ./trials {
+  Score, Trial, every_rack_meets, lower_flow_comes_first, order_is_transitive, run_trial, score_of,
+}
 import ./valves { Setting }
-import ./workshop { Day, Workshop }
-
-// `ledgers` are as they stand at the end of the day.
-pub data Trial { setting: Setting, day: Day, ledgers: List<Ledger> }
-
-// What's kept of a trial, since thousands of whole ones would fill the memory.
-pub data Score { setting: Setting, total: Int, racks_over: Int, worst: Picograms, worst_rack: Size }
 
 // `reported` is at the first setting that passes, or else has every valve at its highest.
 pub data Search { scores: List<Score>, reported: Trial, has_passed: Bool }
 
-pub spec fn every_rack_meets(limit: Int, day: Day) -> Bool {
-  every residue in day.residues { residue.sum() <= limit }
-}
-
-pub fn is_over(limit: Picograms, residue: [Picograms]) -> Bool { residue.sum() > limit }
-
-pub fn passes(limit: Picograms, day: Day) -> Bool {
-  claim result == every_rack_meets(limit, day)
-
-  not day.residues.any(residue => is_over(limit, residue))
-}
-
-pub fn run_trial(plan: Plan, moves: [Move], setting: Setting) -> Trial {
-  proved require keeps_the_rules(plan, moves)
-  claim last Workshop.run_day(_, _, _, tried) returned day
-    and tried == plan.line.inlets(setting)
-    and result.day == day
-  claim result.setting == setting and result.day.residues.size == plan.racks.size
-
-  var shop = Workshop.new(plan)
-  day = shop.run_day(plan, moves, plan.line.inlets(setting))
-  Trial { setting, day, ledgers: shop.ledgers }
-}
-
-pub fn score_of(plan: Plan, moves: [Move], setting: Setting) -> Score {
-  proved require keeps_the_rules(plan, moves)
-  claim result.setting == setting and result.total == plan.line.total_flow(setting)
-  claim (result.racks_over == 0)
-    == every_rack_meets(plan.limit, run_trial(plan, moves, setting).day)
-
-  run_trial(plan, moves, setting).score(plan)
-}
-
-fn Trial.score(self, plan: Plan) -> Score {
-  claim result.setting == @setting and result.total == plan.line.total_flow(@setting)
-  claim (result.racks_over == 0) == every_rack_meets(plan.limit, @day)
-  claim result.worst == @day.residues[result.worst_rack].sum()
-  claim every residue in @day.residues { residue.sum() <= result.worst }
-
-  residues = @day.residues
-  worst_rack = residues.find_max_by(residue => residue.sum()) else panic("a plan has a rack")
-  Score {
-    setting: @setting,
-    total: plan.line.total_flow(@setting),
-    racks_over: residues.count(residue => is_over(plan.limit, residue)),
-    worst: residues[worst_rack].sum(),
-    worst_rack,
-  }
-}
-
-// Settings are preferred in this order. Valves are numbered by their first inlets, so the first
-// valve at which two settings differ feeds the first inlet at which they do.
-pub fn Score.rank(self) -> (Int, Picograms, Setting) { (@total, @worst, @setting) }
-
-pub spec fn Score.comes_before(self, other: Score) -> Bool {
-  if @total != other.total { return @total < other.total }
-  if @worst != other.worst { return @worst < other.worst }
-  @setting < other.setting
-}
-
-pub proof fn order_is_transitive(first: Score, second: Score) {
-  claim every other: Score {
-    if other.comes_before(first) and first.comes_before(second) { other.comes_before(second) }
-  }
-}
-
-pub fn Score.beats(self, best: Score?) -> Bool {
-  claim result == if best is some(other) { @comes_before(other) } else { true }
-
-  if best is some(other) { @rank() < other.rank() } else { true }
-}
-
 // Such a setting can't beat the best so far, however clean it is.
-pub fn uses_more_water(plan: Plan, setting: Setting, best: Score?) -> Bool {
+fn uses_more_water(plan: Plan, setting: Setting, best: Score?) -> Bool {
   best is some(other) and plan.line.total_flow(setting) > other.total
 }
 
@@ -208,16 +132,6 @@ pub fn Search.score_at(self, plan: Plan, moves: [Move], setting: Setting) -> Sco
   @scores.first_where(score => score.setting == setting) else score_of(plan, moves, setting)
 }
 
-// This holds even with no inlets, where every total is 0.
-pub proof fn lower_flow_comes_first(plan: Plan, moves: [Move], low: Setting, high: Setting) {
-  require keeps_the_rules(plan, moves), low.size == 1, high.size == 1, low[0] < high[0]
-  claim if score_of(plan, moves, low) returns lower {
-    if score_of(plan, moves, high) returns higher { lower.comes_before(higher) }
-  } by {
-    cases plan.line.inlet_count() == 0
-  }
-}
-
 // With no inlet on its own valve, the flow that's picked is the lowest that passes.
 pub proof fn no_lower_flow_passes(plan: Plan, moves: [Move], other: Setting) {
   require keeps_the_rules(plan, moves), plan.line.valves == [:common]
@@ -233,6 +147,93 @@ pub proof fn no_lower_flow_passes(plan: Plan, moves: [Move], other: Setting) {
   if find_setting(plan, moves) returns found {
     if other[0] < found.reported.setting[0] {
       lower_flow_comes_first(plan, moves, other, found.reported.setting)
+    }
+  }
+}
+
+// Each setting is tried in turn, since a higher one can fail where a lower one passes. One that
+// fails on a substance alone needn't be run, and that it would have failed is only tested.
+pub fn lowest_lasting_setting(plan: Plan, moves: [Move], days: Int) -> Setting? {
+  proved require keeps_the_rules(plan, moves)
+  claim match result {
+    some(setting) => plan.settings().has(setting)
+      and failing_day(plan, moves, setting, days) is none
+      and every other in plan.settings() {
+        if plan.line.total_flow(other) < plan.line.total_flow(setting) {
+          fails_alone(plan, moves, other, days) or failing_day(plan, moves, other, days) is not none
+        }
+      }
+    none => every setting in plan.settings() {
+      fails_alone(plan, moves, setting, days) or failing_day(plan, moves, setting, days) is not none
+    }
+  }
+
+  // Of those that pass, none comes before it.
+  claim if result is some(setting) {
+    every other in plan.settings() {
+      if score_of(plan, moves, other) returns today {
+        if today.comes_before(score_of(plan, moves, setting)) {
+          fails_alone(plan, moves, other, days) or failing_day(plan, moves, other, days) is not none
+        }
+      }
+    }
+  }
+
+  var best: Score? = none, sieve = Screen.new(plan, moves, days)
+  settings = plan.settings()
+  for at, setting in settings {
+    invariant sieve.is_for(plan, moves, days)
+    invariant if best is some(found) {
+      found == score_of(plan, moves, found.setting)
+        and found.total == plan.line.total_flow(found.setting)
+        and settings.has(found.setting)
+        and failing_day(plan, moves, found.setting, days) is none
+    }
+
+    invariant every other in settings[..at] {
+      (best is some(found) and plan.line.total_flow(other) >= found.total)
+        or fails_alone(plan, moves, other, days)
+        or failing_day(plan, moves, other, days) is not none
+    }
+
+    invariant every other in settings[..at] {
+      if score_of(plan, moves, other) returns today {
+        (best is some(found) and not today.comes_before(found))
+          or fails_alone(plan, moves, other, days)
+          or failing_day(plan, moves, other, days) is not none
+      }
+    }
+
+    if uses_more_water(plan, setting, best) { continue }
+    if sieve.rules_out(setting) { continue }
+    if best is not none and not score_of(plan, moves, setting).beats(best) { continue }
+    failed_on = failing_day(plan, moves, setting, days)
+    sieve.note_run(failed_on else days)
+    if failed_on is none {
+      today = score_of(plan, moves, setting)
+      proof order_is_transitive(today, best else today)
+      best = today
+    }
+  }
+
+  best?.setting
+}
+
+// With no inlet on its own valve, the flow that's named is the lowest that passes all the days.
+pub proof fn no_lower_flow_lasts(plan: Plan, moves: [Move], days: Int, other: Setting) {
+  require keeps_the_rules(plan, moves), plan.line.valves == [:common]
+  require plan.settings().has(other)
+  claim if lowest_lasting_setting(plan, moves, days) returns found {
+    if score_of(plan, moves, other) returns _ {
+      (found is some(named) and named[0] <= other[0])
+        or fails_alone(plan, moves, other, days)
+        or failing_day(plan, moves, other, days) is not none
+    }
+  }
+
+  if lowest_lasting_setting(plan, moves, days) returns found {
+    if found is some(named) and other[0] < named[0] {
+      lower_flow_comes_first(plan, moves, other, named)
     }
   }
 }
