@@ -2,7 +2,7 @@
 import ./forecast { failing_day }
 import ./plan { Plan }
 import ./schedule { Move }
-import ./screen { Screen, fails_alone }
+import ./skipping { Skipper, may_skip }
 import ./timetable { keeps_the_rules }
 import ./trials {
   Score, Trial, every_rack_meets, lower_flow_comes_first, order_is_transitive, run_trial, score_of,
@@ -17,12 +17,15 @@ fn uses_more_water(plan: Plan, setting: Setting, best: Score?) -> Bool {
   best is some(other) and plan.line.total_flow(setting) > other.total
 }
 
-// Says that a setting needn't be run. That it would have failed is only tested.
-spec fn is_screened(plan: Plan, moves: [Move], setting: Setting) -> Bool {
-  plan.line.has_own_valves() and fails_alone(plan, moves, setting, 1)
+// Says that a setting has a rack over the limit today, whether it's skipped or run.
+spec fn fails_today(plan: Plan, moves: [Move], setting: Setting) -> Bool {
+  require keeps_the_rules(plan, moves)
+
+  may_skip(plan, moves, setting, 1)
+    or not every_rack_meets(plan.limit, run_trial(plan, moves, setting).day)
 }
 
-// Every setting is run or ruled out up to the lowest total that passes, since more water isn't
+// Every setting is run or skipped up to the lowest total that passes, since more water isn't
 // always cleaner: it can wash a dirty rinse into a later one. With no inlet on its own valve
 // they're all run, since the report lists every flow.
 pub fn find_setting(plan: Plan, moves: [Move]) -> Search {
@@ -36,7 +39,7 @@ pub fn find_setting(plan: Plan, moves: [Move]) -> Search {
   claim every other in plan.settings() {
     if not result.has_passed
         or plan.line.total_flow(other) <= plan.line.total_flow(result.reported.setting) {
-      is_screened(plan, moves, other) or any score in result.scores { score.setting == other }
+      may_skip(plan, moves, other, 1) or any score in result.scores { score.setting == other }
     }
   }
 
@@ -48,8 +51,7 @@ pub fn find_setting(plan: Plan, moves: [Move]) -> Search {
   claim every other in plan.settings() {
     if not result.has_passed
         or plan.line.total_flow(other) < plan.line.total_flow(result.reported.setting) {
-      is_screened(plan, moves, other)
-        or not every_rack_meets(plan.limit, run_trial(plan, moves, other).day)
+      fails_today(plan, moves, other)
     }
   }
 
@@ -69,10 +71,10 @@ pub fn find_setting(plan: Plan, moves: [Move]) -> Search {
 
   highest = valves.highest(plan.choices())
   var scores = List<Score>(), best: Score? = none, kept: Trial? = none
-  var sieve = Screen.new(plan, moves, 1)
+  var skipper = Skipper.new(plan, moves, 1)
   settings = plan.settings()
   for at, setting in settings {
-    invariant sieve.is_for(plan, moves, 1)
+    invariant skipper.is_for(plan, moves, 1)
     invariant if best is some(found) {
       found == score_of(plan, moves, found.setting)
         and found.racks_over == 0
@@ -84,14 +86,13 @@ pub fn find_setting(plan: Plan, moves: [Move]) -> Search {
     invariant if best is none and kept is some(last) { last.setting == highest }
     invariant every other in settings[..at] {
       uses_more_water(plan, other, best)
-        or is_screened(plan, moves, other)
+        or may_skip(plan, moves, other, 1)
         or any score in scores { score.setting == other }
     }
 
     invariant every other in settings[..at] {
       (best is some(found) and plan.line.total_flow(other) >= found.total)
-        or is_screened(plan, moves, other)
-        or not every_rack_meets(plan.limit, run_trial(plan, moves, other).day)
+        or fails_today(plan, moves, other)
     }
 
     invariant every score in scores {
@@ -99,13 +100,11 @@ pub fn find_setting(plan: Plan, moves: [Move]) -> Search {
         and (score.racks_over != 0 or not score.beats(best))
     }
 
-    if plan.line.has_own_valves() {
-      if uses_more_water(plan, setting, best) { continue }
-      if setting != highest and sieve.rules_out(setting) { continue }
-    }
+    if plan.line.has_own_valves() and uses_more_water(plan, setting, best) { continue }
+    if setting != highest and skipper.skips(setting) { continue }
 
     trial = run_trial(plan, moves, setting)
-    sieve.note_run(1)
+    skipper.note_run(1)
     score = trial.score(plan)
     if score.racks_over == 0 and score.beats(best) {
       proof order_is_transitive(score, best else score)
@@ -151,8 +150,14 @@ pub proof fn no_lower_flow_passes(plan: Plan, moves: [Move], other: Setting) {
   }
 }
 
-// Each setting is tried in turn, since a higher one can fail where a lower one passes. One that
-// fails on a substance alone needn't be run, and that it would have failed is only tested.
+// Says that a setting has a rack over the limit on one of these days, whether it's skipped or run.
+spec fn fails_within(plan: Plan, moves: [Move], setting: Setting, days: Int) -> Bool {
+  require keeps_the_rules(plan, moves)
+
+  may_skip(plan, moves, setting, days) or failing_day(plan, moves, setting, days) is not none
+}
+
+// Each setting is run or skipped in turn, since a higher one can fail where a lower one passes.
 pub fn lowest_lasting_setting(plan: Plan, moves: [Move], days: Int) -> Setting? {
   proved require keeps_the_rules(plan, moves)
   claim match result {
@@ -160,12 +165,10 @@ pub fn lowest_lasting_setting(plan: Plan, moves: [Move], days: Int) -> Setting? 
       and failing_day(plan, moves, setting, days) is none
       and every other in plan.settings() {
         if plan.line.total_flow(other) < plan.line.total_flow(setting) {
-          fails_alone(plan, moves, other, days) or failing_day(plan, moves, other, days) is not none
+          fails_within(plan, moves, other, days)
         }
       }
-    none => every setting in plan.settings() {
-      fails_alone(plan, moves, setting, days) or failing_day(plan, moves, setting, days) is not none
-    }
+    none => every setting in plan.settings() { fails_within(plan, moves, setting, days) }
   }
 
   // Of those that pass, none comes before it.
@@ -173,16 +176,16 @@ pub fn lowest_lasting_setting(plan: Plan, moves: [Move], days: Int) -> Setting? 
     every other in plan.settings() {
       if score_of(plan, moves, other) returns today {
         if today.comes_before(score_of(plan, moves, setting)) {
-          fails_alone(plan, moves, other, days) or failing_day(plan, moves, other, days) is not none
+          fails_within(plan, moves, other, days)
         }
       }
     }
   }
 
-  var best: Score? = none, sieve = Screen.new(plan, moves, days)
+  var best: Score? = none, skipper = Skipper.new(plan, moves, days)
   settings = plan.settings()
   for at, setting in settings {
-    invariant sieve.is_for(plan, moves, days)
+    invariant skipper.is_for(plan, moves, days)
     invariant if best is some(found) {
       found == score_of(plan, moves, found.setting)
         and found.total == plan.line.total_flow(found.setting)
@@ -192,23 +195,21 @@ pub fn lowest_lasting_setting(plan: Plan, moves: [Move], days: Int) -> Setting? 
 
     invariant every other in settings[..at] {
       (best is some(found) and plan.line.total_flow(other) >= found.total)
-        or fails_alone(plan, moves, other, days)
-        or failing_day(plan, moves, other, days) is not none
+        or fails_within(plan, moves, other, days)
     }
 
     invariant every other in settings[..at] {
       if score_of(plan, moves, other) returns today {
         (best is some(found) and not today.comes_before(found))
-          or fails_alone(plan, moves, other, days)
-          or failing_day(plan, moves, other, days) is not none
+          or fails_within(plan, moves, other, days)
       }
     }
 
     if uses_more_water(plan, setting, best) { continue }
-    if sieve.rules_out(setting) { continue }
+    if skipper.skips(setting) { continue }
     if best is not none and not score_of(plan, moves, setting).beats(best) { continue }
     failed_on = failing_day(plan, moves, setting, days)
-    sieve.note_run(failed_on else days)
+    skipper.note_run(failed_on else days)
     if failed_on is none {
       today = score_of(plan, moves, setting)
       proof order_is_transitive(today, best else today)
@@ -225,9 +226,7 @@ pub proof fn no_lower_flow_lasts(plan: Plan, moves: [Move], days: Int, other: Se
   require plan.settings().has(other)
   claim if lowest_lasting_setting(plan, moves, days) returns found {
     if score_of(plan, moves, other) returns _ {
-      (found is some(named) and named[0] <= other[0])
-        or fails_alone(plan, moves, other, days)
-        or failing_day(plan, moves, other, days) is not none
+      (found is some(named) and named[0] <= other[0]) or fails_within(plan, moves, other, days)
     }
   }
 

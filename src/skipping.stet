@@ -1,5 +1,6 @@
-// Rules out settings without running them. If one substance alone is over the limit, then so is the
+// Finds settings that a search can skip. If one substance alone is over the limit, then so is the
 // whole residue, at every setting that differs only in valves that can't affect that substance.
+// That's only tested, so the searches' claims take it on trust wherever `may_skip` holds.
 import ./isolate { Isolated }
 import ./line { Inlet }
 import ./plan { Plan }
@@ -22,11 +23,17 @@ fn first_day_over(plan: Plan, moves: [Move], alone: Isolated, inlets: [Inlet], d
   none
 }
 
+// With no inlet on its own valve, the report lists today's result at every flow.
+fn must_run_all(plan: Plan, days: Int) -> Bool { days == 1 and not plan.line.has_own_valves() }
+
 // Says that some substance, when it's run by itself, is over the limit on one of these days.
-pub spec fn fails_alone(plan: Plan, moves: [Move], setting: Setting, days: Int) -> Bool {
-  keeps_the_rules(plan, moves) and any alone in isolate.each_substance(plan) {
-    first_day_over(plan, moves, alone, alone.line.inlets(setting), days) is not none
-  }
+// Today's flows may not be skipped unless an inlet has its own valve.
+pub spec fn may_skip(plan: Plan, moves: [Move], setting: Setting, days: Int) -> Bool {
+  (days != 1 or plan.line.has_own_valves())
+    and keeps_the_rules(plan, moves)
+    and any alone in isolate.each_substance(plan) {
+      first_day_over(plan, moves, alone, alone.line.inlets(setting), days) is not none
+    }
 }
 
 // `credit` is how much more work may be spent on it, in days of one substance.
@@ -34,7 +41,7 @@ data Suspect { alone: Isolated, days_over: Map<List<Inlet>, Int?> = Map(), credi
 
 // Running a substance alone may rule out nothing. So it only gets as much work as the whole runs
 // have spent on it, plus what it has saved so far, and a search that was quick stays so.
-pub type Screen {
+pub type Skipper {
   plan: read Plan,
   moves: [Move],
   days: Int,
@@ -50,7 +57,7 @@ pub type Screen {
       }
   }
 
-pub spec fn Screen.is_for(self, plan: Plan, moves: [Move], days: Int) -> Bool {
+pub spec fn Skipper.is_for(self, plan: Plan, moves: [Move], days: Int) -> Bool {
   identical(@plan, plan) and @moves == moves and @days == days
 }
 
@@ -64,7 +71,7 @@ fn distinct_settings(plan: Plan, alone: Isolated) -> Int {
   count
 }
 
-pub fn Screen.new(plan: Plan, moves: [Move], days: Int) -> Screen {
+pub fn Skipper.new(plan: Plan, moves: [Move], days: Int) -> Skipper {
   proved require keeps_the_rules(plan, moves)
   claim result.is_for(plan, moves, days)
 
@@ -73,19 +80,20 @@ pub fn Screen.new(plan: Plan, moves: [Move], days: Int) -> Screen {
     .filter(alone => distinct_settings(plan, alone) < all)
     .sorted_by(alone => distinct_settings(plan, alone))
     .map(alone => Suspect { alone })
-  Screen { plan, moves, days, suspects }
+  Skipper { plan, moves, days, suspects }
 }
 
 // Call this after each whole run, with the number of days that it lasted.
-pub fn Screen.note_run(edit self, days_run: Int) {
+pub fn Skipper.note_run(edit self, days_run: Int) {
   @last_run = days_run
   for edit suspect in @suspects { suspect.credit += days_run }
 }
 
 // If this is false, the setting may still fail.
-pub fn Screen.rules_out(edit self, setting: Setting) -> Bool {
-  claim if result { fails_alone(@plan, @moves, setting, @days) }
+pub fn Skipper.skips(edit self, setting: Setting) -> Bool {
+  claim if result { may_skip(@plan, @moves, setting, @days) }
 
+  if must_run_all(@plan, @days) { return false }
   for edit suspect in @suspects {
     inlets = suspect.alone.line.inlets(setting)
     if not suspect.days_over.has(inlets) {
