@@ -13,7 +13,7 @@ import ./valves { Setting }
 pub data Search { scores: List<Score>, reported: Trial, has_passed: Bool }
 
 // Such a setting can't beat the best so far, however clean it is.
-fn uses_more_water(plan: Plan, setting: Setting, best: Score?) -> Bool {
+fn uses_more_water(plan: Plan, setting: Setting, best: read Score?) -> Bool {
   best is some(other) and plan.line.total_flow(setting) > other.total
 }
 
@@ -70,55 +70,61 @@ pub fn find_setting(plan: Plan, moves: [Move]) -> Search {
   }
 
   highest = valves.highest(plan.choices())
-  var scores = List<Score>(), best: Score? = none, kept: Trial? = none
+  var scores = List<Score>(), best: Trial? = none, fallback: Trial? = none
   var skipper = Skipper.new(plan, moves, 1)
   settings = plan.settings()
   for at, setting in settings {
     invariant skipper.is_for(plan, moves, 1)
     invariant if best is some(found) {
-      found == score_of(plan, moves, found.setting)
-        and found.racks_over == 0
-        and found.total == plan.line.total_flow(found.setting)
+      found == run_trial(plan, moves, found.setting)
+        and found.score == score_of(plan, moves, found.setting)
+        and found.score.racks_over == 0
+        and every_rack_meets(plan.limit, found.day)
+        and found.day.residues.size == plan.racks.size
+        and found.score.total == plan.line.total_flow(found.setting)
         and settings.has(found.setting)
-        and kept?.setting == found.setting
     }
 
-    invariant if best is none and kept is some(last) { last.setting == highest }
+    invariant if fallback is some(trial) {
+      trial.setting == highest and trial == run_trial(plan, moves, highest)
+    }
+
     invariant every other in settings[..at] {
-      uses_more_water(plan, other, best)
+      uses_more_water(plan, other, best?.score)
         or may_skip(plan, moves, other, 1)
         or any score in scores { score.setting == other }
     }
 
     invariant every other in settings[..at] {
-      (best is some(found) and plan.line.total_flow(other) >= found.total)
+      (best is some(found) and plan.line.total_flow(other) >= found.score.total)
         or fails_today(plan, moves, other)
     }
 
     invariant every score in scores {
       score == score_of(plan, moves, score.setting)
-        and (score.racks_over != 0 or not score.beats(best))
+        and (score.racks_over != 0 or not score.beats(best?.score))
     }
 
-    if plan.line.has_own_valves() and uses_more_water(plan, setting, best) { continue }
-    if setting != highest and skipper.skips(setting) { continue }
+    if plan.line.has_own_valves() and uses_more_water(plan, setting, best?.score) { continue }
+
+    // The fallback is reported even if it fails, so looking for a way to skip it would waste time.
+    is_fallback = setting == highest
+    if not is_fallback and skipper.skips(setting) { continue }
 
     trial = run_trial(plan, moves, setting)
     skipper.note_run(1)
-    score = trial.score(plan)
-    if score.racks_over == 0 and score.beats(best) {
-      proof order_is_transitive(score, best else score)
-      best = score
-      kept = trial
-    } else if best is none and setting == highest {
-      kept = trial
+    scores.push(trial.score)
+    if trial.score.racks_over == 0 and trial.score.beats(best?.score) {
+      proof order_is_transitive(trial.score, best?.score else trial.score)
+      best = trial
+    } else if is_fallback {
+      fallback = trial
     }
-
-    scores.push(score)
   }
 
-  reported = kept else panic("if none passes, the highest setting is tried")
-  Search { scores, reported, has_passed: best is not none }
+  has_passed = best is not none
+  reported = best else fallback else panic("if none passes, the highest setting is run")
+  Search { scores, reported, has_passed }
 }
 
 // Runs the setting now, if the search didn't need to.

@@ -7,7 +7,7 @@ import ./valves { Setting }
 import ./workshop { Day, Workshop }
 
 // `ledgers` are as they stand at the end of the day.
-pub data Trial { setting: Setting, day: Day, ledgers: List<Ledger> }
+pub data Trial { setting: Setting, day: Day, ledgers: List<Ledger>, score: Score }
 
 // What's kept of a trial, since thousands of whole ones would fill the memory.
 pub data Score { setting: Setting, total: Int, racks_over: Int, worst: Picograms, worst_rack: Size }
@@ -30,10 +30,13 @@ pub fn run_trial(plan: Plan, moves: [Move], setting: Setting) -> Trial {
     and tried == plan.line.inlets(setting)
     and result.day == day
   claim result.setting == setting and result.day.residues.size == plan.racks.size
+  claim result.score.setting == setting and result.score.total == plan.line.total_flow(setting)
+  claim (result.score.racks_over == 0) == every_rack_meets(plan.limit, result.day)
 
   var shop = Workshop.new(plan)
   day = shop.run_day(plan, moves, plan.line.inlets(setting))
-  Trial { setting, day, ledgers: shop.ledgers }
+  score = Score.new(plan, setting, day)
+  Trial { setting, day, ledgers: shop.ledgers, score }
 }
 
 pub fn score_of(plan: Plan, moves: [Move], setting: Setting) -> Score {
@@ -42,20 +45,20 @@ pub fn score_of(plan: Plan, moves: [Move], setting: Setting) -> Score {
   claim (result.racks_over == 0)
     == every_rack_meets(plan.limit, run_trial(plan, moves, setting).day)
 
-  run_trial(plan, moves, setting).score(plan)
+  run_trial(plan, moves, setting).score
 }
 
-pub fn Trial.score(self, plan: Plan) -> Score {
-  claim result.setting == @setting and result.total == plan.line.total_flow(@setting)
-  claim (result.racks_over == 0) == every_rack_meets(plan.limit, @day)
-  claim result.worst == @day.residues[result.worst_rack].sum()
-  claim every residue in @day.residues { residue.sum() <= result.worst }
+fn Score.new(plan: Plan, setting: Setting, day: Day) -> Score {
+  claim result.setting == setting and result.total == plan.line.total_flow(setting)
+  claim (result.racks_over == 0) == every_rack_meets(plan.limit, day)
+  claim result.worst == day.residues[result.worst_rack].sum()
+  claim every residue in day.residues { residue.sum() <= result.worst }
 
-  residues = @day.residues
+  residues = day.residues
   worst_rack = residues.find_max_by(residue => residue.sum()) else panic("a plan has a rack")
   Score {
-    setting: @setting,
-    total: plan.line.total_flow(@setting),
+    setting,
+    total: plan.line.total_flow(setting),
     racks_over: residues.count(residue => is_over(plan.limit, residue)),
     worst: residues[worst_rack].sum(),
     worst_rack,
@@ -78,7 +81,7 @@ pub proof fn order_is_transitive(first: Score, second: Score) {
   }
 }
 
-pub fn Score.beats(self, best: Score?) -> Bool {
+pub fn Score.beats(self, best: read Score?) -> Bool {
   claim result == if best is some(other) { @comes_before(other) } else { true }
 
   if best is some(other) { @rank() < other.rank() } else { true }
