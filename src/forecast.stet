@@ -5,19 +5,16 @@ import ./schedule { Move }
 import ./timetable { keeps_the_rules }
 import ./trials { every_rack_meets, is_over, passes }
 import ./valves { Setting }
-import ./workshop { Day, Dose, Renewal, Workshop }
+import ./workshop { Day, Remedy, Service, Workshop }
 
 // Today is day 1.
-pub data Due { day: Int, renewal: Renewal }
-pub data DoseDue { day: Int, dose: Dose }
+pub data Due { day: Int, service: Service }
 pub data Failure { day: Int, rack: Size }
 
-pub data Outlook {
-  first: Due? = none,
-  renewal_count: Int = 0,
-  first_dose: DoseDue? = none,
-  dose_count: Int = 0,
-}
+// How often a tank needs one remedy, and when it first does.
+pub data Tally { count: Int = 0, first: Due? = none }
+
+pub data Outlook { renewals: Tally = Tally {}, doses: Tally = Tally {} }
 
 pub data Forecast {
   days: Int,
@@ -25,29 +22,17 @@ pub data Forecast {
   first_failure: Failure? = none,  // the first rack that's over the limit
 }
 
-spec fn renewals_of(day: Day, tank: Int) -> [Renewal] {
-  day.renewals.filter(each => each.tank == tank)
+spec fn services_of(day: Day, tank: Int, remedy: Remedy) -> [Service] {
+  day.services.filter(each => each.tank == tank and each.remedy == remedy)
 }
 
-// Says that an outlook counts all of a tank's renewals on these days, and names the first.
-spec fn tells_of(outlook: Outlook, days: [Day], tank: Int) -> Bool {
-  outlook.renewal_count == days.sum(day => renewals_of(day, tank).size) and match outlook.first {
+// Says that a tally counts each time that a tank had a remedy on these days, and names the first.
+spec fn tells_of(tally: Tally, days: [Day], tank: Int, remedy: Remedy) -> Bool {
+  tally.count == days.sum(day => services_of(day, tank, remedy).size) and match tally.first {
     some(due) => 1 <= due.day <= days.size
-      and renewals_of(days[due.day - 1], tank).first() == due.renewal
-      and every at in 0..due.day - 1 { renewals_of(days[at], tank).is_empty() }
-    none => every day in days { renewals_of(day, tank).is_empty() }
-  }
-}
-
-spec fn doses_of(day: Day, tank: Int) -> [Dose] { day.doses.filter(each => each.tank == tank) }
-
-// Says that an outlook counts all of a tank's doses on these days, and names the first.
-spec fn tells_of_doses(outlook: Outlook, days: [Day], tank: Int) -> Bool {
-  outlook.dose_count == days.sum(day => doses_of(day, tank).size) and match outlook.first_dose {
-    some(due) => 1 <= due.day <= days.size
-      and doses_of(days[due.day - 1], tank).first() == due.dose
-      and every at in 0..due.day - 1 { doses_of(days[at], tank).is_empty() }
-    none => every day in days { doses_of(day, tank).is_empty() }
+      and services_of(days[due.day - 1], tank, remedy).first() == due.service
+      and every at in 0..due.day - 1 { services_of(days[at], tank, remedy).is_empty() }
+    none => every day in days { services_of(day, tank, remedy).is_empty() }
   }
 }
 
@@ -71,8 +56,11 @@ pub fn look_ahead(plan: Plan, moves: [Move], setting: Setting, days: Int) -> For
   claim before Workshop.run_day(_, _, _, tried) { tried == plan.line.inlets(setting) }
   claim result.days == days and days_run().size == max(days, 0)
   claim result.tanks.size == plan.line.tanks.size
-  claim every tank, outlook in result.tanks { tells_of(outlook, days_run(), tank) }
-  claim every tank, outlook in result.tanks { tells_of_doses(outlook, days_run(), tank) }
+  claim every tank, outlook in result.tanks {
+    tells_of(outlook.renewals, days_run(), tank, :renewal)
+  }
+
+  claim every tank, outlook in result.tanks { tells_of(outlook.doses, days_run(), tank, :dose) }
   claim is_first_failure(result.first_failure, days_run(), plan.limit)
 
   inlets = plan.line.inlets(setting)
@@ -80,8 +68,14 @@ pub fn look_ahead(plan: Plan, moves: [Move], setting: Setting, days: Int) -> For
   var forecast = Forecast { days, tanks: List.filled(plan.line.tanks.size, Outlook {}) }
   for done in 0..days {
     invariant days_run().size == done
-    invariant every tank, outlook in forecast.tanks { tells_of(outlook, days_run(), tank) }
-    invariant every tank, outlook in forecast.tanks { tells_of_doses(outlook, days_run(), tank) }
+    invariant every tank, outlook in forecast.tanks {
+      tells_of(outlook.renewals, days_run(), tank, :renewal)
+    }
+
+    invariant every tank, outlook in forecast.tanks {
+      tells_of(outlook.doses, days_run(), tank, :dose)
+    }
+
     invariant is_first_failure(forecast.first_failure, days_run(), plan.limit)
 
     day = done + 1
@@ -99,45 +93,33 @@ pub fn look_ahead(plan: Plan, moves: [Move], setting: Setting, days: Int) -> For
   forecast
 }
 
-// Says that an outlook has been brought up to date with its own tank's renewals of one day.
-spec fn has_noted(after: Outlook, before: Outlook, day: Int, own: [Renewal]) -> Bool {
-  after.renewal_count == before.renewal_count + own.size
+// Says that a tally has been brought up to date with its own services of one day.
+spec fn has_noted(after: Tally, before: Tally, day: Int, own: [Service]) -> Bool {
+  after.count == before.count + own.size
     and if before.first is none and own.size > 0 {
-      after.first is some(due) and due.day == day and due.renewal == own[0]
+      after.first is some(due) and due.day == day and due.service == own[0]
     } else {
       after.first == before.first
     }
 }
 
-// Says the same of its doses.
-spec fn has_noted_doses(after: Outlook, before: Outlook, day: Int, own: [Dose]) -> Bool {
-  after.dose_count == before.dose_count + own.size
-    and if before.first_dose is none and own.size > 0 {
-      after.first_dose is some(due) and due.day == day and due.dose == own[0]
-    } else {
-      after.first_dose == before.first_dose
-    }
-}
-
 fn note_day(edit tanks: [Outlook], day: Int, outcome: Day) {
-  claim every tank, outlook in tanks {
-    has_noted(outlook, (old tanks)[tank], day, renewals_of(outcome, tank))
+  claim every tank, before in old tanks {
+    has_noted(tanks[tank].renewals, before.renewals, day, services_of(outcome, tank, :renewal))
   }
 
-  claim every tank, outlook in tanks {
-    has_noted_doses(outlook, (old tanks)[tank], day, doses_of(outcome, tank))
+  claim every tank, before in old tanks {
+    has_noted(tanks[tank].doses, before.doses, day, services_of(outcome, tank, :dose))
   }
 
-  for renewal in outcome.renewals {
-    edit outlook = tanks[renewal.tank]
-    outlook.renewal_count += 1
-    if outlook.first is none { outlook.first = Due { day, renewal } }
-  }
+  for service in outcome.services {
+    edit tally = match service.remedy {
+      :renewal => tanks[service.tank].renewals
+      :dose => tanks[service.tank].doses
+    }
 
-  for dose in outcome.doses {
-    edit outlook = tanks[dose.tank]
-    outlook.dose_count += 1
-    if outlook.first_dose is none { outlook.first_dose = DoseDue { day, dose } }
+    tally.count += 1
+    if tally.first is none { tally.first = Due { day, service } }
   }
 }
 

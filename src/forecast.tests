@@ -14,9 +14,9 @@ fn forecast_for(days: Int) -> Forecast {
 
 test "a bath that lasts for six racks is due on the third day, and every third day after" {
   expect forecast_for(2).tanks == [Outlook {}, Outlook {}]
-  acid = forecast_for(10).tanks[0]
-  expect acid.renewal_count == 3
-  expect acid.first is some(Due { day: 3, renewal: Renewal { time: 32_460, rack: some(1), .. } })
+  acid = forecast_for(10).tanks[0].renewals
+  expect acid.count == 3
+  expect acid.first is some(Due { day: 3, service: Service { time: 32_460, rack: some(1), .. } })
 }
 
 test "a rinse that fouls from day to day is noticed" {

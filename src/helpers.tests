@@ -4,7 +4,7 @@ import ./schedule { Move }
 import ./statements { Source }
 import ./timetable
 import ./valves { Setting }
-import ./workshop { Workshop }
+import ./workshop { Day, Remedy, Service, Workshop }
 
 // In the tests' plans, a semicolon stands for a line break.
 pub fn with_line_breaks(text: Str) -> Text { text.replace(";", "\n") }
@@ -14,6 +14,10 @@ pub fn plan_of(text: Str) -> Plan {
 }
 
 pub fn moves_of(plan: Plan) -> List<Move> { timetable.moves(plan, plan.book()) }
+
+pub fn services_with(remedy: Remedy, day: Day) -> List<Service> {
+  day.services.filter(service => service.remedy == remedy)
+}
 
 // A rinse's fresh water: from its own valve, from the shared one, or none. Each kind of drawn plan
 // has its own way to give a valve's flows.

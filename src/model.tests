@@ -1,8 +1,8 @@
 // Checks generated days against a plain model. It keeps concentrations in floats where the program
 // keeps whole masses, and looks at every rack each second. It takes the start times from the
 // program, since schedule.tests checks those.
-import ./forecast { DoseDue, Due, Failure, Outlook }
-import ./helpers { Feed, Three, moves_of, plan_of }
+import ./forecast { Due, Failure, Outlook, Tally }
+import ./helpers { Feed, Three, moves_of, plan_of, services_with }
 import ./line { Side }
 import ./plan { Plan }
 import ./report
@@ -10,7 +10,7 @@ import ./search
 import ./timetable
 import ./trials
 import ./units { Flow }
-import ./workshop { Day, Workshop }
+import ./workshop { Day, Service, Workshop }
 
 type Two = Int where 0 <= it <= 1
 type Five = Int where 0 <= it <= 4
@@ -277,6 +277,11 @@ fn Model.is_close(self, picograms: i128, liquid: Liquid, substance: Int) -> Bool
   (F64(Int(picograms)) - exact).abs() < F64(@roundings)
 }
 
+// Writes one of the program's renewals or doses as the model does its own.
+fn summary(made: Service) -> Text {
+  "{made.time} {made.tank} {made.rack else -1} {made.crossed.substance} {made.crossed.side}"
+}
+
 // Runs some days in a row, and returns them once they've matched the model's.
 fn checked_days(case: Case, count: Int) -> List<Day> {
   plan = plan_of(case.text())
@@ -286,14 +291,9 @@ fn checked_days(case: Case, count: Int) -> List<Day> {
   for _ in 0..count {
     day = shop.run_day(plan, timetable.moves(plan, booked), plan.line.inlets(plan.settings()[0]))
     model.run_day(booked.map(booking => booking.start))
-    expect model.renewed == day.renewals.map(each => {
-      "{each.time} {each.tank} {each.rack else -1} {each.crossed.substance} {each.crossed.side}"
-    })
-
-    expect model.dosed.map(dose => dose.0) == day.doses.map(each => {
-      "{each.time} {each.tank} {each.rack else -1} {each.crossed.substance} {each.crossed.side}"
-    })
-
+    (renewals, doses) = (services_with(:renewal, day), services_with(:dose, day))
+    expect model.renewed == renewals.map(each => summary(each))
+    expect model.dosed.map(dose => dose.0) == doses.map(each => summary(each))
     expect day.lifts.map(lift => Int(lift.move.rack)) == model.lifted.map(lift => lift.0)
 
     for substance, ledger in shop.ledgers {
@@ -306,7 +306,7 @@ fn checked_days(case: Case, count: Int) -> List<Day> {
       }
 
       for at, (_, gain) in model.dosed {
-        expect model.is_close(day.doses[at].added[substance], gain, substance)
+        expect model.is_close(doses[at].added[substance], gain, substance)
       }
 
       for at, tank in model.tanks { expect model.is_close(ledger.in_tanks[at], tank, substance) }
@@ -365,10 +365,9 @@ test "a forecast tells of the days that the model has checked" (
   plan = Plan { ..plan_of(case.text()), limit: max(residues[chosen % residues.size] - under, 0) }
   found = forecast.look_ahead(plan, moves_of(plan), plan.settings()[0], days.size)
 
-  var dues = List<Due>(), doses = List<DoseDue>(), failures = List<Failure>()
+  var dues = List<Due>(), failures = List<Failure>()
   for at, day in days {
-    for renewal in day.renewals { dues.push(Due { day: at + 1, renewal }) }
-    for dose in day.doses { doses.push(DoseDue { day: at + 1, dose }) }
+    for service in day.services { dues.push(Due { day: at + 1, service }) }
     for rack, residue in day.residues {
       if residue.sum() > plan.limit { failures.push(Failure { day: at + 1, rack }) }
     }
@@ -376,13 +375,12 @@ test "a forecast tells of the days that the model has checked" (
 
   expect found.days == days.size and found.first_failure == failures.first()
   expect found.tanks == List.filled_by(5, tank => {
-    own = dues.filter(due => due.renewal.tank == tank)
-    own_doses = doses.filter(due => due.dose.tank == tank)
+    own = dues.filter(due => due.service.tank == tank)
+    renewals = own.filter(due => due.service.remedy is :renewal)
+    doses = own.filter(due => due.service.remedy is :dose)
     Outlook {
-      first: own.first(),
-      renewal_count: own.size,
-      first_dose: own_doses.first(),
-      dose_count: own_doses.size,
+      renewals: Tally { count: renewals.size, first: renewals.first() },
+      doses: Tally { count: doses.size, first: doses.first() },
     }
   })
 }

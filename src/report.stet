@@ -1,6 +1,6 @@
 // Lays out the results as text.
 import unicode { Align }
-import ./forecast { Failure, Forecast, Outlook }
+import ./forecast { Failure, Forecast, Tally }
 import ./line { Line, Tank, Threshold }
 import ./plan { Plan }
 import ./schedule { Booking, Move }
@@ -169,9 +169,10 @@ fn reason(plan: Plan, crossed: Threshold, spent_by: Size?) -> Text {
 }
 
 pub fn renewals(plan: Plan, trial: Trial) -> Text {
-  if trial.day.renewals.is_empty() { return "No bath needs renewing today.\n" }
+  made = trial.day.services.filter(service => service.remedy is :renewal)
+  if made.is_empty() { return "No bath needs renewing today.\n" }
   var rows: List<List<Text>> = [["Time", "Bath", "Why"]]
-  for renewal in trial.day.renewals {
+  for renewal in made {
     why = reason(plan, renewal.crossed, renewal.rack)
     rows.push([clock_text(renewal.time), name_text(plan.line.tanks[renewal.tank].name), why])
   }
@@ -180,9 +181,10 @@ pub fn renewals(plan: Plan, trial: Trial) -> Text {
 }
 
 pub fn doses(plan: Plan, trial: Trial) -> Text {
-  if trial.day.doses.is_empty() { return "No bath needs dosing today.\n" }
+  made = trial.day.services.filter(service => service.remedy is :dose)
+  if made.is_empty() { return "No bath needs dosing today.\n" }
   var rows: List<List<Text>> = [["Time", "Bath", "Substance", "Add g", "Why"]]
-  for dose in trial.day.doses {
+  for dose in made {
     for substance, mass in dose.added {
       if mass == 0 { continue }
       rows.push([
@@ -198,9 +200,9 @@ pub fn doses(plan: Plan, trial: Trial) -> Text {
   "Baths to dose today\n" + columns(rows, 3, 4)
 }
 
-fn doses_ahead(bath: Tank, ahead: Outlook) -> Text {
-  summary = match ahead.first_dose {
-    some(due) => "{ahead.dose_count}, the first on day {due.day} at {clock_text(due.dose.time)}"
+fn doses_ahead(bath: Tank, ahead: Tally) -> Text {
+  summary = match ahead.first {
+    some(due) => "{ahead.count}, the first on day {due.day} at {clock_text(due.service.time)}"
     none => "none"
   }
 
@@ -211,10 +213,10 @@ pub fn outlook(plan: Plan, forecast: Forecast) -> Text {
   var rows: List<List<Text>> = [["Bath", "Renewals", "First due", "Why"]], dose_lines = ""
   for at, tank in plan.line.tanks {
     if not tank.is_bath { continue }
-    var row: List<Text> = [name_text(tank.name), "{forecast.tanks[at].renewal_count}"]
-    if forecast.tanks[at].first is some(due) {
-      why = reason(plan, due.renewal.crossed, due.renewal.rack)
-      row += ["day {due.day} at {clock_text(due.renewal.time)}", why]
+    var row: List<Text> = [name_text(tank.name), "{forecast.tanks[at].renewals.count}"]
+    if forecast.tanks[at].renewals.first is some(due) {
+      why = reason(plan, due.service.crossed, due.service.rack)
+      row += ["day {due.day} at {clock_text(due.service.time)}", why]
     } else {
       row.push(
         if tank.thresholds.is_empty() { "no rule given" } else { "after day {forecast.days}" }
@@ -222,7 +224,7 @@ pub fn outlook(plan: Plan, forecast: Forecast) -> Text {
     }
 
     rows.push(row)
-    if tank.is_dosed { dose_lines += doses_ahead(tank, forecast.tanks[at]) }
+    if tank.is_dosed { dose_lines += doses_ahead(tank, forecast.tanks[at].doses) }
   }
 
   ending = if forecast.first_failure is some(failure) {

@@ -22,19 +22,27 @@ pub type Workshop {
   now: Seconds = 0,              // how far the water has been run
 }
 
-// `rack` is the one that spent the bath, or none if it was spent before the day began.
-pub data Renewal { time: Seconds, tank: Size, rack: Size?, crossed: Threshold }
+// What's done about a spent bath.
+pub type Remedy =
+  | renewal  // it's dumped, and made up fresh
+  | dose     // each weak substance is brought up to its fresh strength
 
-// It's made when a renewal would have been. `added` has a mass for each substance.
-pub data Dose { time: Seconds, tank: Size, rack: Size?, crossed: Threshold, added: List<Picograms> }
+// A renewal or a dose that was made.
+pub data Service {
+  remedy: Remedy,
+  time: Seconds,
+  tank: Size,
+  rack: Size?,             // the one that spent the bath, or none if it began the day spent
+  crossed: Threshold,      // the level that's given as the reason
+  added: List<Picograms>,  // a dose's mass of each substance, and empty for a renewal
+}
 
 // What a rack carried out of a tank: `film` microlitres, with these masses of each substance.
 pub data Carried { move: Move, film: Volume, masses: List<Picograms> }
 
 pub data Day {
   residues: List<List<Picograms>>,  // by rack, and then by substance
-  renewals: List<Renewal>,
-  doses: List<Dose>,
+  services: List<Service>,
   lifts: List<Carried>,
 }
 
@@ -88,14 +96,9 @@ spec fn residues_unloaded() -> [List<Picograms>] {
   Workshop.unload.calls.filter_map(call => call.result)
 }
 
-// The renewals that have been made so far, in order.
-spec fn renewals_made() -> [Renewal] {
-  Workshop.renew_if_spent.calls.filter_map(call => call.result else none)
-}
-
-// The doses that have been made so far, in order.
-spec fn doses_made() -> [Dose] {
-  Workshop.dose_if_due.calls.filter_map(call => call.result else none)
+// The renewals and doses that have been made so far, in order.
+spec fn services_made() -> [Service] {
+  Workshop.service_if_spent.calls.filter_map(call => call.result else none)
 }
 
 // Fresh water runs from the first move until the last. The tanks are left as the day leaves them.
@@ -110,32 +113,32 @@ pub fn Workshop.run_day(edit self, plan: Plan, moves: [Move], inlets: [Inlet]) -
   claim result.residues == residues_unloaded()
   claim before Workshop.unload(_, _, rack) { rack == residues_unloaded().size }
 
-  // The harm: the run goes on with a fresh bath, and nobody is told to make one up.
-  claim result.renewals == renewals_made()
-  claim never uses Ledger.renew except [Workshop.renew_if_spent]
-
-  // The harm: the run goes on with a stronger bath, and nobody is told to dose it.
-  claim result.doses == doses_made()
-  claim never uses Ledger.dose except [Workshop.dose_if_due]
-  claim every dose in result.doses { plan.line.tanks[dose.tank].is_dosed }
+  // The harm: the run goes on with a fresh or a stronger bath, and nobody is told to make it so.
+  claim result.services == services_made()
+  claim never uses Ledger.renew except [Workshop.service_if_spent]
+  claim never uses Ledger.dose except [Workshop.service_if_spent]
+  claim every made in result.services {
+    if made.remedy is :dose { plan.line.tanks[made.tank].is_dosed }
+  }
 
   @racks = List.filled(plan.racks.size, Progress {})
   @clear_at = List.filled(plan.line.tanks.size, 0)
   @now = moves[0].time
-  var renewals = List<Renewal>(), doses = List<Dose>(), lifts = List<Carried>()
+  var services = List<Service>(), lifts = List<Carried>()
   for tank in 0..plan.line.tanks.size {
     invariant every done in 0..tank { is_fit(@ledgers, plan.line, done) }
-    invariant renewals == renewals_made() and doses == doses_made()
+    invariant services == services_made()
 
-    if @dose_if_due(plan.line, tank, none) is some(dose) { doses.push(dose) }
-    if @renew_if_spent(plan.line, tank, none) is some(renewal) { renewals.push(renewal) }
+    if @service_if_spent(plan.line, tank, none) is some(made) { services.push(made) }
   }
 
   in_turn = plan.line.in_turn(inlets)
   for move in moves {
     // Only a lift can leave an empty bath spent, and it's dosed or renewed before the next move.
     invariant @has_no_spent_bath(plan.line)
-    invariant every dose in doses { plan.line.tanks.get(dose.tank)?.is_dosed == true }
+    invariant every made in services {
+      if made.remedy is :dose { plan.line.tanks.get(made.tank)?.is_dosed == true }
+    }
 
     @run_water(plan.line, in_turn, move.time)
     match move.action {
@@ -143,8 +146,7 @@ pub fn Workshop.run_day(edit self, plan: Plan, moves: [Move], inlets: [Inlet]) -
       :lift => {
         lifts.push(@lift(plan, move))
         tank = plan.dip(move).tank
-        if @dose_if_due(plan.line, tank, move.rack) is some(dose) { doses.push(dose) }
-        if @renew_if_spent(plan.line, tank, move.rack) is some(renewal) { renewals.push(renewal) }
+        if @service_if_spent(plan.line, tank, move.rack) is some(made) { services.push(made) }
       }
     }
   }
@@ -152,7 +154,7 @@ pub fn Workshop.run_day(edit self, plan: Plan, moves: [Move], inlets: [Inlet]) -
   var residues = List<List<Picograms>>()
   for rack in 0..plan.racks.size { residues.push(@unload(plan, rack)) }
 
-  Day { residues, renewals, doses, lifts }
+  Day { residues, services, lifts }
 }
 
 fn Workshop.run_water(edit self, line: Line, inlets: [Inlet], until: Seconds) {
@@ -235,7 +237,7 @@ fn Workshop.immerse(edit self, plan: Plan, move: Move) {
   if progress.dips_done != move.step { panic("a rack follows its recipe") }
   if @now < plan.racks[move.rack].ready { panic("no rack starts before it's ready") }
   if move.step > 0 and @now != progress.drained_at { panic("a rack drains for its recipe's time") }
-  if @crossed(plan.line, tank) is not none { panic("no rack goes into a spent bath") }
+  if @diagnose(plan.line, tank) is not none { panic("no rack goes into a spent bath") }
 
   @occupants[tank] = Occupant { rack: move.rack, film: progress.film, since: @now }
   for edit ledger in @ledgers { ledger.immerse(move.rack, tank) }
@@ -299,12 +301,12 @@ fn Workshop.lift(edit self, plan: Plan, move: Move) -> Carried {
   Carried { move, film, masses: @ledgers.map(ledger => ledger.on_racks[move.rack]) }
 }
 
-// Returns the first of an empty tank's thresholds that it's past. For a bath that's dosed, one that
-// no dose could mend comes before the others, since it's why the bath has to be renewed.
-fn Workshop.crossed(self, line: Line, tank: Size) -> Threshold? {
+// Decides whether an empty tank has to be renewed or dosed, and which of its levels is the reason.
+fn Workshop.diagnose(self, line: Line, tank: Size) -> (Remedy, Threshold)? {
   claim (result is none) == is_fit(@ledgers, line, tank)
-  claim if line.tanks[tank].is_dosed {
-    (result is some(rule) and rule.side is :below) == needs_dose(@ledgers, line, tank)
+  claim (result is some((:dose, _))) == needs_dose(@ledgers, line, tank)
+  claim if line.tanks[tank].is_dosed and result is some((remedy, crossed)) {
+    (remedy is :dose) == (crossed.side is :below)
   }
 
   bath = line.tanks[tank]
@@ -312,76 +314,62 @@ fn Workshop.crossed(self, line: Line, tank: Size) -> Threshold? {
     threshold.is_crossed(@ledgers[threshold.substance].in_tanks[tank], bath.volume)
   })
 
-  if bath.is_dosed and past.first_where(threshold => threshold.side is :above) is some(excess) {
-    return excess
-  }
+  first = try past.first()
+  if not bath.is_dosed { return (:renewal, first) }
 
-  try past.first()
+  // A dose takes nothing out, so it can't mend a bath that has too much of something.
+  match past.first_where(threshold => threshold.side is :above) {
+    some(excess) => (:renewal, excess)
+    none => (:dose, first)
+  }
 }
 
-// A dose takes nothing out, so a bath that has too much of something is left to be renewed.
-fn Workshop.dose_if_due(edit self, line: Line, tank: Size, rack: Size?) -> Dose? {
-  claim (result is not none) == needs_dose(old @ledgers, line, tank)
-  claim if result is none { @ledgers == old @ledgers }
-  claim if result is some(dose) { dose.tank == tank and dose.time == old @now }
-  claim every other in 0..line.tanks.size {
-    if other != tank { is_untouched(@ledgers, old @ledgers, other) }
-  }
-
-  // Each weak substance is brought to just its fresh strength, by the amount that's listed.
-  claim if result is some(dose) {
-    dose.added.size == line.tanks[tank].fresh.size
-      and every substance, fresh in line.tanks[tank].fresh {
-        before = (old @ledgers)[substance]
-        lack = line.tanks[tank].volume * fresh - before.in_tanks[tank]
-        dose.added[substance] == max(lack, 0)
-          and @ledgers[substance].in_tanks[tank] == before.in_tanks[tank] + dose.added[substance]
-          and @ledgers[substance].added == before.added + dose.added[substance]
-      }
-  }
+fn Workshop.service_if_spent(edit self, line: Line, tank: Size, rack: Size?) -> Service? {
+  // The harm: a bath that's still good is poured away, or one that was to be dosed.
+  claim (result is none) == is_fit(old @ledgers, line, tank)
+  claim (result is some(made) and made.remedy is :dose) == needs_dose(old @ledgers, line, tank)
 
   // The harm: chemicals go into a bath that then has to be poured away.
-  claim if result is not none { is_fit(@ledgers, line, tank) }
-
-  bath = line.tanks[tank]
-  if not bath.is_dosed { return none }
-  crossed = try @crossed(line, tank)
-  if crossed.side is :above { return none }
-
-  var added = List<Picograms>()
-  for substance, fresh in bath.fresh {
-    added.push(@ledgers[substance].dose(tank, mass_in(bath.volume, fresh)))
-  }
-
-  Dose { time: @now, tank, rack, crossed, added }
-}
-
-fn Workshop.renew_if_spent(edit self, line: Line, tank: Size, rack: Size?) -> Renewal? {
-  // No bath is poured away when it was to be dosed.
-  proved require tank < line.tanks.size and not needs_dose(@ledgers, line, tank)
   claim is_fit(@ledgers, line, tank)
-  claim if result is some(renewal) { renewal.tank == tank and renewal.time == old @now }
+
+  claim if result is none { @ledgers == old @ledgers }
+  claim if result is some(made) { made.tank == tank and made.time == old @now }
   claim every other in 0..line.tanks.size {
     if other != tank { is_untouched(@ledgers, old @ledgers, other) }
   }
 
-  claim if result is not none {
+  // A renewed bath holds what a fresh one does.
+  claim if result is some(made) and made.remedy is :renewal {
     every substance, fresh in line.tanks[tank].fresh {
       @ledgers[substance].in_tanks[tank] == line.tanks[tank].volume * fresh
     }
   }
 
-  // The harm: a bath that's still good is poured away.
-  claim (result is none) == is_fit(old @ledgers, line, tank)
-  claim if result is none { @ledgers == old @ledgers }
-
-  crossed = try @crossed(line, tank)
-  bath = line.tanks[tank]
-  for substance, fresh in bath.fresh {
-    @ledgers[substance].renew(tank, mass_in(bath.volume, fresh))
+  // A dose brings each weak substance to just its fresh strength, by the amount that's listed.
+  claim if result is some(made) and made.remedy is :dose {
+    made.added.size == line.tanks[tank].fresh.size
+      and every substance, fresh in line.tanks[tank].fresh {
+        before = (old @ledgers)[substance]
+        lack = line.tanks[tank].volume * fresh - before.in_tanks[tank]
+        made.added[substance] == max(lack, 0)
+          and @ledgers[substance].in_tanks[tank] == before.in_tanks[tank] + made.added[substance]
+          and @ledgers[substance].added == before.added + made.added[substance]
+      }
   }
 
-  Renewal { time: @now, tank, rack, crossed }
+  (remedy, crossed) = try @diagnose(line, tank)
+  bath = line.tanks[tank]
+  var added = List<Picograms>()
+  match remedy {
+    :renewal => for substance, fresh in bath.fresh {
+      @ledgers[substance].renew(tank, mass_in(bath.volume, fresh))
+    }
+    :dose => for substance, fresh in bath.fresh {
+      added.push(@ledgers[substance].dose(tank, mass_in(bath.volume, fresh)))
+    }
+  }
+
+  Service { remedy, time: @now, tank, rack, crossed, added }
 }
 
 fn Workshop.unload(edit self, plan: Plan, rack: Size) -> List<Picograms> {

@@ -1,7 +1,7 @@
 import runtime
 import sim
 import tasks
-import ./helpers { moves_of, plan_of }
+import ./helpers { moves_of, plan_of, services_with }
 
 // Runs a day at one flow, in L/min.
 fn run(text: Str, flow: Str) -> (Workshop, Day) {
@@ -84,7 +84,8 @@ test "a long run settles where the textbook says that a counterflow cascade does
 const one_dip = "load l film 1 L; recipe r; dip acid 1 min drain 0 s;"
 
 fn renewals(day: Day) -> List<Text> {
-  day.renewals.map(each => "{units.clock_text(each.time)} {each.rack else -1} {each.crossed.side}")
+  services_with(:renewal, day)
+    .map(each => "{units.clock_text(each.time)} {each.rack else -1} {each.crossed.side}")
 }
 
 test "a bath is renewed once it's below its level, and not when it's exactly there" {
@@ -118,14 +119,15 @@ test "a bath that starts the day spent is renewed before the first rack" {
 }
 
 fn doses(day: Day) -> List<Text> {
-  day.doses.map(each => "{units.clock_text(each.time)} {each.rack else -1} {each.added}")
+  services_with(:dose, day)
+    .map(each => "{units.clock_text(each.time)} {each.rack else -1} {each.added}")
 }
 
 test "a bath is dosed just when it would have been renewed, and nothing is dumped" {
   rule = "renew when nitric below 81 g/L; dose when due;"
   (workshop, day) = run("{acid} {rule} {one_dip} {racks(7)}", "0")
   expect doses(day) == ["08:03:00 2 [{271_000 * mg}]", "08:06:00 5 [{271_000 * mg}]"]
-  expect day.renewals.is_empty() and day.residues[3] == day.residues[0]
+  expect renewals(day).is_empty() and day.residues[3] == day.residues[0]
   expect workshop.ledgers[0].dumped == 0 and workshop.ledgers[0].added == 2 * 271_000 * mg
 }
 
@@ -136,7 +138,7 @@ test "a weak bath that's exactly at an `above` level is dosed, and keeps what it
   (_, day) =
     run("{pickle} starts with nitric 50 g/L; starts with iron 5 g/L; {one_dip} {racks(1)}", "0")
 
-  expect doses(day) == ["08:00:00 -1 [{500_000 * mg}, 0]"] and day.renewals.is_empty()
+  expect doses(day) == ["08:00:00 -1 [{500_000 * mg}, 0]"] and renewals(day).is_empty()
   expect day.residues == [[100_000 * mg, 5000 * mg]]
 }
 
@@ -147,7 +149,7 @@ test "a bath that's past an `above` level is renewed for that, and not dosed, ho
     "0",
   )
 
-  expect renewals(day) == ["08:00:00 -1 above"] and day.doses.is_empty()
+  expect renewals(day) == ["08:00:00 -1 above"] and doses(day).is_empty()
   expect day.residues == [[100_000 * mg, 0]]
 }
 
