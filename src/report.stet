@@ -1,6 +1,6 @@
 // Lays out the results as text.
-import unicode { Align }
 import ./forecast { Failure, Forecast, Tally }
+import ./layout { left, name_text, right, safe_line, table_text }
 import ./line { Line, Tank, Threshold }
 import ./plan { Plan }
 import ./schedule { Booking, Move }
@@ -11,40 +11,6 @@ import ./units {
   Flow, clock_text, concentration_text, grams_text, milligrams_text, millionths_text,
 }
 import ./valves { Setting }
-
-// Unicode keeps these blocks for scripts that are written from right to left.
-fn is_right_to_left_letter(each: Char) -> Bool {
-  unicode.is_letter(each)
-    and Int(each) is 0x590..=0x8ff | 0xfb1d..=0xfdff | 0xfe70..=0xfeff | 0x10800..=0x10fff
-      | 0x1e800..=0x1efff
-}
-
-// format_table drops U+200E, so this stands in for it until the text is laid out. It has no width
-// either, and no name has one, since a plan is read without its unseen marks.
-const mark_stand_in = "\u{2060}"
-
-// A right-to-left name goes between left-to-right marks, or a display would swap it with the names
-// and numbers beside it. The result has to go through `laid_out`.
-fn name_text(name: Str) -> Text {
-  if not name.chars.any(each => is_right_to_left_letter(each)) { return name }
-  "{mark_stand_in}{name}{mark_stand_in}"
-}
-
-fn laid_out(rows: [List<Text>], alignments: [Align]) -> Text {
-  unicode.format_table(rows, alignments).replace(mark_stand_in, "\u{200e}")
-}
-
-// Lines up rows in columns. Those from `first_number` up to `end_of_numbers` hold numbers.
-fn columns(rows: [List<Text>], first_number: Int, end_of_numbers: Int) -> Text {
-  alignments = List<Align>.filled_by(rows[0].size, column => {
-    if first_number <= column < end_of_numbers { :right } else { :left }
-  })
-
-  laid_out(rows, alignments)
-}
-
-// Prints the names in a line as a table does, with no escapes or marks that turn the text around.
-fn safe_line(text: Text) -> Text { laid_out([[text]], []) }
 
 fn flow_text(flow: Flow) -> Text { "{millionths_text(flow)} L/min" }
 
@@ -118,14 +84,12 @@ fn score_table(
   flows_of: fn(Setting) -> List<Flow>,
 ) -> Text {
   seconds = moves[moves.size - 1].time - moves[0].time
-  var rows: List<List<Text>> = [
-    titles + ["Water L", "Racks over", "Worst mg", "Worst rack", "Result"],
-  ]
+  columns = right(titles + ["Water L", "Racks over", "Worst mg"]) + left(["Worst rack", "Result"])
+  var rows = List<List<Text>>()
   for score in shown {
-    litres = (i128(score.total) * seconds + 30_000_000) / 60_000_000
     rows.push(
       flows_of(score.setting).map(flow => millionths_text(flow)) + [
-        "{litres}",
+        units.litres_text(score.total, seconds),
         "{score.racks_over}",
         milligrams_text(score.worst),
         name_text(plan.racks[score.worst_rack].name),
@@ -134,15 +98,15 @@ fn score_table(
     )
   }
 
-  columns(rows, 0, titles.size + 3)
+  table_text(columns, rows)
 }
 
 pub fn racks(plan: Plan, booked: [Booking], trial: Trial) -> Text {
-  var heading: List<Text> = ["Rack", "Recipe", "Ready", "Start", "Finish"]
-  heading += plan.line.substances.map(name => "{name_text(name)} mg")
-  heading += ["Total mg", "Result"]
+  columns = left(["Rack", "Recipe", "Ready", "Start", "Finish"])
+    + right(plan.line.substances.map(name => "{name_text(name)} mg") + ["Total mg"])
+    + left(["Result"])
 
-  var rows: List<List<Text>> = [heading]
+  var rows = List<List<Text>>()
   for at, rack in plan.racks {
     (recipe, start, residue) = (plan.recipes[rack.recipe], booked[at].start, trial.day.residues[at])
     var row: List<Text> = [name_text(rack.name), name_text(recipe.name)]
@@ -154,7 +118,7 @@ pub fn racks(plan: Plan, booked: [Booking], trial: Trial) -> Text {
   }
 
   title = safe_line("Residue per rack at {setting_text(plan.line, trial.setting)}")
-  title + columns(rows, 5, heading.size - 1)
+  title + table_text(columns, rows)
 }
 
 fn reason(plan: Plan, crossed: Threshold, spent_by: Size?) -> Text {
@@ -171,19 +135,21 @@ fn reason(plan: Plan, crossed: Threshold, spent_by: Size?) -> Text {
 pub fn renewals(plan: Plan, trial: Trial) -> Text {
   made = trial.day.services.filter(service => service.remedy is :renewal)
   if made.is_empty() { return "No bath needs renewing today.\n" }
-  var rows: List<List<Text>> = [["Time", "Bath", "Why"]]
+  columns = left(["Time", "Bath", "Why"])
+  var rows = List<List<Text>>()
   for renewal in made {
     why = reason(plan, renewal.crossed, renewal.rack)
     rows.push([clock_text(renewal.time), name_text(plan.line.tanks[renewal.tank].name), why])
   }
 
-  "Baths to renew today\n" + columns(rows, 0, 0)
+  "Baths to renew today\n" + table_text(columns, rows)
 }
 
 pub fn doses(plan: Plan, trial: Trial) -> Text {
   made = trial.day.services.filter(service => service.remedy is :dose)
   if made.is_empty() { return "No bath needs dosing today.\n" }
-  var rows: List<List<Text>> = [["Time", "Bath", "Substance", "Add g", "Why"]]
+  columns = left(["Time", "Bath", "Substance"]) + right(["Add g"]) + left(["Why"])
+  var rows = List<List<Text>>()
   for dose in made {
     for substance, mass in dose.added {
       if mass == 0 { continue }
@@ -197,7 +163,7 @@ pub fn doses(plan: Plan, trial: Trial) -> Text {
     }
   }
 
-  "Baths to dose today\n" + columns(rows, 3, 4)
+  "Baths to dose today\n" + table_text(columns, rows)
 }
 
 fn doses_ahead(bath: Tank, ahead: Tally) -> Text {
@@ -210,7 +176,8 @@ fn doses_ahead(bath: Tank, ahead: Tally) -> Text {
 }
 
 pub fn outlook(plan: Plan, forecast: Forecast) -> Text {
-  var rows: List<List<Text>> = [["Bath", "Renewals", "First due", "Why"]], dose_lines = ""
+  columns = left(["Bath"]) + right(["Renewals"]) + left(["First due", "Why"])
+  var rows = List<List<Text>>(), dose_lines = ""
   for at, tank in plan.line.tanks {
     if not tank.is_bath { continue }
     var row: List<Text> = [name_text(tank.name), "{forecast.tanks[at].renewals.count}"]
@@ -236,28 +203,26 @@ pub fn outlook(plan: Plan, forecast: Forecast) -> Text {
 
   span = forecast.days.with_noun("working day", "working days")
   "Forecast for {span} like this one (today is day 1)\n"
-    + "{columns(rows, 1, 2)}{dose_lines}{safe_line(ending)}"
+    + "{table_text(columns, rows)}{dose_lines}{safe_line(ending)}"
 }
 
 pub fn tanks(plan: Plan, trial: Trial) -> Text {
-  var heading: List<Text> = ["Tank"]
-  heading += plan.line.substances.map(name => name_text(name))
-
-  var rows: List<List<Text>> = [heading]
+  columns = left(["Tank"]) + right(plan.line.substances.map(name => name_text(name)))
+  var rows = List<List<Text>>()
   for at, tank in plan.line.tanks {
     var row: List<Text> = [name_text(tank.name)]
     row += trial.ledgers.map(ledger => concentration_text(ledger.in_tanks[at], tank.volume))
     rows.push(row)
   }
 
-  "Tanks at the end of today\n" + columns(rows, 1, heading.size)
+  "Tanks at the end of today\n" + table_text(columns, rows)
 }
 
 pub fn balance(plan: Plan, trial: Trial) -> Text {
-  var rows: List<List<Text>> = [
-    ["Substance", "At start", "+ Added", "= In tanks", "+ On racks", "+ Drained", "+ Dumped"],
-  ]
+  columns = left(["Substance"])
+    + right(["At start", "+ Added", "= In tanks", "+ On racks", "+ Drained", "+ Dumped"])
 
+  var rows = List<List<Text>>()
   for at, ledger in trial.ledgers {
     masses = [
       ledger.at_start,
@@ -272,14 +237,15 @@ pub fn balance(plan: Plan, trial: Trial) -> Text {
     rows.push(row)
   }
 
-  "Where the material went today, in grams\n" + columns(rows, 1, rows[0].size)
+  "Where the material went today, in grams\n" + table_text(columns, rows)
 }
 
 pub fn dips(plan: Plan, booked: [Booking], trial: Trial) -> Text {
-  var heading: List<Text> = ["Rack", "Tank", "In", "Out", "Film mL"]
-  heading += plan.line.substances.map(name => name_text(name))
+  columns = left(["Rack", "Tank", "In", "Out"])
+    + right(["Film mL"])
+    + right(plan.line.substances.map(name => name_text(name)))
 
-  var rows: List<List<Text>> = [heading]
+  var rows = List<List<Text>>()
   for lift in trial.day.lifts.sorted_by(each => each.move.rack) {
     dip = plan.dip(lift.move)
     var row: List<Text> = [
@@ -294,5 +260,5 @@ pub fn dips(plan: Plan, booked: [Booking], trial: Trial) -> Text {
     rows.push(row)
   }
 
-  "The film that each rack carries out of each tank\n" + columns(rows, 4, heading.size)
+  "The film that each rack carries out of each tank\n" + table_text(columns, rows)
 }

@@ -85,6 +85,12 @@ pub fn millilitres_text(volume: Volume) -> Text {
   thousandths_text(volume).without_trailing_zeros()
 }
 
+// Writes what a flow in microlitres a minute comes to in this time, to the nearest litre.
+pub fn litres_text(flow: Int, seconds: Int) -> Text {
+  microlitres = i128(flow) * seconds / Unit.minute.scale
+  "{(microlitres + Unit.litre.scale / 2) / Unit.litre.scale}"
+}
+
 pub fn grams_text(picograms: i128) -> Text {
   thousandths_text((picograms + 500_000_000) / 1_000_000_000)
 }

@@ -40,3 +40,8 @@ test "a weak solution is shown in mg/L" {
   expect concentration_text(999_999_000, 1000) == "999.999 mg/L"
   expect concentration_text(999_999_500, 1000) == "1.000 g/L"
 }
+
+test "water is written to the nearest litre, and a half goes up" {
+  expect litres_text(999_999, 30) == "0" and litres_text(1_000_000, 30) == "1"
+  expect litres_text(8_000_000, 3600) == "480"
+}
