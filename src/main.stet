@@ -5,12 +5,12 @@
 import cli
 import io
 import system
+import ./findings
 import ./forecast
 import ./plan { Plan }
 import ./report
 import ./search
 import ./statements { Source }
-import ./timetable
 
 // Follows the liquid on racks from tank to tank, and finds the lowest rinse flow that cleans them.
 data Options {
@@ -57,29 +57,9 @@ fn main() -> u8 {
     }
   }
 
-  booked = today.book()
-  moves = timetable.moves(today, booked)
-  found = search.find_setting(today, moves)
-  shown = found.reported
-  ahead = forecast.look_ahead(today, moves, shown.setting, options.days)
-  var verdict = report.verdict(today, found)
-  if found.has_passed and ahead.first_failure is some(failure) {
-    lasting = search.lowest_lasting_setting(today, moves, options.days)
-    verdict += report.later_days(today, failure, options.days, lasting)
-  }
-
-  var parts: List<Text> = [
-    verdict,
-    report.scores(today, moves, found),
-    report.racks(today, booked, shown),
-    report.renewals(today, shown),
-  ]
-
-  if today.line.has_dosed_baths() { parts.push(report.doses(today, shown)) }
-  parts += [report.outlook(today, ahead), report.tanks(today, shown), report.balance(today, shown)]
-  if options.dips { parts.push(report.dips(today, booked, shown)) }
-
-  io.with_stdout(add => add(parts.join("\n"))) catch e {
+  found = findings.work_out(today, options.days)
+  text = report.text(today, found, options.dips)
+  io.with_stdout(add => add(text)) catch e {
     return complain(3, "the report is incomplete: {e.text()}")
   }
 

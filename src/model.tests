@@ -1,6 +1,7 @@
 // Checks generated days against a plain model. It keeps concentrations in floats where the program
 // keeps whole masses, and looks at every rack each second. It takes the start times from the
 // program, since schedule.tests checks those.
+import ./findings { Findings, Warning }
 import ./forecast { Due, Failure, Outlook, Tally }
 import ./helpers { Feed, Three, moves_of, plan_of, services_with }
 import ./line { Side }
@@ -500,18 +501,21 @@ test "the settings that are reported are the first that pass, as the model has t
   all = candidates(case, feeds, common, 2)
   limit = max(all[chosen.0 % all.size].worst(chosen.1) - under, 0)
   plan = Plan { ..plan_of(case.text_with(feeds, common, listed_text)), limit }
-  moves = moves_of(plan)
-  found = search.find_setting(plan, moves)
+  found = findings.work_out(plan, 2)
+
+  // The report is given a warning even if it needs none, so that the second search is always run.
+  lasting = search.lowest_lasting_setting(plan, moves_of(plan), 2)
+  warning = Warning { failure: Failure { day: 2, rack: 0 }, lasting }
+  printed = report.text(plan, Findings { ..found, warning }, false)
+  [top, scores, racks, ..] = printed.split_text("\n\n").map(section => section.lines())
+    else panic("a report has these sections")
 
   today = all.first_where(each => each.worst(0) <= limit)
   expect found.has_passed == (today is not none)
-  if today is some(first) {
-    expect report.verdict(plan, found).ends_with(": {first.text()}.\n")
-  }
+  if today is some(first) { expect top[0].ends_with(": {first.text()}.") }
 
   shown = today else all[all.size - 1]
-  expect report.racks(plan, plan.book(), found.reported).lines()[0]
-    == "Residue per rack at {shown.text()}"
+  expect racks[0] == "Residue per rack at {shown.text()}"
   expect found.reported.day.residues.map(residue => i128(residue.sum())) == shown.residues[0]
 
   // A setting is a step down if it's below the one that's shown, with no other between them.
@@ -520,15 +524,12 @@ test "the settings that are reported are the first that pass, as the model has t
       or (each.is_below(shown)
         and not all.any(between => each.is_below(between) and between.is_below(shown)))
   )
-  printed = report.scores(plan, moves, found)
-  expect printed.lines()[0] == "Settings in L/min ({rows.size} of {all.size} shown)"
-  expect printed.lines()[2..].map(row => row.words().list()[..shown.inlets.size].join(" "))
+  expect scores[0] == "Settings in L/min ({rows.size} of {all.size} shown)"
+  expect scores[2..].map(row => row.words().list()[..shown.inlets.size].join(" "))
     == rows.map(row => row.inlets.map(inlet => "{inlet.1}").join(" "))
 
-  lasting = search.lowest_lasting_setting(plan, moves, 2)
-  expect report.later_days(plan, Failure { day: 2, rack: 0 }, 2, lasting).lines()[1]
-    == match all.first_where(each => max(each.worst(0), each.worst(1)) <= limit) {
-      some(first) => "Lowest tested setting that passes all 2 days: {first.text()}."
-      none => "No tested setting passes all 2 days."
-    }
+  expect top[2] == match all.first_where(each => max(each.worst(0), each.worst(1)) <= limit) {
+    some(first) => "Lowest tested setting that passes all 2 days: {first.text()}."
+    none => "No tested setting passes all 2 days."
+  }
 }

@@ -1,16 +1,33 @@
-// Lays out the results as text.
-import ./forecast { Failure, Forecast, Tally }
+// Writes the findings as a report. It runs nothing itself.
+import ./findings { Findings, Warning }
+import ./forecast { Forecast, Tally }
 import ./layout { left, name_text, right, safe_line, table_text }
 import ./line { Line, Tank, Threshold }
 import ./plan { Plan }
-import ./schedule { Booking, Move }
-import ./search { Search }
-import ./timetable { keeps_the_rules }
-import ./trials { Score, Trial, is_over }
+import ./schedule { Booking }
+import ./trials { Trial, is_over }
 import ./units {
   Flow, clock_text, concentration_text, grams_text, milligrams_text, millionths_text,
 }
 import ./valves { Setting }
+
+pub fn text(plan: Plan, found: Findings, with_dips: Bool) -> Text {
+  trial = found.reported
+  var top = verdict(plan, found)
+  if found.warning is some(warning) { top += later_days(plan, warning, found.ahead.days) }
+
+  var sections: List<Text> = [
+    top,
+    scores(plan, found),
+    racks(plan, found.booked, trial),
+    renewals(plan, trial),
+  ]
+
+  if plan.line.has_dosed_baths() { sections.push(doses(plan, trial)) }
+  sections += [outlook(plan, found.ahead), tanks(plan, trial), balance(plan, trial)]
+  if with_dips { sections.push(dips(plan, found.booked, trial)) }
+  sections.join("\n")
+}
 
 fn flow_text(flow: Flow) -> Text { "{millionths_text(flow)} L/min" }
 
@@ -26,7 +43,7 @@ fn setting_text(line: Line, setting: Setting) -> Text {
   "{flow_text(line.total_flow(setting))} ({inlets.join(", ")})"
 }
 
-pub fn verdict(plan: Plan, found: Search) -> Text {
+fn verdict(plan: Plan, found: Findings) -> Text {
   noun = setting_noun(plan.line)
   limit = "{milligrams_text(plan.limit).without_trailing_zeros()} mg"
   if not found.has_passed { return "No tested {noun} keeps every rack within {limit}.\n" }
@@ -42,54 +59,42 @@ pub fn verdict(plan: Plan, found: Search) -> Text {
   safe_line("Lowest tested {noun} that keeps every rack within {limit}: {chosen}{note}.")
 }
 
-// Goes under the verdict, if its setting passes today but fails in the forecast.
-pub fn later_days(plan: Plan, failure: Failure, days: Int, lasting: Setting?) -> Text {
+fn later_days(plan: Plan, warning: Warning, days: Int) -> Text {
   noun = setting_noun(plan.line)
-  rack = name_text(plan.racks[failure.rack].name)
-  warning = "Warning: at that {noun}, rack {rack} is over the limit on day {failure.day}."
-  advice = match lasting.map(setting => setting_text(plan.line, setting)) {
-    some(text) => "Lowest tested {noun} that passes all {days} days: {text}."
+  (rack, day) = (name_text(plan.racks[warning.failure.rack].name), warning.failure.day)
+  advice = match warning.lasting.map(setting => setting_text(plan.line, setting)) {
+    some(lasting) => "Lowest tested {noun} that passes all {days} days: {lasting}."
     none => "No tested {noun} passes all {days} days."
   }
 
-  safe_line(warning) + safe_line(advice)
+  safe_line("Warning: at that {noun}, rack {rack} is over the limit on day {day}.")
+    + safe_line(advice)
 }
 
-// Shows every flow. Settings may run to thousands, so it shows just the one that's reported, and
-// what comes of turning each valve down a step.
-pub fn scores(plan: Plan, moves: [Move], found: Search) -> Text {
-  proved require keeps_the_rules(plan, moves)
-
+fn scores(plan: Plan, found: Findings) -> Text {
   if not plan.line.has_own_valves() {
-    return "Flows tested\n" + score_table(plan, moves, found.scores, ["L/min"], setting => setting)
+    return "Flows tested\n" + score_table(plan, found, ["L/min"], setting => setting)
   }
 
-  reported = found.reported.setting
-  wanted = valves.steps_down(plan.choices(), reported) + [reported]
-  shown =
-    wanted.map(setting => found.score_at(plan, moves, setting)).sorted_by(score => score.rank())
-  names = plan.line.inlets(reported).map(inlet => name_text(plan.line.tanks[inlet.tank].name))
-  "Settings in L/min ({shown.size} of {plan.settings().size} shown)\n"
-    + score_table(plan, moves, shown, names, setting => {
-      plan.line.inlets(setting).map(inlet => inlet.flow)
-    })
+  inlets = plan.line.inlets(found.reported.setting)
+  names = inlets.map(inlet => name_text(plan.line.tanks[inlet.tank].name))
+  "Settings in L/min ({found.compared.size} of {plan.settings().size} shown)\n"
+    + score_table(plan, found, names, setting => plan.line.inlets(setting).map(inlet => inlet.flow))
 }
 
 // `flows_of` gives a flow to go under each of the titles.
 fn score_table(
   plan: Plan,
-  moves: [Move],
-  shown: [Score],
+  found: Findings,
   titles: List<Text>,
   flows_of: fn(Setting) -> List<Flow>,
 ) -> Text {
-  seconds = moves[moves.size - 1].time - moves[0].time
   columns = right(titles + ["Water L", "Racks over", "Worst mg"]) + left(["Worst rack", "Result"])
   var rows = List<List<Text>>()
-  for score in shown {
+  for score in found.compared {
     rows.push(
       flows_of(score.setting).map(flow => millionths_text(flow)) + [
-        units.litres_text(score.total, seconds),
+        units.litres_text(score.total, found.water_seconds),
         "{score.racks_over}",
         milligrams_text(score.worst),
         name_text(plan.racks[score.worst_rack].name),
@@ -101,7 +106,7 @@ fn score_table(
   table_text(columns, rows)
 }
 
-pub fn racks(plan: Plan, booked: [Booking], trial: Trial) -> Text {
+fn racks(plan: Plan, booked: [Booking], trial: Trial) -> Text {
   columns = left(["Rack", "Recipe", "Ready", "Start", "Finish"])
     + right(plan.line.substances.map(name => "{name_text(name)} mg") + ["Total mg"])
     + left(["Result"])
@@ -132,7 +137,7 @@ fn reason(plan: Plan, crossed: Threshold, spent_by: Size?) -> Text {
   "{name} {crossed.side} {millionths_text(crossed.level)} g/L {when}"
 }
 
-pub fn renewals(plan: Plan, trial: Trial) -> Text {
+fn renewals(plan: Plan, trial: Trial) -> Text {
   made = trial.day.services.filter(service => service.remedy is :renewal)
   if made.is_empty() { return "No bath needs renewing today.\n" }
   columns = left(["Time", "Bath", "Why"])
@@ -145,7 +150,7 @@ pub fn renewals(plan: Plan, trial: Trial) -> Text {
   "Baths to renew today\n" + table_text(columns, rows)
 }
 
-pub fn doses(plan: Plan, trial: Trial) -> Text {
+fn doses(plan: Plan, trial: Trial) -> Text {
   made = trial.day.services.filter(service => service.remedy is :dose)
   if made.is_empty() { return "No bath needs dosing today.\n" }
   columns = left(["Time", "Bath", "Substance"]) + right(["Add g"]) + left(["Why"])
@@ -175,7 +180,7 @@ fn doses_ahead(bath: Tank, ahead: Tally) -> Text {
   safe_line("Doses for {name_text(bath.name)}: {summary}.")
 }
 
-pub fn outlook(plan: Plan, forecast: Forecast) -> Text {
+fn outlook(plan: Plan, forecast: Forecast) -> Text {
   columns = left(["Bath"]) + right(["Renewals"]) + left(["First due", "Why"])
   var rows = List<List<Text>>(), dose_lines = ""
   for at, tank in plan.line.tanks {
@@ -206,7 +211,7 @@ pub fn outlook(plan: Plan, forecast: Forecast) -> Text {
     + "{table_text(columns, rows)}{dose_lines}{safe_line(ending)}"
 }
 
-pub fn tanks(plan: Plan, trial: Trial) -> Text {
+fn tanks(plan: Plan, trial: Trial) -> Text {
   columns = left(["Tank"]) + right(plan.line.substances.map(name => name_text(name)))
   var rows = List<List<Text>>()
   for at, tank in plan.line.tanks {
@@ -218,7 +223,7 @@ pub fn tanks(plan: Plan, trial: Trial) -> Text {
   "Tanks at the end of today\n" + table_text(columns, rows)
 }
 
-pub fn balance(plan: Plan, trial: Trial) -> Text {
+fn balance(plan: Plan, trial: Trial) -> Text {
   columns = left(["Substance"])
     + right(["At start", "+ Added", "= In tanks", "+ On racks", "+ Drained", "+ Dumped"])
 
@@ -240,7 +245,7 @@ pub fn balance(plan: Plan, trial: Trial) -> Text {
   "Where the material went today, in grams\n" + table_text(columns, rows)
 }
 
-pub fn dips(plan: Plan, booked: [Booking], trial: Trial) -> Text {
+fn dips(plan: Plan, booked: [Booking], trial: Trial) -> Text {
   columns = left(["Rack", "Tank", "In", "Out"])
     + right(["Film mL"])
     + right(plan.line.substances.map(name => name_text(name)))

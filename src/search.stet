@@ -127,8 +127,18 @@ pub fn find_setting(plan: Plan, moves: [Move]) -> Search {
   Search { scores, reported, has_passed }
 }
 
+// Returns every flow's score. Settings may run to thousands, so of those it returns just the one
+// that's reported, and what comes of turning each valve down a step.
+pub fn Search.scores_to_show(self, plan: Plan, moves: [Move]) -> List<Score> {
+  proved require keeps_the_rules(plan, moves)
+
+  if not plan.line.has_own_valves() { return @scores }
+  wanted = valves.steps_down(plan.choices(), @reported.setting) + [@reported.setting]
+  wanted.map(setting => @score_at(plan, moves, setting)).sorted_by(score => score.rank())
+}
+
 // Runs the setting now, if the search didn't need to.
-pub fn Search.score_at(self, plan: Plan, moves: [Move], setting: Setting) -> Score {
+fn Search.score_at(self, plan: Plan, moves: [Move], setting: Setting) -> Score {
   proved require keeps_the_rules(plan, moves)
   claim if every score in @scores { score == score_of(plan, moves, score.setting) } {
     result == score_of(plan, moves, setting)
