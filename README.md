@@ -1,11 +1,20 @@
 # Rinse Tank Carryover
 
-Follows the film of liquid on racks of instruments from tank to tank. It finds the lowest tested
-rinse flow that gets every rack clean enough, and says when each bath will need renewing or dosing.
+This command is for the supervisor of a workshop that dips racks of surgical instruments through
+cleaning and treatment baths. Each rack carries a film of liquid from one tank into the next, which
+weakens the baths, dirties the rinses and leaves a residue on the instruments.
 
-    stet build                                             # writes tmp/main
+You describe your tanks, your recipes and the day's racks. The command finds the lowest tested flow
+of rinse water that gets every rack clean enough, and says when each bath will need renewing or
+dosing. Its answers haven't been compared with measurements from a real line.
+
+## Running it
+
+In this folder, build the command and run it on the example. [line.txt](examples/line.txt) describes
+a passivation line, and [today.txt](examples/today.txt) lists eight racks.
+
+    stet build
     tmp/main examples/line.txt examples/today.txt
-    tmp/main examples/line.txt examples/today.txt --flow 2 --days 90 --dips
 
 The report begins:
 
@@ -19,34 +28,29 @@ The report begins:
         4     1475           0     0.144  F4          pass
         8     2949           0     0.085  F4          pass
 
-It goes on with each rack's times and residue, today's renewals and any doses, a forecast, the
-tanks' concentrations and a balance of the material. Those are at the passing flow, or else the
-highest.
+So you'd run both fresh water inlets at 4 L/min. At 2 L/min, rack F4 would leave with 0.221 mg on
+it, which is over the limit. "Water L" is what the inlets use today, without top-ups or renewals.
+
+The report goes on with each rack's times and residue, today's renewals and any doses, a forecast of
+30 working days like today, the tanks' concentrations and a balance of the material. Those are at
+the flow that you're given, or at the highest if none passes.
+
+There are four options:
 
 - `--flow N` tests just that flow, in L/min, in place of the `flows` line, which isn't needed then.
 - `--set RINSE=N` gives that rinse's inlet its own valve, at just that flow. It can be repeated.
-- `--days N` forecasts that many working days like today, in place of 30. The most is 3,650.
+- `--days N` forecasts that many days, in place of 30. The most is 3,650.
 - `--dips` lists every dip, with the film that the rack carries out of it.
 
-The flow in the first line is judged on today's racks alone. If its forecast has a rack over the
-limit, two more lines follow it. With a limit of 0.15 mg, the example begins:
-
-    Lowest tested flow that keeps every rack within 0.15 mg: 4 L/min at each of 2 inlets.
-    Warning: at that flow, rack F4 is over the limit on day 2.
-    Lowest tested flow that passes all 30 days: 8 L/min.
-
-If none will do, the third line says so. The rest of the report is still at the first line's flow.
-
-A name that has an Urdu or other right-to-left letter is printed with an unseen U+200E on each side,
-so that the columns stay in order on a display that supports such text. Refusals have no such marks.
-
-It exits with 0 if a flow or a setting passes today, 1 if none does, 2 if the plan can't be used,
-and 3 if the report couldn't be written. A closed pipe ends it quietly, with 141.
+The command exits with 0 if a flow, or a setting of several [valves](#valves), passes today, and with
+1 if none does. It exits with 2 if your files or options can't be used, and with 3 if the report
+couldn't be written. A closed pipe ends it quietly, with 141.
 
 ## Writing a plan
 
-A plan is plain text, in one file or several, so the line can be kept apart from the day's racks.
-Its sections may come in any order. Each name is one word, and `#` starts a comment.
+What you describe is called a plan. It's plain text, in one file or several, so the line can be kept
+apart from the day's racks. Its sections may come in any order. Each name is one word, and `#` starts
+a comment. This is a whole plan:
 
     bath acid 100 L
       holds nitric 220 g/L              # when it's freshly made up
@@ -79,6 +83,8 @@ The units are L, mL, g/L, mg/L, g, mg, L/min, s, min and h. To measure a film, w
 dry and again wet: a gram of water is a millilitre. A still rinse that's dumped when it's dirty is
 a `bath` that holds nothing and has a `renew when … above` line.
 
+### Names
+
 A tank can only start with a substance that some bath holds or has a rule for, so that a misspelling
 is refused. For any other, put `holds iron 0 g/L` under a bath. A misspelling in a lone `holds` line
 isn't caught: it makes a new substance, which counts toward the residue but not toward a renewal
@@ -88,10 +94,29 @@ Pasted text can bring unseen marks with it. A plan and `--set` are read as if U+
 U+200F, U+2060 and U+FEFF weren't there. Other names that look alike still differ, such as one with
 an Urdu yeh (U+06CC) and one with an Arabic yeh (U+064A), or with and without a U+200C.
 
+A name that has an Urdu or other right-to-left letter is printed with an unseen U+200E on each side,
+so that the columns stay in order on a display that supports such text. Refusals have no such marks.
+
+### Times
+
 On a night shift, write midnight as 24:00 and 1 a.m. as 25:00. A plan is refused if there are 12
 hours or more from one rack's ready time to the next, so run separate days separately. A slip that
 leaves a shorter gap isn't caught: with racks at 08:00, 16:00 and 01:00, the last is run at the
 start of the day, and the hours of rinsing that follow it can make too low a flow pass.
+
+The same goes for 1 p.m. typed as 01:00, and not 13:00. On the example's line, `quick` racks of
+forceps at 08:00, 12:55, 12:55 and 01:00 are given 0.5 L/min, though with 13:00 they need 2 L/min.
+
+## Later days
+
+The flow in the report's first line is judged on today's racks alone. If its forecast has a rack
+over the limit, two more lines follow it. With a limit of 0.15 mg, the example begins:
+
+    Lowest tested flow that keeps every rack within 0.15 mg: 4 L/min at each of 2 inlets.
+    Warning: at that flow, rack F4 is over the limit on day 2.
+    Lowest tested flow that passes all 30 days: 8 L/min.
+
+If none will do, the third line says so. The rest of the report is still at the first line's flow.
 
 ## Doses
 
@@ -109,7 +134,8 @@ the first.
 
 A dose takes nothing out. So whenever the bath is past a `renew when … above` level, it's renewed
 and not dosed, and is listed with the renewals. Without such a rule it's never dumped, and what
-racks carry into it builds up from day to day.
+racks carry into it builds up from day to day. The forecast still shows its first renewal as
+"after day 30", though it will never be renewed.
 
 ## Valves
 
@@ -138,7 +164,7 @@ passes, the report has every valve at its highest.
 
 More water isn't always cleaner, so no setting is judged by a higher or a lower one. But if one
 substance alone is over the limit, every setting that differs only in valves that can't affect that
-substance is ruled out without being run. A valve can affect a substance if its water runs through a
+substance is skipped without being run. A valve can affect a substance if its water runs through a
 tank that the substance can get to, on the way to a rack's last dip. It also can if it affects what
 such a bath has a `renew when` rule for, even a rule that never comes due.
 
@@ -167,12 +193,13 @@ To shorten one, list fewer flows, fix a valve with `--set`, or forecast fewer da
 - Each second, the inlet with the fewest tanks between it and the drain takes its water first. Ties
   go by the code points of the rinses' names, so the order of your sections changes no residue.
 
-## What's proved, and what's tested
+## What's proved
 
-The proofs hold for any run that finishes. They're about the plan as it was read, and the numbers
-that the report is made from. Reading and printing are only tested.
+Stet's prover has shown that these hold for every plan, in any run that finishes. They're about the
+plan as it was read, and the numbers that the report is made from. What they leave out is under
+[What's only tested](#whats-only-tested).
 
-### Proved: material and water
+### Material and water
 
 - For each substance, what was there at the start or was added equals, to the picogram, what's in
   the tanks, on racks, drained and dumped.
@@ -183,19 +210,16 @@ that the report is made from. Reading and printing are only tested.
 - An overflow goes only where its tank's pipe leads. Pipes are only accepted if every tank's
   overflow gets to the drain, and a loop that's reported is real.
 - Each inlet is given its valve's flow in the setting that's being run, today and in the forecast.
-  How much that flow washes out of a tank is only tested, as are how much liquid a tank holds, when
-  it overflows, and when the water starts and stops.
-- The inlets take each second's water from the drain up, and then by name. That nothing else makes
-  a residue depend on the order of the sections is only tested.
+- The inlets take each second's water from the drain up, and then by name.
 
-### Proved: racks
+### Racks
 
 - In the timetable, each rack makes all of its recipe's dips, once each, in order, for the recipe's
   times, and not before it's ready. None goes into a tank until the one before it has been lifted
-  and has finished draining. That the run keeps to the timetable is checked as it goes.
+  and has finished draining.
 - No plan with 12 hours or more from one ready time to the next is given a flow.
 
-### Proved: renewals and doses
+### Renewals and doses
 
 - No rack goes into a bath that's past any of its `renew when` levels. This rests on the check of
   the plan below.
@@ -204,24 +228,21 @@ that the report is made from. Reading and printing are only tested.
   `above` one. No other bath is dosed.
 - A dose adds just what each substance lacks of its fresh strength, to the picogram, and leaves the
   bath within all of its levels.
-- Every renewal is in the day's list, and so is every dose, with its amounts. Which level and rack
-  are named as the reason is only tested.
+- Every renewal is in the day's list, and so is every dose, with its amounts.
 
-### Proved: the flow or setting that you're given
+### The flow or setting that you're given
 
-A setting is "ruled out" if one substance was over the limit when it was run by itself, with just
-the inlets and rules that can affect it. That such a setting would have failed is only tested, so
-what's said of other settings here and under "later days" is proved only of those that aren't ruled
-out. Today's flows are never ruled out if no inlet has its own valve.
+A search [skips a setting](#how-long-a-search-takes) only if one substance was over the limit when
+it was run by itself. What's said of other flows and settings, here and under "The forecast", covers
+those that can't be skipped. Today's flows are never skipped if no inlet has its own valve.
 
 - It keeps every rack within the limit today, counting all that's on the rack when it finishes.
 - No lower tested flow does. With own valves, no setting with a lower total does, nor one with the
-  same total and a lower worst residue. Listing an own valve's flows, adding up a setting's total
-  and breaking the last ties by the order of inlets are only tested.
+  same total and a lower worst residue.
 - You're told that none passes only if none does, and then every valve is at its highest.
 - No plan that has an inlet on its own valve is accepted with more than 10,000 settings.
 
-### Proved: later days
+### The forecast
 
 - The forecast runs every one of its days at the reported flow or setting. It counts all of their
   renewals and doses, and names each bath's first renewal and first dose, and the first rack that's
@@ -229,33 +250,52 @@ out. Today's flows are never ruled out if no inlet has its own valve.
 - A flow or setting that's said to pass all the days kept every rack within the limit on each day
   of its forecast. Every lower flow, or setting that's ordered before it, had a rack over the limit
   on some day. You're told that none passes only if they all had.
-- No forecast is longer than 3,650 days. That they're as long as you asked for is only tested.
+- No forecast is longer than 3,650 days.
 
-### Checked on every run
+## What's checked on every run
 
 The run stops if one of these is false.
 
-- As the plan is read: a fresh bath is within its levels, and no inlet or overflow runs into a tank
-  that has a renewal rule.
-- At every move: the rack is ready and follows its recipe's order, and it has soaked or drained for
-  the recipe's time. The tank that it goes into is empty, has no rack draining over it, and isn't
-  past a renewal level. At the end of the day, every rack has finished.
+- When the plan is read, every fresh bath has to be within its levels, and no inlet or overflow may
+  run into a tank that has a renewal rule.
+- The run has to keep to the timetable. At every move, the rack is ready and follows its recipe's
+  order, and it has soaked or drained for the recipe's time. The tank that it goes into is empty,
+  has no rack draining over it, and isn't past a renewal level. At the end of the day, every rack
+  has finished.
 
-### Only tested
+## What's only tested
 
-- The concentrations, residues, doses and renewal times that a whole day comes to. They're compared
-  with worked examples, the textbook rule for a counterflow cascade, and a separate model on
-  generated days. Those days have two baths, three rinses and two substances, with any flow up to 12
-  L/min at each inlet, tanks that don't start fresh, and up to two renewal rules for a bath, which
-  may be dosed.
-- That a setting which is ruled out would have failed. On generated lines with three baths and four
-  rinses, each substance's residues by itself are compared with the whole line's at every setting,
-  and both searches with running every setting. How long a search takes is only tested too.
-- That every flow is tried and forecast from this morning's tanks, with each day's carried on to the
-  next, and that each rack gets the earliest start that fits.
-- Reading the plan and the options, including where each pipe leads and which valve an inlet is on.
-  That a gap of under 12 hours is accepted, and that 10,000 settings are.
-- Printing the report, which settings its table shows, when the warning under the first line
-  appears, and the exit code.
+These have been tried on examples and on generated plans, but aren't proved.
 
-Nothing has been compared with measurements from a real line.
+- **A whole day's numbers.** Its concentrations, residues, doses and renewal times are compared with
+  worked examples, the textbook rule for a counterflow cascade, and a separate model on generated
+  days. Those days have two baths, three rinses and two substances, with any flow up to 12 L/min at
+  each inlet, tanks that don't start fresh, and up to two renewal rules for a bath, which may be
+  dosed.
+- **Water.** Tests check how much a flow washes out of a tank, how much liquid a tank holds, when it
+  overflows, and when the water starts and stops. They also check that the order of the sections
+  changes no residue.
+- **Racks and baths.** Tests check that each rack gets the earliest start that fits, and which level
+  and rack are named as the reason for a renewal or a dose.
+- **Settings.** Tests check the listing of an own valve's flows, the adding up of a setting's total,
+  and the breaking of the last ties by the order of inlets.
+- **Skipping.** Tests check that a skipped setting would have failed, and how long a search takes.
+  On generated lines with three baths and four rinses, each substance's residues by itself are
+  compared with the whole line's at every setting, and both searches with running every setting.
+- **The forecast.** Tests check that it's as long as you asked for. They also check that every flow
+  is tried and forecast from this morning's tanks, with its own renewals and doses, and that each
+  day starts with the tanks as the day before left them.
+- **Reading.** Tests check the reading of the plan and the options, including where each pipe leads
+  and which valve an inlet is on. They also check that a gap of under 12 hours is accepted, and that
+  10,000 settings are.
+- **Printing.** Tests check the report's text, which settings its table shows, when the warning
+  under the first line appears, and the exit code.
+
+## Working on it
+
+`stet prove --thorough` checks the proofs, and `stet test --thorough --scripts` runs the tests.
+
+In src/, plan.stet reads a plan, findings.stet works out the answers, and report.stet writes them.
+Both searches are in search.stet, and workshop.stet runs a day. The tests in src/end_to_end/ run the
+whole command, with a file for each subject, and src/model.tests has the separate model. The scripts
+in test/ try the built command on the examples and on the largest plans.

@@ -2,8 +2,19 @@
 # Tests the output and exit codes of the built program.
 . "$(dirname "$0")/helpers.sh"
 
+# The first four runs are the examples in README.md.
 expect_exit 0 "$examples/line.txt" "$examples/today.txt"
-expect_text out 'Lowest tested flow'
+expect_top <<'END'
+Lowest tested flow that keeps every rack within 0.2 mg: 4 L/min at each of 2 inlets.
+
+Flows tested
+L/min  Water L  Racks over  Worst mg  Worst rack  Result
+  0.5      184           3     0.355  F4          FAIL
+    1      369           1     0.298  F4          FAIL
+    2      737           1     0.221  F4          FAIL
+    4     1475           0     0.144  F4          pass
+    8     2949           0     0.085  F4          pass
+END
 
 sed 's/^limit .*/limit 0.15 mg/' "$examples/line.txt" > strict
 expect_exit 0 strict "$examples/today.txt"
