@@ -1,5 +1,6 @@
 // Steps the tanks through a day, a second at a time. Every tank is well mixed, and is brought back
 // to its volume whenever a rack leaves it: any excess overflows, and clean water makes up a lack.
+import hint
 import ./ledger { Fraction, Ledger, Picograms, only_gained, share_of }
 import ./line { Inlet, Line, Threshold, mass_in }
 import ./plan { Plan }
@@ -162,6 +163,8 @@ fn Workshop.run_water(edit self, line: Line, inlets: [Inlet], until: Seconds) {
   claim if (old self).has_no_spent_bath(line) { @has_no_spent_bath(line) }
   claim Workshop.run_inlets.calls.size == max(until - old @now, 0) and @now == max(until, old @now)
 
+  // Most of a run is spent in this loop, which is slower if it's compiled as part of run_day.
+  hint.no_inline()
   while @now < until {
     @run_inlets(line, inlets)
     @now += 1
