@@ -42,15 +42,15 @@ There are four options:
 - `--days N` forecasts that many days, in place of 30. The most is 3,650.
 - `--dips` lists every dip, with the film that the rack carries out of it.
 
-The command exits with 0 if a flow, or a setting of several [valves](#valves), passes today, and with
-1 if none does. It exits with 2 if your files or options can't be used, and with 3 if the report
-couldn't be written. A closed pipe ends it quietly, with 141.
+The command exits with 0 if a flow, or a setting of several [valves](#valves), passes today, and
+with 1 if none does. It exits with 2 if your files or options can't be used, and with 3 if the
+report couldn't be written. A closed pipe ends it quietly, with 141.
 
 ## Writing a plan
 
 What you describe is called a plan. It's plain text, in one file or several, so the line can be kept
-apart from the day's racks. Its sections may come in any order. Each name is one word, and `#` starts
-a comment. This is a whole plan:
+apart from the day's racks. Its sections may come in any order. Each name is one word, and `#`
+starts a comment. This is a whole plan:
 
     bath acid 100 L
       holds nitric 220 g/L              # when it's freshly made up

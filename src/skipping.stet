@@ -39,7 +39,7 @@ pub spec fn may_skip(plan: Plan, moves: [Move], setting: Setting, days: Int) -> 
 // `credit` is how much more work may be spent on it, in days of one substance.
 data Suspect { alone: Isolated, days_over: Map<List<Inlet>, Int?> = Map(), credit: Int = 0 }
 
-// Running a substance alone may rule out nothing. So it only gets as much work as the whole runs
+// Running a substance alone may save nothing. So it only gets as much work as the whole runs
 // have spent on it, plus what it has saved so far, and a search that was quick stays so.
 pub type Skipper {
   plan: read Plan,

@@ -25,8 +25,7 @@ pub fn section(result: CommandResult, title: Str) -> Text {
 
 const saved_reports: [(Str, Str)] = embed "reports/"
 
-// Returns a whole report from reports/. A test makes its point first, and then compares all of
-// that.
+// Returns a whole report from reports/. A test makes its point first, and then compares it all.
 pub fn saved_report(name: Str) -> Text {
   (_, text) = saved_reports.first_where(((saved, _)) => saved == name)
     else panic("there's no such file in reports/")
