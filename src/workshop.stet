@@ -1,6 +1,5 @@
 // Steps the tanks through a day, a second at a time. Every tank is well mixed, and is brought back
 // to its volume whenever a rack leaves it: any excess overflows, and clean water makes up a lack.
-import hint
 import ./ledger { Fraction, Ledger, Picograms, only_gained, share_of }
 import ./line { Inlet, Line, Threshold, mass_in }
 import ./plan { Plan }
@@ -163,8 +162,6 @@ fn Workshop.run_water(edit self, line: Line, inlets: [Inlet], until: Seconds) {
   claim if (old self).has_no_spent_bath(line) { @has_no_spent_bath(line) }
   claim Workshop.run_inlets.calls.size == max(until - old @now, 0) and @now == max(until, old @now)
 
-  // Most of a run is spent in this loop, which is slower if it's compiled as part of run_day.
-  hint.no_inline()
   while @now < until {
     @run_inlets(line, inlets)
     @now += 1
@@ -327,7 +324,8 @@ fn Workshop.diagnose(self, line: Line, tank: Size) -> (Remedy, Threshold)? {
   }
 }
 
-fn Workshop.service_if_spent(edit self, line: Line, tank: Size, rack: Size?) -> Service? {
+// Without `inline`, run_day's loop for the water compiles to about 2% more instructions.
+inline fn Workshop.service_if_spent(edit self, line: Line, tank: Size, rack: Size?) -> Service? {
   // The harm: a bath that's still good is poured away, or one that was to be dosed.
   claim (result is none) == is_fit(old @ledgers, line, tank)
   claim (result is some(made) and made.remedy is :dose) == needs_dose(old @ledgers, line, tank)
